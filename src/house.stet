@@ -1,0 +1,44 @@
+// The parts of an apartment house, and what can happen in it during an evening.
+
+// A flat's name has room for two digits. Floor 1 is at street level.
+pub const max_floors = 99
+pub const minutes_per_day = 24 * 60
+
+pub type Floor = Int where 1 <= it <= max_floors
+
+// Counted from the midnight before the log begins, so that it keeps rising past the next one.
+pub type Minute = Int where 0 <= it < 2 * minutes_per_day
+
+pub table Side | letter: Str {
+  left         | "A"
+  right        | "B"
+}
+
+pub data Flat { floor: Floor, side: Side }
+
+pub fn Flat.name(self) -> Text { "{@floor}{@side.letter}" }
+
+// A stair door stands at the top of the flight that climbs to its floor, so floor 1 has none.
+pub type Door = flat(Flat) | stairs(Floor)
+
+pub type Action =
+  | lights(Flat, dish: Text)
+  | turns_off(Flat)
+  | opens(Door)
+  | shuts(Door)
+  | smells(Floor, dish: Text)
+
+pub data Event { minute: Minute, who: Text, action: Action }
+
+// The events are in the order in which they happened.
+pub data Evening { address: Text?, floors: Floor, events: List<Event> }
+
+// Returns the time of day, such as "19:05". A minute below 0 is on the day before.
+pub fn clock_time(minute: Int) -> Text {
+  of_day = minute.floor_mod(minutes_per_day)
+  "{(of_day / 60).zero_pad(2)}:{(of_day % 60).zero_pad(2)}"
+}
+
+expect clock_time(19 * 60 + 5) == "19:05"
+expect clock_time(minutes_per_day + 1) == "00:01"
+expect clock_time(-1) == "23:59"

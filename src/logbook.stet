@@ -1,0 +1,155 @@
+// Reads and writes an evening's log. README.md describes the format.
+import unicode
+import ./house { Action, Door, Evening, Event, Flat, Floor, Minute, Side, minutes_per_day }
+
+pub table Problem | message: Str {
+  unprintable     | "the line has a character that can't be printed"
+  no_floors       | "expected a line such as `floors 6` before any events"
+  bad_floors      | "expected a number of floors from 1 to 99"
+  late_heading    | "`house` and `floors` each come once, before the events"
+  bad_time        | "expected a time from 00:00 to 23:59"
+  out_of_order    | "this time is earlier than the one before it"
+  too_long        | "a log has to cover less than 24 hours"
+  no_name         | "expected a name and a colon after the time"
+  bad_action      | "expected `lights 2A for DISH`, `turns off 2A`, `opens 2A`, `shuts stairs 3` or `smells DISH on 4`"
+  no_such_floor   | "the house has no such floor"
+  no_such_flat    | "expected a flat such as 2A or 2B"
+  no_stair_door   | "floor 1 has no stair door"
+}
+
+pub data BadLine { number: Int, problem: Problem }
+
+// What the lines so far have said.
+data Draft { address: Text? = none, floors: Floor? = none, events: List<Event> = [] }
+
+pub fn parse(text: Str) -> Evening {
+  var draft = Draft {}
+  lines = text.trim_prefix("\u{feff}").lines()
+  for index, line in lines {
+    draft.add_line(line) catch problem { fail BadLine { number: index + 1, problem } }
+  }
+
+  floors = draft.floors else fail BadLine { number: max(lines.size, 1), problem: :no_floors }
+  Evening { address: draft.address, floors, events: draft.events }
+}
+
+fn Draft.add_line(edit self, line: Str) {
+  words = unicode.words(line)
+  if words.is_empty() or words[0].starts_with("#") { return }
+  if words.any(word => word.char_list().any(is_unprintable)) { fail Problem.unprintable }
+
+  match words[0] {
+    "house" => {
+      if @address is not none or not @events.is_empty() { fail Problem.late_heading }
+      @address = words[1..].join(" ")
+    }
+    "floors" => {
+      if @floors is not none { fail Problem.late_heading }
+      [_, count] = words else fail Problem.bad_floors
+      @floors = parse_floor(count, house.max_floors) catch _ { fail Problem.bad_floors }
+    }
+    else => {
+      floors = @floors else fail Problem.no_floors
+      minute = next_minute(@events, parse_time(words[0]) else fail Problem.bad_time)
+      rest = words[1..].join(" ")
+      (name, some(action)) = rest.cut(':') else fail Problem.no_name
+      if name.is_blank() { fail Problem.no_name }
+      @events.push(Event { minute, who: name.trim(), action: parse_action(action, floors) })
+    }
+  }
+}
+
+// XML can't hold the last two.
+fn is_unprintable(c: Char) -> Bool { c.is_unsafe_to_print() or c is '\u{fffe}' | '\u{ffff}' }
+
+fn parse_time(word: Str) -> Int? {
+  (hour_digits, some(minute_digits)) = word.cut(':') else return none
+  if hour_digits.size > 2 or minute_digits.size != 2 { return none }
+  hour = try hour_digits.parse_digits(10)
+  minute = try minute_digits.parse_digits(10)
+  if hour < 24 and minute < 60 { Int(hour) * 60 + Int(minute) } else { none }
+}
+
+// A step back of more than twelve hours is midnight passing, and a smaller one is a mistake.
+fn next_minute(earlier: [Event], time_of_day: Int) -> Minute {
+  previous = earlier.last()?.minute else return Minute(time_of_day)
+  var step = time_of_day - previous % minutes_per_day
+  if step < -minutes_per_day / 2 { step += minutes_per_day }
+  if step < 0 or (previous >= minutes_per_day and step > minutes_per_day / 2) {
+    fail Problem.out_of_order
+  }
+
+  if previous + step >= earlier[0].minute + minutes_per_day { fail Problem.too_long }
+  Minute(previous + step)
+}
+
+fn parse_action(text: Str, floors: Floor) -> Action {
+  words = unicode.words(text)
+  match words {
+    ["lights", flat, "for", _, ..] => :lights(parse_flat(flat, floors), words[3..].join(" "))
+    ["turns", "off", flat] => :turns_off(parse_flat(flat, floors))
+    ["opens", ..] => :opens(parse_door(words[1..], floors))
+    ["shuts", ..] => :shuts(parse_door(words[1..], floors))
+    ["smells", _, _, _, ..] if words[words.size - 2] == "on" =>
+      :smells(parse_floor(words[words.size - 1], floors), words[1..words.size - 2].join(" "))
+    else => fail Problem.bad_action
+  }
+}
+
+fn parse_door(words: [Str], floors: Floor) -> Door {
+  match words {
+    ["stairs", number] => {
+      floor = parse_floor(number, floors)
+      if floor == 1 { fail Problem.no_stair_door }
+      :stairs(floor)
+    }
+    [flat] => :flat(parse_flat(flat, floors))
+    else => fail Problem.bad_action
+  }
+}
+
+fn parse_flat(word: Str, floors: Floor) -> Flat {
+  name = word.upper_ascii()
+  for side in Side.all {
+    if name.strip_suffix(side.letter) is some(number) {
+      return Flat { floor: parse_floor(number, floors), side }
+    }
+  }
+
+  fail Problem.no_such_flat
+}
+
+fn parse_floor(word: Str, floors: Floor) -> Floor {
+  number = word.parse_digits(10) else fail Problem.no_such_floor
+  if number < 1 or number > floors { fail Problem.no_such_floor }
+  Floor(number)
+}
+
+// Returns the log that `parse` reads as this evening.
+pub fn write(evening: Evening) -> Text {
+  var text = ""
+  if evening.address is some(address) { text.add("house {address}\n") }
+  text.add("floors {evening.floors}\n")
+  for event in evening.events {
+    text.add("{house.clock_time(event.minute)} {event.who}: {action_text(event.action)}\n")
+  }
+
+  text
+}
+
+fn action_text(action: Action) -> Text {
+  match action {
+    :lights(flat, dish) => "lights {flat.name()} for {dish}"
+    :turns_off(flat) => "turns off {flat.name()}"
+    :opens(door) => "opens {door_text(door)}"
+    :shuts(door) => "shuts {door_text(door)}"
+    :smells(floor, dish) => "smells {dish} on {floor}"
+  }
+}
+
+fn door_text(door: Door) -> Text {
+  match door {
+    :flat(flat) => flat.name()
+    :stairs(floor) => "stairs {floor}"
+  }
+}

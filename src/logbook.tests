@@ -1,0 +1,91 @@
+const every_kind = """
+  house 12 Quince Street
+  floors 3
+  19:00 Mrs Okafor: lights 2A for fried onions
+  19:05 Mrs Okafor: opens 2A
+  19:06 Mr Bell: shuts stairs 3
+  19:06 Mr Bell: smells beans on toast on 3
+  19:30 Mrs Okafor: turns off 2A
+
+  """
+
+fn minutes(lines: Str) -> List<Int> { parse("floors 1\n{lines}").events.map(event => event.minute) }
+
+fn problem_with(line: Str) -> Problem? {
+  _ = parse("floors 3\n19:00 Ann: opens 1A\n{line}") catch bad {
+    expect bad.number == 3
+    return bad.problem
+  }
+
+  none
+}
+
+test "every kind of line is read" {
+  evening = parse(every_kind)
+  flat = Flat { floor: 2, side: :left }
+  expect evening.address == "12 Quince Street" and evening.floors == 3
+  expect evening.events == [
+    Event { minute: 1140, who: "Mrs Okafor", action: :lights(flat, "fried onions") },
+    Event { minute: 1145, who: "Mrs Okafor", action: :opens(:flat(flat)) },
+    Event { minute: 1146, who: "Mr Bell", action: :shuts(:stairs(3)) },
+    Event { minute: 1146, who: "Mr Bell", action: :smells(3, "beans on toast") },
+    Event { minute: 1170, who: "Mrs Okafor", action: :turns_off(flat) },
+  ]
+}
+
+test "a log is written as it was read" { expect write(parse(every_kind)) == every_kind }
+
+test "comments, blank lines and spacing don't matter" {
+  expect write(parse("\u{feff}# Tuesday\r\n\r\n floors\t2\r\n7:05  Ann  Lee :opens 2b "))
+    == "floors 2\n07:05 Ann Lee: opens 2B\n"
+}
+
+test "an evening may run past midnight, but not round the clock" {
+  expect minutes("23:59 Ann: opens 1A\n00:00 Ann: shuts 1A\n01:00 Ann: opens 1A")
+    == [1439, 1440, 1500]
+  expect minutes("23:50 Ann: opens 1A\n00:05 Ann: shuts 1A\n23:40 Ann: opens 1A") fails BadLine {
+    number: 4,
+    problem: :out_of_order,
+  }
+
+  expect minutes("06:00 Ann: opens 1A\n23:00 Ann: shuts 1A\n06:00 Ann: opens 1A") fails BadLine {
+    number: 4,
+    problem: :too_long,
+  }
+}
+
+test "a bad line is refused with its number and its problem" {
+  expect problem_with("19:00 Ann: opens 3B") is none
+  expect problem_with("18:59 Ann: opens 1A") == :out_of_order
+  expect problem_with("{each("24:00", "19:60", "19:5", "1900", "+9:00")} Ann: opens 1A")
+    == :bad_time
+  expect problem_with("19:01 Ann opens 1A") == :no_name
+  expect problem_with("19:01 : opens 1A") == :no_name
+  expect problem_with("19:01 Ann: sings") == :bad_action
+  expect problem_with("19:01 Ann: lights 1A for") == :bad_action
+  expect problem_with("19:01 Ann: smells on 2") == :bad_action
+  expect problem_with("19:01 Ann: smells soup on 4") == :no_such_floor
+  expect problem_with("19:01 Ann: opens 0A") == :no_such_floor
+  expect problem_with("19:01 Ann: opens 1C") == :no_such_flat
+  expect problem_with("19:01 Ann: shuts stairs 1") == :no_stair_door
+  expect problem_with("19:01 A\u{1b}nn: opens 1A") == :unprintable
+  expect problem_with("floors 4") == :late_heading
+  expect problem_with("house Rose Court") == :late_heading
+}
+
+test "a log has to say how many floors there are" {
+  expect parse("") fails BadLine { number: 1, problem: :no_floors }
+  expect parse("19:00 Ann: opens 1A") fails BadLine { number: 1, problem: :no_floors }
+  expect parse("floors {each("0", "100", "six", "")}") fails BadLine {
+    number: 1,
+    problem: :bad_floors,
+  }
+}
+
+test "a damaged log is refused, or else survives being written out" (position: u16, new_byte: u8?) {
+  var damaged = copy every_kind.bytes
+  index = Int(position) % damaged.size
+  if new_byte is some(byte) { damaged[index] = byte } else { damaged.truncate(index) }
+  evening = parse(damaged.utf8_lossy()) catch _ { return }
+  expect parse(write(evening)) == evening
+}

@@ -1,0 +1,24 @@
+// These tests run the real main on a simulated machine.
+import server/scenarios { CommandResult, run_command }
+
+const supper = "floors 2\n19:00 Ann: lights 1A for soup\n"
+
+fn with_tool(scene: fn()) {
+  scenarios.run(main, autostart: false, files: [("supper.log", supper)], scene)
+}
+
+test "a log comes from a file or from standard input" with scenarios {
+  with_tool(() => {
+    expect run_command("supper.log") == CommandResult { stdout: supper }
+    expect run_command("", input: supper) == CommandResult { stdout: supper }
+  })
+}
+
+test "each kind of trouble has its message and its exit code" with scenarios {
+  with_tool(() => {
+    expect run_command("", input: "floors 2\n19:00 Ann: opens 3A")
+      == CommandResult { exit_code: 1, stderr: "upstairs: line 2: the house has no such floor\n" }
+    expect run_command("x")
+      == CommandResult { exit_code: 2, stderr: "upstairs: \"x\": no such file or folder\n" }
+  })
+}
