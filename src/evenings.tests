@@ -50,3 +50,53 @@ fn was_on(evening: Evening, minute: Int, at_first: Bool, on: Action, off: Action
 
   is_on
 }
+
+// Lets a smell spread forward a minute at a time, where the program searches backward. The result
+// says, for each minute and each half flight, when the freshest smell there left its pan.
+// `released` gives the same for the smell that comes out of a kitchen onto that level in that
+// minute.
+fn spread(evening: Evening, until: Int, released: fn(Int, Int) -> Int?) -> Map<(Int, Int), Int> {
+  var freshest = Map<(Int, Int), Int>()
+  for minute in until - 30..=until {
+    for level in 0..2 * evening.floors {
+      var arrivals = [
+        freshest.get((minute - 1, level)) else 0,
+        released(minute, level) else 0,
+        0,
+        0,
+      ]
+      if level % 2 == 1 or was_open(evening, :stairs(level / 2 + 1), minute) {
+        arrivals[2] = freshest.get((minute - 1, level - 1)) else 0
+      }
+
+      if level % 2 == 0 or was_open(evening, :stairs(level / 2 + 2), minute) {
+        arrivals[3] = freshest.get((minute - 2, level + 1)) else 0
+      }
+
+      freshest[(minute, level)] = arrivals.max() else 0
+    }
+  }
+
+  freshest
+}
+
+// Returns when the freshest smell of this dish on a landing left a flat's pan, unless it has faded.
+pub fn freshest_from_flats(evening: Evening, floor: Floor, dish: Str, now: Int) -> Int? {
+  freshest = spread(evening, now, (minute, level) => {
+    if level % 2 == 1 { return none }
+    var cooked: Int? = none
+    for earlier in now - 30..minute {
+      for side in Side.all {
+        flat = Flat { floor: level / 2 + 1, side }
+        if was_open(evening, :flat(flat), minute) and was_cooking(evening, flat, dish, earlier) {
+          cooked = earlier
+        }
+      }
+    }
+
+    cooked
+  })
+
+  cooked = try freshest.get((now, 2 * (floor - 1)))
+  if now - cooked <= 30 { cooked } else { none }
+}

@@ -1,0 +1,130 @@
+// How smell moves through the house, and how a whiff is traced back to a pan.
+import ./house { Flat, Floor, Minute, Side, max_floors }
+import ./timeline { Dish, Timeline }
+
+// A smell can't be noticed once it has been out of its pan for longer than this many minutes.
+pub const lifetime = 30
+
+// A place on the stairs, counted in half flights. The even levels are the floors' landings, and the
+// odd ones are the turns of the stair. The top floor has a turn above it, on the way to the attic.
+pub type Level = Int where 0 <= it < 2 * max_floors
+
+pub fn landing_of(floor: Floor) -> Level { 2 * (floor - 1) }
+pub fn turn_above(floor: Floor) -> Level { 2 * floor - 1 }
+pub fn floor_of(level: Level) -> Floor { level / 2 + 1 }
+
+pub data Whiff { floor: Floor, minute: Minute, dish: Dish }
+
+// A kitchen that the log doesn't mention, at the turn of the stair above a floor. It has been
+// cooking for a while when its door opens, and the door then stays open.
+pub data ExtraKitchen { above: Floor, opens: Int }
+
+pub type Source = flat(Flat) | extra(ExtraKitchen)
+
+// The smell reaches `level` in this minute, and may linger there.
+pub data Stop { level: Level, minute: Int }
+
+// The smell leaves its pan in the minute `cooked`, and the first stop is outside that kitchen.
+pub data Trail { source: Source, cooked: Int, stops: List<Stop> }
+
+pub fn Source.level(self) -> Level {
+  match self {
+    :flat(flat) => landing_of(flat.floor)
+    :extra(kitchen) => turn_above(kitchen.above)
+  }
+}
+
+fn Source.is_open(self, timeline: Timeline, minute: Int) -> Bool {
+  match self {
+    :flat(flat) => timeline.is_open(:flat(flat), minute)
+    :extra(kitchen) => minute >= kitchen.opens
+  }
+}
+
+fn Source.is_cooking(self, timeline: Timeline, dish: Dish, minute: Int) -> Bool {
+  match self {
+    :flat(flat) => timeline.is_cooking(flat, dish, minute)
+    :extra(_) => true
+  }
+}
+
+// Warm air climbs half a flight in a minute, and takes two to sink as far.
+fn minutes_between(from: Level, to: Level) -> Int {
+  if to > from { 1 } else { 2 }
+}
+
+// Says whether smell can finish a move between two neighboring levels in this minute.
+fn can_pass(timeline: Timeline, from: Level, to: Level, minute: Int) -> Bool {
+  upper = max(from, to)
+  upper % 2 == 1 or timeline.is_open(:stairs(floor_of(upper)), minute)
+}
+
+fn Whiff.level(self) -> Level { landing_of(@floor) }
+
+// Whatever left its pan before this minute has faded by the time of the whiff.
+fn Whiff.horizon(self) -> Int { @minute - lifetime }
+
+// Returns the last minute from `low` to `high` that fits, or else some minute before `low`.
+fn last_minute(low: Int, high: Int, fits: fn(Int) -> Bool) -> Int {
+  var minute = high
+  while minute >= low and not fits(minute) { minute -= 1 }
+  minute
+}
+
+// A whiff, with the last minute at which its smell can have been on each level. A deadline that's
+// before the whiff's horizon means that the smell can't have come that way.
+pub type Search { whiff: Whiff, deadlines: List<Int> }
+
+// Works outward from the nose, in both directions. Smell can wait, so later is never worse.
+pub fn Search.new(timeline: Timeline, whiff: Whiff) -> Search {
+  var deadlines = List.filled(2 * max_floors, Int(whiff.minute))
+  for level in reverse 0..whiff.level() {
+    deadlines[level] = last_departure(timeline, whiff, level, level + 1, deadlines[level + 1])
+  }
+
+  for level in whiff.level() + 1..2 * max_floors {
+    deadlines[level] = last_departure(timeline, whiff, level, level - 1, deadlines[level - 1])
+  }
+
+  Search { whiff, deadlines }
+}
+
+fn last_departure(timeline: Timeline, whiff: Whiff, from: Level, to: Level, due: Int) -> Int {
+  arrival = last_minute(whiff.horizon(), due, minute => can_pass(timeline, from, to, minute))
+  arrival - minutes_between(from, to)
+}
+
+// Returns the trail by which the freshest smell from this source reaches the nose, if any does.
+pub fn Search.trail_from(self, timeline: Timeline, source: Source) -> Trail? {
+  horizon = @whiff.horizon()
+  start = source.level()
+  escaped = last_minute(horizon, @deadlines[start], minute => source.is_open(timeline, minute))
+  cooked =
+    last_minute(horizon, escaped - 1, minute => source.is_cooking(timeline, @whiff.dish, minute))
+  if cooked < horizon { return none }
+
+  var stops: List<Stop> = [Stop { level: start, minute: escaped }], level = start
+  while level != @whiff.level() {
+    next: Level = if level < @whiff.level() { level + 1 } else { level - 1 }
+    stops.push(Stop { level: next, minute: @deadlines[level] + minutes_between(level, next) })
+    level = next
+  }
+
+  Trail { source, cooked, stops }
+}
+
+// Traces a whiff to one of the house's flats. If several fit, the freshest smell wins, and then the
+// lowest flat.
+pub fn trace_to_flat(timeline: Timeline, whiff: Whiff) -> Trail? {
+  search = Search(timeline, whiff)
+  var best: Trail? = none
+  for floor in 1..timeline.floors + 1 {
+    for side in Side.all {
+      trail = search.trail_from(timeline, :flat(Flat { floor, side })) else continue
+      if best is some(other) and other.cooked >= trail.cooked { continue }
+      best = trail
+    }
+  }
+
+  best
+}

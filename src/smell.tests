@@ -1,0 +1,62 @@
+import ./evenings
+import ./logbook
+
+// Returns the flat that onions on this landing are traced to, at this minute past midnight.
+fn culprit(lines: Str, floor: Floor, minute: Minute) -> Text? {
+  timeline = Timeline(logbook.parse("floors 20\n{lines}"))
+  trail = try trace_to_flat(timeline, Whiff { floor, minute, dish: Dish("onions") })
+  :flat(flat) = trail.source else panic("only flats were searched")
+  flat.name()
+}
+
+const frying = "00:00 Ann: lights 3A for onions\n00:10 Ann: opens 3A\n"
+
+test "smell is on the landing as soon as the door opens" {
+  expect culprit(frying, 3, 9) is none
+  expect culprit(frying, 3, 10) == "3A"
+}
+
+test "smell climbs a floor in two minutes, and sinks one in four" {
+  expect culprit(frying, 4, 11) is none
+  expect culprit(frying, 4, 12) == "3A"
+  expect culprit(frying, 2, 13) is none
+  expect culprit(frying, 2, 14) == "3A"
+}
+
+test "nothing is smelled before its cooking starts" {
+  log = "00:00 Ann: opens 3A\n00:10 Ann: lights 3A for onions"
+  expect culprit(log, 3, each(9, 10)) is none
+  expect culprit(log, 3, 11) == "3A"
+}
+
+test "a shut stair door holds the smell until it's opened" {
+  log = "{frying}00:11 Bo: shuts stairs 4\n00:20 Bo: opens stairs 4"
+  expect culprit(log, 4, 19) is none
+  expect culprit(log, 4, 20) == "3A"
+}
+
+test "what got through a door stays there after it's shut" {
+  expect culprit("{frying}00:13 Bo: shuts stairs 4", 5, 25) == "3A"
+}
+
+test "smell fades half an hour after it leaves the pan" {
+  log = "{frying}00:11 Ann: turns off 3A"
+  expect culprit(log, 3, 40) == "3A"
+  expect culprit(log, 3, 41) is none
+  expect culprit(frying, 17, 600) == "3A"
+  expect culprit(frying, 18, 600) is none
+}
+
+test "the nearer of two kitchens gets the blame" {
+  expect culprit("{frying}00:10 Bo: lights 5B for onions\n00:10 Bo: opens 5B", 6, 30) == "5B"
+}
+
+test "tracing backward agrees with letting the smell spread forward" (seed: Int) {
+  evening = evenings.busy_evening(seed)
+  timeline = Timeline(evening)
+  for event in evening.events {
+    :smells(floor, dish) = event.action else continue
+    trail = trace_to_flat(timeline, Whiff { floor, minute: event.minute, dish: Dish(dish) })
+    expect trail?.cooked == evenings.freshest_from_flats(evening, floor, dish, event.minute)
+  }
+}
