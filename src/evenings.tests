@@ -100,3 +100,12 @@ pub fn freshest_from_flats(evening: Evening, floor: Floor, dish: Str, now: Int) 
   cooked = try freshest.get((now, 2 * (floor - 1)))
   if now - cooked <= 30 { cooked } else { none }
 }
+
+// Says whether a kitchen at the turn above this floor, whose door opens then, reaches a landing.
+pub fn extra_reaches(evening: Evening, above: Int, opens: Int, floor: Floor, now: Int) -> Bool {
+  freshest = spread(evening, now, (minute, level) => {
+    if level == 2 * above - 1 and minute >= opens { minute - 1 } else { none }
+  })
+
+  freshest.get((now, 2 * (floor - 1))) is some(cooked) and now - cooked <= 30
+}

@@ -113,6 +113,12 @@ pub fn Search.trail_from(self, timeline: Timeline, source: Source) -> Trail? {
   Trail { source, cooked, stops }
 }
 
+// Returns the last minute in which a door at this turn of the stair could open and cause the whiff.
+pub fn Search.latest_opening(self, above: Floor) -> Int? {
+  deadline = @deadlines[turn_above(above)]
+  if deadline > @whiff.horizon() { deadline } else { none }
+}
+
 // Traces a whiff to one of the house's flats. If several fit, the freshest smell wins, and then the
 // lowest flat.
 pub fn trace_to_flat(timeline: Timeline, whiff: Whiff) -> Trail? {

@@ -1,0 +1,96 @@
+import ./evenings
+import ./house { Floor }
+import ./logbook
+
+fn extras_in(lines: Str) -> List<(Int, Text)> {
+  evening = logbook.parse("floors 6\n{lines}")
+  explain(Timeline(evening), whiffs_of(evening)).extras
+    .map(kitchen => (Int(kitchen.above), house.clock_time(kitchen.opens)))
+}
+
+test "an evening that explains itself needs no extra kitchen" {
+  expect extras_in("").is_empty()
+  expect extras_in("19:00 A: lights 1A for soup\n19:01 A: opens 1A\n19:05 B: smells Soup on 3")
+    .is_empty()
+}
+
+test "three whiffs fix a kitchen between the fourth floor and the fifth" {
+  expect extras_in(
+    "19:42 A: smells plums on 5\n19:43 B: smells plums on 4\n19:44 C: smells plums on 6"
+  ) == [(4, "19:41")]
+}
+
+test "onions behind a shut door don't explain onions on the landing" {
+  expect extras_in("19:00 A: lights 2A for onions\n19:10 B: smells onions on 2") == [(1, "19:09")]
+}
+
+test "a shut stair door puts the kitchen above the landing, even in the attic" {
+  expect extras_in("18:00 A: shuts stairs 6\n19:00 B: smells toast on 6") == [(6, "18:58")]
+}
+
+test "one kitchen can cook several dishes" {
+  expect extras_in("19:00 A: smells toast on 3\n21:00 B: smells fish on 6") == [(2, "18:59")]
+}
+
+test "whiffs on both sides of a shut stair door need a kitchen each" {
+  expect extras_in("18:00 A: shuts stairs 4\n19:00 A: smells jam on 2\n19:00 B: smells jam on 6")
+    == [(1, "18:59"), (5, "18:59")]
+}
+
+test "the door may have opened on the day before" {
+  expect extras_in("00:00 A: smells jam on 1") == [(1, "23:58")]
+}
+
+// The rest is checked against evenings.tests, where smell spreads forward.
+fn stray_whiffs(evening: Evening) -> List<(Floor, Int)> {
+  evening.events.filter_map(event => {
+    :smells(floor, dish) = event.action else return none
+    if evenings.freshest_from_flats(evening, floor, dish, event.minute) is not none { return none }
+    (floor, Int(event.minute))
+  })
+}
+
+fn serves_all(evening: Evening, extras: [ExtraKitchen], strays: [(Floor, Int)]) -> Bool {
+  strays.all(((floor, now)) => {
+    extras.any(kitchen => evenings.extra_reaches(evening, kitchen.above, kitchen.opens, floor, now))
+  })
+}
+
+test "the extra kitchens explain every stray whiff, and no door could open later" (seed: Int) {
+  evening = evenings.busy_evening(seed)
+  strays = stray_whiffs(evening)
+  extras = explain(Timeline(evening), whiffs_of(evening)).extras
+  expect extras.is_empty() == strays.is_empty()
+  expect serves_all(evening, extras, strays)
+  for index in 0..extras.size {
+    var later = copy extras
+    later[index].opens += 1
+    expect not serves_all(evening, later, strays)
+  }
+
+  // A lone kitchen's door couldn't open later anywhere else either.
+  if extras is [only] {
+    for above in 1..=evening.floors {
+      expect not serves_all(evening, [ExtraKitchen { above, opens: only.opens + 1 }], strays)
+    }
+  }
+}
+
+test "no smaller set of extra kitchens would do" (seed: Int) {
+  evening = evenings.busy_evening(seed)
+
+  // For each stray whiff, a bit for each turn of the stair that can reach it.
+  reaches = stray_whiffs(evening).map(((floor, now)) => {
+    var turns = 0
+    for above in 1..=evening.floors {
+      if evenings.extra_reaches(evening, above, 0, floor, now) { turns += 1 << (above - 1) }
+    }
+
+    turns
+  })
+
+  count = explain(Timeline(evening), whiffs_of(evening)).extras.size
+  for turns in 0..(1 << evening.floors) {
+    if u32(turns).count_ones() < count { expect reaches.any(reach => (reach & turns) == 0) }
+  }
+}
