@@ -1,5 +1,6 @@
 // Explains a whole evening: a trail for every whiff, and the extra kitchens that this takes.
 import ./house { Evening }
+import ./rules
 import ./siting
 import ./smell { ExtraKitchen, Search, Trail, Whiff }
 import ./timeline { Dish, Timeline }
@@ -15,6 +16,20 @@ pub fn whiffs_of(evening: Evening) -> List<Whiff> {
 }
 
 pub fn explain(timeline: Timeline, whiffs: [Whiff]) -> Explanation {
+  // Every whiff is traced to a pan that was cooking, through doors that were open.
+  claim result.trails.size == whiffs.size
+  claim every i in 0..whiffs.size { rules.explains(timeline, result.trails[i], whiffs[i]) }
+
+  // No whiff is blamed on an extra kitchen that isn't listed, or if a flat could have caused it.
+  claim every i in 0..whiffs.size {
+    if result.trails[i].source is :extra(kitchen) {
+      result.extras.has(kitchen) and rules.fits_no_flat(timeline, whiffs[i])
+    }
+  }
+
+  // There's an extra kitchen exactly when no conceivable trail from a flat explains some whiff.
+  claim (result.extras.size > 0) == any whiff in whiffs { rules.fits_no_flat(timeline, whiff) }
+
   strays = whiffs.filter(whiff => smell.trace_to_flat(timeline, whiff) is none)
   extras = siting.extra_kitchens(timeline, strays)
   Explanation { extras, trails: whiffs.map(whiff => find_trail(timeline, extras, whiff)) }
@@ -22,6 +37,11 @@ pub fn explain(timeline: Timeline, whiffs: [Whiff]) -> Explanation {
 
 // A flat gets the blame whenever one fits.
 fn find_trail(timeline: Timeline, extras: [ExtraKitchen], whiff: Whiff) -> Trail {
+  claim rules.explains(timeline, result, whiff)
+  claim if result.source is :extra(kitchen) {
+    extras.has(kitchen) and rules.fits_no_flat(timeline, whiff)
+  }
+
   if smell.trace_to_flat(timeline, whiff) is some(trail) { return trail }
   search = Search(timeline, whiff)
   for kitchen in extras {

@@ -1,5 +1,6 @@
 // How smell moves through the house, and how a whiff is traced back to a pan.
 import ./house { Flat, Floor, Minute, Side, max_floors }
+import ./rules
 import ./timeline { Dish, Timeline }
 
 // A smell can't be noticed once it has been out of its pan for longer than this many minutes.
@@ -66,23 +67,73 @@ fn Whiff.horizon(self) -> Int { @minute - lifetime }
 
 // Returns the last minute from `low` to `high` that fits, or else some minute before `low`.
 fn last_minute(low: Int, high: Int, fits: fn(Int) -> Bool) -> Int {
+  claim result <= high
+  claim result < low or fits(result)
+  claim every later in result + 1..high + 1 { not fits(later) }
+
   var minute = high
-  while minute >= low and not fits(minute) { minute -= 1 }
+  while minute >= low and not fits(minute) {
+    invariant minute <= high and every later in minute + 1..high + 1 { not fits(later) }
+
+    minute -= 1
+  }
+
   minute
 }
 
 // A whiff, with the last minute at which its smell can have been on each level. A deadline that's
 // before the whiff's horizon means that the smell can't have come that way.
-pub type Search { whiff: Whiff, deadlines: List<Int> }
+pub type Search { pub readonly whiff: Whiff, deadlines: List<Int> }
+
+// Says that `departure` is the last that gets to the next level by `due`, unless it's too stale.
+spec fn is_last_departure(
+  timeline: Timeline,
+  whiff: Whiff,
+  from: Level,
+  to: Level,
+  due: Int,
+  departure: Int,
+) -> Bool {
+  arrival = departure + minutes_between(from, to)
+  arrival <= due
+    and (arrival < whiff.horizon() or can_pass(timeline, from, to, arrival))
+    and every later in arrival + 1..due + 1 { not can_pass(timeline, from, to, later) }
+}
+
+spec fn is_settled(timeline: Timeline, whiff: Whiff, deadlines: [Int], level: Level) -> Bool {
+  if level < whiff.level() {
+    is_last_departure(timeline, whiff, level, level + 1, deadlines[level + 1], deadlines[level])
+  } else if level > whiff.level() {
+    is_last_departure(timeline, whiff, level, level - 1, deadlines[level - 1], deadlines[level])
+  } else {
+    deadlines[level] == whiff.minute
+  }
+}
+
+pub spec fn Search.is_for(self, timeline: Timeline, whiff: Whiff) -> Bool {
+  @whiff == whiff
+    and @deadlines.size == 2 * max_floors
+    and every level in 0..2 * max_floors { is_settled(timeline, whiff, @deadlines, level) }
+}
 
 // Works outward from the nose, in both directions. Smell can wait, so later is never worse.
 pub fn Search.new(timeline: Timeline, whiff: Whiff) -> Search {
+  claim result.is_for(timeline, whiff)
+
   var deadlines = List.filled(2 * max_floors, Int(whiff.minute))
   for level in reverse 0..whiff.level() {
+    invariant deadlines.size == 2 * max_floors
+    invariant every done in level..whiff.level() + 1 {
+      is_settled(timeline, whiff, deadlines, done)
+    }
+
     deadlines[level] = last_departure(timeline, whiff, level, level + 1, deadlines[level + 1])
   }
 
   for level in whiff.level() + 1..2 * max_floors {
+    invariant deadlines.size == 2 * max_floors
+    invariant every done in 0..level { is_settled(timeline, whiff, deadlines, done) }
+
     deadlines[level] = last_departure(timeline, whiff, level, level - 1, deadlines[level - 1])
   }
 
@@ -90,21 +141,71 @@ pub fn Search.new(timeline: Timeline, whiff: Whiff) -> Search {
 }
 
 fn last_departure(timeline: Timeline, whiff: Whiff, from: Level, to: Level, due: Int) -> Int {
+  claim is_last_departure(timeline, whiff, from, to, due, result)
+
   arrival = last_minute(whiff.horizon(), due, minute => can_pass(timeline, from, to, minute))
   arrival - minutes_between(from, to)
 }
 
+// However a smell wanders on its way to the nose, it meets every deadline.
+proof fn meets_deadlines(search: Search, timeline: Timeline, stops: [Stop], index: Int) {
+  require search.is_for(timeline, search.whiff), rules.is_walk(timeline, stops)
+  require 0 <= index < stops.size
+  require stops[stops.size - 1].level == search.whiff.level()
+  require stops[stops.size - 1].minute <= search.whiff.minute
+  claim stops[index].minute <= search.deadlines[stops[index].level]
+  decreases stops.size - index
+
+  prove is_settled(timeline, search.whiff, search.deadlines, stops[index].level)
+
+  if index + 1 < stops.size {
+    meets_deadlines(search, timeline, stops, index + 1)
+    prove rules.is_move(timeline, stops[index], stops[index + 1])
+    prove is_settled(timeline, search.whiff, search.deadlines, stops[index + 1].level)
+  }
+}
+
 // Returns the trail by which the freshest smell from this source reaches the nose, if any does.
 pub fn Search.trail_from(self, timeline: Timeline, source: Source) -> Trail? {
+  proved require @is_for(timeline, @whiff)
+  proved require if source is :flat(flat) { flat.floor <= timeline.floors }
+  claim if result is some(trail) {
+    trail.source == source and rules.explains(timeline, trail, @whiff)
+  }
+
+  claim if result is none {
+    every trail: Trail {
+      if trail.source == source { not rules.explains(timeline, trail, @whiff) }
+    }
+  }
+
   horizon = @whiff.horizon()
   start = source.level()
   escaped = last_minute(horizon, @deadlines[start], minute => source.is_open(timeline, minute))
   cooked =
     last_minute(horizon, escaped - 1, minute => source.is_cooking(timeline, @whiff.dish, minute))
-  if cooked < horizon { return none }
+  if cooked < horizon {
+    prove every trail: Trail {
+      if trail.source == source and rules.explains(timeline, trail, @whiff) {
+        trail.stops[0].minute <= @deadlines[start]
+      }
+    } by {
+      if trail.source == source and rules.explains(timeline, trail, @whiff) {
+        meets_deadlines(self, timeline, trail.stops, 0)
+      }
+    }
+
+    return none
+  }
 
   var stops: List<Stop> = [Stop { level: start, minute: escaped }], level = start
   while level != @whiff.level() {
+    invariant stops.size > 0 and stops[0] == Stop { level: start, minute: escaped }
+    invariant stops[stops.size - 1].level == level
+    invariant horizon <= stops[stops.size - 1].minute <= @deadlines[level]
+    invariant rules.is_walk(timeline, stops)
+
+    prove is_settled(timeline, @whiff, @deadlines, level)
     next: Level = if level < @whiff.level() { level + 1 } else { level - 1 }
     stops.push(Stop { level: next, minute: @deadlines[level] + minutes_between(level, next) })
     level = next
@@ -122,9 +223,27 @@ pub fn Search.latest_opening(self, above: Floor) -> Int? {
 // Traces a whiff to one of the house's flats. If several fit, the freshest smell wins, and then the
 // lowest flat.
 pub fn trace_to_flat(timeline: Timeline, whiff: Whiff) -> Trail? {
+  claim if result is some(trail) {
+    trail.source is :flat(_) and rules.explains(timeline, trail, whiff)
+  }
+
+  claim if result is none { rules.fits_no_flat(timeline, whiff) }
+
   search = Search(timeline, whiff)
   var best: Trail? = none
   for floor in 1..timeline.floors + 1 {
+    invariant if best is some(trail) {
+      trail.source is :flat(_) and rules.explains(timeline, trail, whiff)
+    }
+
+    invariant if best is none {
+      every trail: Trail {
+        if trail.source is :flat(flat) and flat.floor < floor {
+          not rules.explains(timeline, trail, whiff)
+        }
+      }
+    }
+
     for side in Side.all {
       trail = search.trail_from(timeline, :flat(Flat { floor, side })) else continue
       if best is some(other) and other.cooked >= trail.cooked { continue }
