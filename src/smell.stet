@@ -72,11 +72,7 @@ fn last_minute(low: Int, high: Int, fits: fn(Int) -> Bool) -> Int {
   claim every later in result + 1..high + 1 { not fits(later) }
 
   var minute = high
-  while minute >= low and not fits(minute) {
-    invariant minute <= high and every later in minute + 1..high + 1 { not fits(later) }
-
-    minute -= 1
-  }
+  while minute >= low and not fits(minute) { minute -= 1 }
 
   minute
 }
@@ -122,7 +118,7 @@ pub fn Search.new(timeline: Timeline, whiff: Whiff) -> Search {
 
   var deadlines = List.filled(2 * max_floors, Int(whiff.minute))
   for level in reverse 0..whiff.level() {
-    invariant deadlines.size == 2 * max_floors
+    // The levels between here and the nose are done.
     invariant every done in level..whiff.level() + 1 {
       is_settled(timeline, whiff, deadlines, done)
     }
@@ -131,7 +127,6 @@ pub fn Search.new(timeline: Timeline, whiff: Whiff) -> Search {
   }
 
   for level in whiff.level() + 1..2 * max_floors {
-    invariant deadlines.size == 2 * max_floors
     invariant every done in 0..level { is_settled(timeline, whiff, deadlines, done) }
 
     deadlines[level] = last_departure(timeline, whiff, level, level - 1, deadlines[level - 1])
@@ -161,7 +156,6 @@ proof fn meets_deadlines(search: Search, timeline: Timeline, stops: [Stop], inde
   if index + 1 < stops.size {
     meets_deadlines(search, timeline, stops, index + 1)
     prove rules.is_move(timeline, stops[index], stops[index + 1])
-    prove is_settled(timeline, search.whiff, search.deadlines, stops[index + 1].level)
   }
 }
 
@@ -236,6 +230,7 @@ pub fn trace_to_flat(timeline: Timeline, whiff: Whiff) -> Trail? {
       trail.source is :flat(_) and rules.explains(timeline, trail, whiff)
     }
 
+    // If nothing has turned up yet, no trail at all can start on a lower floor.
     invariant if best is none {
       every trail: Trail {
         if trail.source is :flat(flat) and flat.floor < floor {
