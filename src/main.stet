@@ -1,18 +1,22 @@
-// The command: reads an evening's log, and prints it tidily.
+// The command: reads an evening's log, and prints or saves its poster.
 import cli
 import io
 import system
 import ./house { Evening }
 import ./logbook
+import ./poster
 
-// Reads an apartment house's log.
-data Options { file: cli.File? }
+// Draws an apartment house's evening of doors, pans and smells as an SVG poster.
+data Options {
+  file: cli.File?,  // the log, which is otherwise read from standard input
+  out: cli.File?,   // save to FILE in place of printing
+}
 
-Options is cli.Cli { file as "LOG" }
+Options is cli.Cli { file as "LOG", out as "-o --out FILE" }
 
 table Trouble | exit_code: u8 {
   bad_log     | 1
-  cant_read   | 2
+  cant_start  | 2
   cant_write  | 3
 }
 
@@ -20,7 +24,7 @@ data Failure { trouble: Trouble, message: Text }
 
 fn read_evening(file: cli.File?) -> Evening {
   bytes = io.reader_or_stdin(file?.path()).read_all() catch e {
-    fail Failure { trouble: :cant_read, message: "{e}" }
+    fail Failure { trouble: :cant_start, message: "{e}" }
   }
 
   text = bytes.utf8() else fail Failure { trouble: :bad_log, message: "the log isn't UTF-8" }
@@ -29,9 +33,22 @@ fn read_evening(file: cli.File?) -> Evening {
   }
 }
 
+fn refuse_to_overwrite_log(options: Options) {
+  file = options.file else return
+  out = options.out else return
+  is_same = io.is_same_file(file.path(), out.path()) catch e {
+    fail Failure { trouble: :cant_start, message: "{e}" }
+  }
+
+  if is_same {
+    fail Failure { trouble: :cant_start, message: "--out would overwrite the log" }
+  }
+}
+
 fn run(options: Options) {
-  output = logbook.write(read_evening(options.file))
-  io.with_stdout(add => add(output)) catch e {
+  refuse_to_overwrite_log(options)
+  output = poster.draw(read_evening(options.file))
+  io.save_or_print(options.out?.path(), add => add(output)) catch e {
     fail Failure { trouble: :cant_write, message: "{e}" }
   }
 }

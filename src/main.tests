@@ -1,7 +1,9 @@
 // These tests run the real main on a simulated machine.
-import server/scenarios { CommandResult, run_command }
+import server/scenarios { CommandResult, read_file, run_command }
 
 const supper = "floors 2\n19:00 Ann: lights 1A for soup\n"
+
+fn supper_poster() -> Text { poster.draw(logbook.parse(supper)) }
 
 fn with_tool(scene: fn()) {
   scenarios.run(main, autostart: false, files: [("supper.log", supper)], scene)
@@ -9,8 +11,18 @@ fn with_tool(scene: fn()) {
 
 test "a log comes from a file or from standard input" with scenarios {
   with_tool(() => {
-    expect run_command("supper.log") == CommandResult { stdout: supper }
-    expect run_command("", input: supper) == CommandResult { stdout: supper }
+    expect run_command("supper.log") == CommandResult { stdout: supper_poster() }
+    expect run_command("", input: supper) == CommandResult { stdout: supper_poster() }
+  })
+}
+
+test "--out saves the poster, but never over the log" with scenarios {
+  with_tool(() => {
+    expect run_command("supper.log -o supper.svg") == CommandResult {}
+    expect read_file("supper.svg") == supper_poster()
+    expect run_command("supper.log -o ./supper.log")
+      == CommandResult { exit_code: 2, stderr: "upstairs: --out would overwrite the log\n" }
+    expect read_file("supper.log") == supper
   })
 }
 
@@ -18,6 +30,7 @@ test "each kind of trouble has its message and its exit code" with scenarios {
   with_tool(() => {
     expect run_command("", input: "floors 2\n19:00 Ann: opens 3A")
       == CommandResult { exit_code: 1, stderr: "upstairs: line 2: the house has no such floor\n" }
+    expect run_command("supper.log -o nowhere/supper.svg").exit_code == 3
     expect run_command("x")
       == CommandResult { exit_code: 2, stderr: "upstairs: \"x\": no such file or folder\n" }
   })

@@ -19,9 +19,8 @@ expect_text() {
 }
 
 printf 'floors 2\n' > in
-printf 'floors 2\n' > expected
 expect_exit 0 "$PROGRAM" in
-diff expected out
+expect_text out 'Nobody smelled a thing.'
 
 expect_exit 2 "$PROGRAM" missing
 expect_text err 'no such file or folder'

@@ -1,0 +1,90 @@
+// Puts the poster together, from the top: the title, the caption and the log.
+import markup
+import ./enamel { poster_width }
+import ./explain { Explanation }
+import ./house { Evening }
+import ./ledger { Entry }
+import ./lettering { Paragraph, Style }
+import ./timeline { Timeline }
+import ./wording
+
+const title = "Someone Is Cooking Upstairs"
+const plaque_margin = 100
+const plaque_padding = 30
+const plaque_text_width = poster_width - 2 * plaque_margin - 2 * plaque_padding
+
+pub fn draw(evening: Evening) -> Text {
+  explanation = explain.explain(Timeline(evening), explain.whiffs_of(evening))
+  (heading, heading_end) = plaque(heading_of(evening), 56)
+  (caption, caption_end) = plaque(caption_of(evening, explanation), heading_end + 40)
+  (log, log_end) = ledger.draw(entries_of(evening, explanation), caption_end + 34)
+  height = log_end + 40
+  svg: Html = """
+    <svg xmlns="http://www.w3.org/2000/svg" width="{poster_width}" height="{height}" viewBox="0 0 {poster_width} {height}" font-family="{lettering.fonts}">
+    <title>{title}</title>
+    <rect width="{poster_width}" height="{height}" fill="{enamel.cream}"/>
+    <g class="heading">{heading}</g>
+    <g class="caption">{caption}</g>
+    {log}
+    <rect width="{poster_width}" height="{height}" fill="none" stroke="{enamel.ink}" stroke-width="28"/>
+    </svg>
+
+    """
+  svg.xml()
+}
+
+fn centered(text: Str, take style: Style) -> Paragraph {
+  Paragraph(text, Style { ..style, is_centered: true }, plaque_text_width)
+}
+
+fn heading_of(evening: Evening) -> List<Paragraph> {
+  var paragraphs: List<Paragraph> = [centered(title, Style { size: 70 })]
+  if evening.address is some(address) {
+    style = Style { size: 28, color: enamel.rose, is_italic: true }
+    paragraphs.push(centered("An evening at {address}", style))
+  }
+
+  paragraphs
+}
+
+fn caption_of(evening: Evening, explanation: Explanation) -> List<Paragraph> {
+  var remarks = explanation.extras.map(kitchen => wording.discovery(kitchen, evening.floors))
+  if remarks.is_empty() {
+    remarks.push(wording.all_clear(not explanation.trails.is_empty()))
+  }
+
+  var paragraphs = List<Paragraph>()
+  for (first, second) in remarks {
+    paragraphs.push(centered(first, Style { size: 28 }))
+    paragraphs.push(centered(second, Style { size: 34, color: enamel.rose, is_italic: true }))
+  }
+
+  paragraphs
+}
+
+fn entries_of(evening: Evening, explanation: Explanation) -> List<Entry> {
+  var entries = List<Entry>(), whiff = 0
+  for event in evening.events {
+    var note: Text? = none
+    if event.action is :smells(_, _) {
+      note = "from {wording.kitchen_name(explanation.trails[whiff].source)}"
+      whiff += 1
+    }
+
+    entries.push(Entry { event, note })
+  }
+
+  entries
+}
+
+// Draws an enamel sign across the poster. Returns the drawing, and where it ends.
+fn plaque(paragraphs: [Paragraph], top: Int) -> (Html, Int) {
+  width = poster_width - 2 * plaque_margin
+  height = lettering.height_of(paragraphs) + 2 * plaque_padding
+  svg: Html = """
+    <rect x="{plaque_margin}" y="{top}" width="{width}" height="{height}" rx="30" fill="{enamel.cream}" stroke="{enamel.ink}" stroke-width="6"/>
+    <rect x="{plaque_margin + 11}" y="{top + 11}" width="{width - 22}" height="{height - 22}" rx="20" fill="none" stroke="{enamel.pink}" stroke-width="6"/>
+    {lettering.draw(paragraphs, poster_width / 2, top + plaque_padding - 3)}
+    """
+  (svg, top + height)
+}

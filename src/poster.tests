@@ -1,0 +1,71 @@
+import ./evenings
+import ./logbook
+
+// Returns what's inside each group of this class. Such a group has none inside it.
+fn groups(svg: Str, class: Str) -> List<Text> {
+  svg.split_text("<g class=\"{class}\">").list()[1..].map(rest => copy rest.cut_text("</g>").0)
+}
+
+// Returns the lines of lettering in a piece of SVG, joined by spaces.
+fn words_in(svg: Str) -> Text {
+  svg.split_text("<text ")
+    .list()[1..]
+    .map(rest => copy (rest.cut('>').1 else "").cut('<').0)
+    .join(" ")
+}
+
+fn number_in(svg: Str, attribute: Str) -> Int {
+  rest = svg.cut_text(" {attribute}=\"").1 else panic("no {attribute}")
+  rest.cut('"').0.to_int() else panic("{attribute} isn't a number")
+}
+
+fn poster_of(lines: Str) -> Text { draw(logbook.parse("floors 6\n{lines}")) }
+
+const plums = "19:42 Ann: smells plums on 5\n19:43 Bo: smells plums on 4"
+const soup = "19:00 Ann: lights 1A for soup\n19:01 Ann: opens 1A\n19:05 Bo: smells soup on 2"
+
+test "the caption says where the extra kitchen is, and when its door opened" {
+  expect groups(poster_of(plums), "caption").map(group => words_in(group)) == [
+    "There is another kitchen, between the fourth floor and the fifth. Its door must have opened by 19:41.",
+  ]
+}
+
+test "the caption says when nothing needs explaining" {
+  expect poster_of(soup).contains("Every whiff leads back to a known pan.")
+  expect poster_of("").contains("Nobody smelled a thing.")
+}
+
+test "each event has its time and its sentence, and a whiff says where it came from" {
+  expect groups(poster_of(soup), "event").map(group => words_in(group)) == [
+    "19:00 Ann lights the stove in 1A for soup",
+    "19:01 Ann opens the door of 1A",
+    "19:05 Bo smells soup on landing 2 from 1A",
+  ]
+}
+
+test "a name can't become markup" {
+  expect poster_of("19:00 <b>&: opens 1A").contains("&lt;b&gt;&amp; opens")
+}
+
+test "every event is on the poster once, inside a tile that overlaps no other" (seed: Int) {
+  var evening = evenings.busy_evening(seed)
+  for index, edit event in evening.events { event.who = "Ann {"la ".repeat(index % 11)}{index}" }
+  svg = draw(evening)
+  tiles = groups(svg, "event")
+  expect tiles.size == evening.events.size
+  for index, tile in tiles {
+    event = evening.events[index]
+    expect words_in(tile).starts_with("{house.clock_time(event.minute)} {wording.sentence(event)}")
+
+    (x, top) = (number_in(tile, "x"), number_in(tile, "y"))
+    bottom = top + number_in(tile, "height")
+    expect bottom < number_in(svg, "height")
+    for line in tile.split_text("<text").list()[1..] {
+      expect top + number_in(line, "font-size") <= number_in(line, "y") < bottom
+    }
+
+    for later in tiles[index + 1..] {
+      expect number_in(later, "x") > x + number_in(tile, "width") or number_in(later, "y") > bottom
+    }
+  }
+}

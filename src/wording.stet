@@ -1,0 +1,66 @@
+// The poster's sentences.
+import ./house { Door, Event, Floor }
+import ./smell { ExtraKitchen, Source }
+
+pub fn sentence(event: Event) -> Text {
+  deed = match event.action {
+    :lights(flat, dish) => "lights the stove in {flat.name()} for {dish}"
+    :turns_off(flat) => "turns off the stove in {flat.name()}"
+    :opens(door) => "opens {door_name(door)}"
+    :shuts(door) => "shuts {door_name(door)}"
+    :smells(floor, dish) => "smells {dish} on landing {floor}"
+  }
+
+  "{event.who} {deed}"
+}
+
+fn door_name(door: Door) -> Text {
+  match door {
+    :flat(flat) => "the door of {flat.name()}"
+    :stairs(floor) => "the stair door to {floor}"
+  }
+}
+
+pub fn kitchen_name(source: Source) -> Text {
+  match source {
+    :flat(flat) => flat.name()
+    :extra(kitchen) => "{kitchen.above}½"
+  }
+}
+
+// Returns the caption's two lines about an extra kitchen: where it is, and when its door opened.
+pub fn discovery(kitchen: ExtraKitchen, floors: Floor) -> (Text, Text) {
+  upper = if kitchen.above == floors { "roof" } else { ordinal(kitchen.above + 1) }
+  (
+    "There is another kitchen, between the {ordinal(kitchen.above)} floor and the {upper}.",
+    "Its door must have opened by {house.clock_time(kitchen.opens)}.",
+  )
+}
+
+// Returns the caption's two lines for a house with no extra kitchen.
+pub fn all_clear(has_whiffs: Bool) -> (Text, Text) {
+  (
+    if has_whiffs { "Every whiff leads back to a known pan." } else { "Nobody smelled a thing." },
+    "Tonight the house has no more kitchens than it should.",
+  )
+}
+
+const ordinal_words: List<Text> = [
+  "first", "second", "third", "fourth", "fifth", "sixth", "seventh", "eighth", "ninth", "tenth",
+  "eleventh", "twelfth", "thirteenth",
+]
+
+fn ordinal(number: Int) -> Text {
+  if ordinal_words.get(number - 1) is some(word) { return word }
+  match number % 10 {
+    1 => "{number}st"
+    2 => "{number}nd"
+    3 => "{number}rd"
+    else => "{number}th"
+  }
+}
+
+expect [4, 12, 14, 21, 22, 93].map(ordinal) == ["fourth", "twelfth", "14th", "21st", "22nd", "93rd"]
+
+expect discovery(ExtraKitchen { above: 2, opens: 0 }, 2).0
+  == "There is another kitchen, between the second floor and the roof."
