@@ -10,3 +10,4 @@ pub const rose = "#c9566b"
 pub const cream = "#fdf6e4"
 pub const butter = "#fbdc6a"
 pub const cocoa = "#6a3d26"
+pub const night = "#22364f"

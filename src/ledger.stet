@@ -25,7 +25,7 @@ fn color_of(action: Action) -> Str {
 
 fn Entry.paragraphs(self) -> List<Paragraph> {
   var paragraphs: List<Paragraph> = [
-    Paragraph(wording.sentence(@event), Style { size: 18 }, text_width),
+    Paragraph(wording.sentence(@event), Style { size: 19 }, text_width),
   ]
   if @note is some(note) {
     style = Style { size: 16, color: enamel.cocoa, is_italic: true }
@@ -42,7 +42,7 @@ fn Entry.draw(self, x: Int, y: Int, height: Int) -> Html {
   """
     <g class="event"><rect x="{x + 2}" y="{y + 2}" width="{column_width - 4}" height="{height - 4}" rx="7" fill="{color_of(@event.action)}" stroke="{enamel.ink}" stroke-opacity=".3"/>
     <path d="M{x + 8} {y + 22}v-9q0-5 5-5h30" fill="none" stroke="#fff" stroke-opacity=".7" stroke-width="2.5" stroke-linecap="round"/>
-    <text x="{x + 18}" y="{y + padding + 18}" font-size="18" font-weight="bold" fill="{enamel.ink}">{time}</text>
+    <text x="{x + 18}" y="{y + padding + 19}" font-size="18" font-weight="bold" fill="{enamel.ink}">{time}</text>
     {lettering.draw(@paragraphs(), x + text_indent, y + padding)}</g>
 
     """

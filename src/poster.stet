@@ -1,10 +1,12 @@
-// Puts the poster together, from the top: the title, the caption and the log.
+// Puts the poster together, from the top: the title, the house, the caption and the log.
 import markup
 import ./enamel { poster_width }
 import ./explain { Explanation }
 import ./house { Evening }
 import ./ledger { Entry }
 import ./lettering { Paragraph, Style }
+import ./plan { Plan, tile }
+import ./tiles
 import ./timeline { Timeline }
 import ./wording
 
@@ -16,13 +18,19 @@ const plaque_text_width = poster_width - 2 * plaque_margin - 2 * plaque_padding
 pub fn draw(evening: Evening) -> Text {
   explanation = explain.explain(Timeline(evening), explain.whiffs_of(evening))
   (heading, heading_end) = plaque(heading_of(evening), 56)
-  (caption, caption_end) = plaque(caption_of(evening, explanation), heading_end + 40)
-  (log, log_end) = ledger.draw(entries_of(evening, explanation), caption_end + 34)
+  plan = Plan(evening.floors, heading_end, explanation.extras.map(kitchen => kitchen.above))
+  (caption, caption_end) = plaque(caption_of(evening, explanation), plan.street() + 100)
+  wall_end = (caption_end + 24).round_up(tile)
+  wall = tiles.draw(plan, wall_end)
+  (log, log_end) = ledger.draw(entries_of(evening, explanation), wall_end + 28)
   height = log_end + 40
   svg: Html = """
     <svg xmlns="http://www.w3.org/2000/svg" width="{poster_width}" height="{height}" viewBox="0 0 {poster_width} {height}" font-family="{lettering.fonts}">
     <title>{title}</title>
-    <rect width="{poster_width}" height="{height}" fill="{enamel.cream}"/>
+    <rect width="{poster_width}" height="{height}" fill="{enamel.night}"/>
+    {wall.colors}
+    {wall.finish}
+    <rect x="-8" y="{wall_end}" width="{poster_width + 16}" height="{height - wall_end}" fill="{enamel.cream}" stroke="{enamel.ink}" stroke-width="8"/>
     <g class="heading">{heading}</g>
     <g class="caption">{caption}</g>
     {log}
@@ -38,7 +46,7 @@ fn centered(text: Str, take style: Style) -> Paragraph {
 }
 
 fn heading_of(evening: Evening) -> List<Paragraph> {
-  var paragraphs: List<Paragraph> = [centered(title, Style { size: 70 })]
+  var paragraphs: List<Paragraph> = [centered(title, Style { size: 66 })]
   if evening.address is some(address) {
     style = Style { size: 28, color: enamel.rose, is_italic: true }
     paragraphs.push(centered("An evening at {address}", style))

@@ -51,21 +51,21 @@ test "every event is on the poster once, inside a tile that overlaps no other" (
   var evening = evenings.busy_evening(seed)
   for index, edit event in evening.events { event.who = "Ann {"la ".repeat(index % 11)}{index}" }
   svg = draw(evening)
-  tiles = groups(svg, "event")
-  expect tiles.size == evening.events.size
-  for index, tile in tiles {
+  cards = groups(svg, "event")
+  expect cards.size == evening.events.size
+  for index, card in cards {
     event = evening.events[index]
-    expect words_in(tile).starts_with("{house.clock_time(event.minute)} {wording.sentence(event)}")
+    expect words_in(card).starts_with("{house.clock_time(event.minute)} {wording.sentence(event)}")
 
-    (x, top) = (number_in(tile, "x"), number_in(tile, "y"))
-    bottom = top + number_in(tile, "height")
+    (x, top) = (number_in(card, "x"), number_in(card, "y"))
+    bottom = top + number_in(card, "height")
     expect bottom < number_in(svg, "height")
-    for line in tile.split_text("<text").list()[1..] {
+    for line in card.split_text("<text").list()[1..] {
       expect top + number_in(line, "font-size") <= number_in(line, "y") < bottom
     }
 
-    for later in tiles[index + 1..] {
-      expect number_in(later, "x") > x + number_in(tile, "width") or number_in(later, "y") > bottom
+    for later in cards[index + 1..] {
+      expect number_in(later, "x") > x + number_in(card, "width") or number_in(later, "y") > bottom
     }
   }
 }
