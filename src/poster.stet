@@ -1,11 +1,14 @@
 // Puts the poster together, from the top: the title, the house, the caption and the log.
 import markup
+import ./building
 import ./enamel { poster_width }
 import ./explain { Explanation }
 import ./house { Evening }
 import ./ledger { Entry }
 import ./lettering { Paragraph, Style }
 import ./plan { Plan, tile }
+import ./props
+import ./scene { Scene }
 import ./tiles
 import ./timeline { Timeline }
 import ./wording
@@ -27,8 +30,12 @@ pub fn draw(evening: Evening) -> Text {
   svg: Html = """
     <svg xmlns="http://www.w3.org/2000/svg" width="{poster_width}" height="{height}" viewBox="0 0 {poster_width} {height}" font-family="{lettering.fonts}">
     <title>{title}</title>
+    {props.definitions}
     <rect width="{poster_width}" height="{height}" fill="{enamel.night}"/>
     {wall.colors}
+    <g fill="none" stroke="{enamel.ink}" stroke-width="2.5" stroke-linecap="round" stroke-linejoin="round">
+    {building.draw(plan, Scene(evening))}
+    </g>
     {wall.finish}
     <rect x="-8" y="{wall_end}" width="{poster_width + 16}" height="{height - wall_end}" fill="{enamel.cream}" stroke="{enamel.ink}" stroke-width="8"/>
     <g class="heading">{heading}</g>

@@ -43,6 +43,16 @@ test "each event has its time and its sentence, and a whiff says where it came f
   ]
 }
 
+fn count_of(svg: Str, prop: props.Prop) -> Int { svg.count("href='#{prop.name}'") }
+
+test "the house shows who cooked, who sniffed and how the doors were left" {
+  svg = poster_of("{soup}\n19:06 Bo: shuts stairs 3\n19:07 Bo: opens 2B\n19:08 Bo: shuts 2B")
+  expect count_of(svg, :stove) == 12 and count_of(svg, :pan) == 1
+  expect count_of(svg, :neighbor) == 1
+  expect count_of(svg, :open_door) == 1 and count_of(svg, :shut_door) == 11
+  expect count_of(svg, :open_stair_door) == 4 and count_of(svg, :shut_stair_door) == 1
+}
+
 test "a name can't become markup" {
   expect poster_of("19:00 <b>&: opens 1A").contains("&lt;b&gt;&amp; opens")
 }

@@ -1,0 +1,40 @@
+// The stairs, which climb to the right from each landing and turn back at the B flats' wall.
+import markup
+import ./enamel
+import ./house { Floor }
+import ./plan { Plan, Point, polyline, stairs_right }
+
+pub const foot_x = 600
+const turn_x = 812
+const steps_per_flight = 8
+
+pub fn foot(plan: Plan, floor: Int) -> Point { plan.on_floor(floor, foot_x) }
+
+// The turn is halfway up, unless it has to be level with an extra kitchen's floor.
+pub fn turn(plan: Plan, floor: Floor) -> Point {
+  ceiling = plan.on_ceiling(floor, stairs_right)
+  halfway = ceiling.toward(plan.on_floor(floor, stairs_right), 0.5)
+  Point { x: F64(turn_x), y: if plan.gaps_above.has(floor) { ceiling.y } else { halfway.y } }
+}
+
+// Draws the two flights above a floor.
+pub fn draw(plan: Plan, floor: Floor) -> Html {
+  middle = turn(plan, floor)
+  """
+    {flight(foot(plan, floor), middle)}{flight(middle, foot(plan, floor + 1))}
+    <path d="M{middle.moved(-4, 0)}H{stairs_right}v14H{turn_x - 4}z" fill="{enamel.pink}"/>
+
+    """
+}
+
+fn flight(bottom: Point, top: Point) -> Html {
+  var outline: List<Point> = [bottom]
+  for step in 1..=steps_per_flight {
+    next = bottom.toward(top, F64(step) / F64(steps_per_flight))
+    outline.push(Point { x: outline[outline.size - 1].x, y: next.y })
+    outline.push(next)
+  }
+
+  outline.extend([top.moved(0, 14), bottom.moved(0, 14)])
+  "<path d='{polyline(outline)}z' fill='{enamel.pink}'/>"
+}
