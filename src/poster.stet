@@ -3,6 +3,7 @@ import markup
 import ./building
 import ./enamel { poster_width }
 import ./explain { Explanation }
+import ./extra_room
 import ./house { Evening }
 import ./ledger { Entry }
 import ./lettering { Paragraph, Style }
@@ -25,6 +26,8 @@ pub fn draw(evening: Evening) -> Text {
   (caption, caption_end) = plaque(caption_of(evening, explanation), plan.street() + 100)
   wall_end = (caption_end + 24).round_up(tile)
   wall = tiles.draw(plan, wall_end)
+  backdrops = plan.gaps_above.map(above => extra_room.backdrop(plan, above))
+  extra_rooms = explanation.extras.map(kitchen => extra_room.furnish(plan, kitchen))
   (log, log_end) = ledger.draw(entries_of(evening, explanation), wall_end + 28)
   height = log_end + 40
   svg: Html = """
@@ -33,8 +36,10 @@ pub fn draw(evening: Evening) -> Text {
     {props.definitions}
     <rect width="{poster_width}" height="{height}" fill="{enamel.night}"/>
     {wall.colors}
+    {Html.join(backdrops)}
     <g fill="none" stroke="{enamel.ink}" stroke-width="2.5" stroke-linecap="round" stroke-linejoin="round">
     {building.draw(plan, Scene(evening))}
+    {Html.join(extra_rooms)}
     </g>
     {wall.finish}
     <rect x="-8" y="{wall_end}" width="{poster_width + 16}" height="{height - wall_end}" fill="{enamel.cream}" stroke="{enamel.ink}" stroke-width="8"/>

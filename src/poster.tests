@@ -53,6 +53,23 @@ test "the house shows who cooked, who sniffed and how the doors were left" {
   expect count_of(svg, :open_stair_door) == 4 and count_of(svg, :shut_stair_door) == 1
 }
 
+test "the extra kitchen is drawn, with one chair pulled out" {
+  expect count_of(poster_of(plums), :pulled_chair) == 1 and poster_of(plums).contains(">4½</text>")
+  expect count_of(poster_of(soup), :pulled_chair) == 0
+}
+
+test "a poster has an extra room exactly when smell from the flats misses a whiff" (seed: Int) {
+  evening = evenings.busy_evening(seed)
+  has_stray = evening.events.any(event => {
+    event.action is :smells(floor, dish)
+      and evenings.freshest_from_flats(evening, floor, dish, event.minute) is none
+  })
+
+  svg = draw(evening)
+  expect (count_of(svg, :pulled_chair) > 0) == has_stray
+  expect count_of(svg, :pulled_chair) == svg.count("Its door must have opened")
+}
+
 test "a name can't become markup" {
   expect poster_of("19:00 <b>&: opens 1A").contains("&lt;b&gt;&amp; opens")
 }

@@ -10,6 +10,7 @@ pub type Prop =
   | kettle
   | table
   | chair
+  | pulled_chair
   | bowl
   | vase
   | cat

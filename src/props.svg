@@ -5,6 +5,7 @@
 <g id="kettle"><path d="M-22-86q9-20 18 0"/><path d="M-2-76l10-10" stroke-width="4"/><path d="M-27-69q0-20 14-20t14 20z" fill="#8fd0b8"/></g>
 <g id="table"><path d="M-28 0l3-46M28 0l-3-46" stroke-width="4"/><path d="M-36-52h72v14q-6 7-12 0q-6 7-12 0q-6 7-12 0q-6 7-12 0q-6 7-12 0q-6 7-12 0z" fill="#fffdf5"/></g>
 <g id="chair"><path d="M-13 0v-30l-4-38M13 0v-30M-13-13h26" stroke-width="4"/><rect x="-15" y="-35" width="31" height="7" rx="3" fill="#c9566b"/><rect x="-20" y="-70" width="8" height="23" rx="4" fill="#c9566b"/></g>
+<g id="pulled_chair"><path d="M-8-6v-62M26-5v-30" stroke-width="3.5"/><path d="M-23 0v-30l-3-44M13 0v-30M-23-13h36" stroke-width="4"/><path d="M-25-33l16-9h37l-13 9v6h-40z" fill="#c9566b"/><path d="M-29-78l22-6 1 19-22 7z" fill="#c9566b"/></g>
 <g id="bowl"><path d="M2-62l13-12"/><path d="M-13-64h26q-1 11-13 11t-13-11z" fill="#8fd0b8"/></g>
 <g id="vase"><path d="M0-66l-7-16M0-66l8-19"/><circle cx="-8" cy="-85" r="5" fill="#dd8494"/><circle cx="9" cy="-88" r="5" fill="#fffdf5"/><path d="M-4-70h8q8 17-4 17t-4-17z" fill="#8fd0b8"/></g>
 <g id="cat"><path d="M10-55q16 0 13-16" stroke-width="4"/><path d="M-12-53q-3-13 2-21l-3-7v-12l6 5h6l6-5v13q11 10 7 27z" fill="#24504b"/><path d="M-8-82h0M0-82h0" stroke="#fffdf5" stroke-width="3"/></g>
