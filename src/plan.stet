@@ -37,6 +37,8 @@ pub fn Point.toward(self, other: Point, fraction: F64) -> Point {
   Point { x: @x + (other.x - @x) * fraction, y: @y + (other.y - @y) * fraction }
 }
 
+pub fn Point.distance_to(self, other: Point) -> F64 { (other.x - @x).hypot(other.y - @y) }
+
 // Returns a path's data for a line through these points.
 pub fn polyline(points: [Point]) -> Text { "M" + points.map(point => "{point}").join(" ") }
 

@@ -4,6 +4,7 @@ import ./building
 import ./enamel { poster_width }
 import ./explain { Explanation }
 import ./extra_room
+import ./glaze
 import ./house { Evening }
 import ./ledger { Entry }
 import ./lettering { Paragraph, Style }
@@ -21,6 +22,7 @@ const plaque_text_width = poster_width - 2 * plaque_margin - 2 * plaque_padding
 
 pub fn draw(evening: Evening) -> Text {
   explanation = explain.explain(Timeline(evening), explain.whiffs_of(evening))
+  scene = Scene(evening, explanation.trails)
   (heading, heading_end) = plaque(heading_of(evening), 56)
   plan = Plan(evening.floors, heading_end, explanation.extras.map(kitchen => kitchen.above))
   (caption, caption_end) = plaque(caption_of(evening, explanation), plan.street() + 100)
@@ -36,10 +38,11 @@ pub fn draw(evening: Evening) -> Text {
     {props.definitions}
     <rect width="{poster_width}" height="{height}" fill="{enamel.night}"/>
     {wall.colors}
-    {Html.join(backdrops)}
+    {backdrops}
+    {glaze.draw(plan, scene)}
     <g fill="none" stroke="{enamel.ink}" stroke-width="2.5" stroke-linecap="round" stroke-linejoin="round">
-    {building.draw(plan, Scene(evening))}
-    {Html.join(extra_rooms)}
+    {building.draw(plan, scene)}
+    {extra_rooms}
     </g>
     {wall.finish}
     <rect x="-8" y="{wall_end}" width="{poster_width + 16}" height="{height - wall_end}" fill="{enamel.cream}" stroke="{enamel.ink}" stroke-width="8"/>

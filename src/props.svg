@@ -15,7 +15,7 @@
 <g id="plates"><circle cx="-26" cy="-134" r="13" fill="#fffdf5"/><circle cx="-26" cy="-134" r="6" fill="#8fd0b8" stroke="none"/><circle cx="2" cy="-154" r="16" fill="#fffdf5"/><circle cx="2" cy="-154" r="8" fill="#dd8494" stroke="none"/><circle cx="29" cy="-132" r="12" fill="#fffdf5"/><circle cx="29" cy="-132" r="5" fill="#3d5a7a" stroke="none"/></g>
 <g id="washing"><path d="M-56-172q56 22 112 0"/><path d="M-38-166l13 3-3 23 8 4q1 8-8 7l-13-6z" fill="#dd8494"/><path d="M-13-161h26v36h-26z" fill="#fffdf5"/><path d="M-13-133h26" stroke="#dd8494"/><path d="M24-163l13-3 3 23 8 2q3 8-6 9l-14-3z" fill="#8fd0b8"/></g>
 <g id="lamp"><path d="M0 0v22"/><circle cy="39" r="6" fill="#fffdf5"/><path d="M-18 38q2-17 18-17t18 17z" fill="#c9566b"/></g>
-<g id="open_door"><path d="M0 0v-84l-34-7v91z" fill="#c9566b"/><path d="M-7-49v-27l-20-4v31zM-7-10v-28h-20v28z" stroke="#f5bcc5" stroke-width="1.5"/><path d="M-30-44h0" stroke="#fffdf5" stroke-width="5"/></g>
+<g id="open_door"><path d="M-3 0v-84l-25-16v112z" fill="#c9566b"/><path d="M-9-48v-29l-13-8v36zM-9-7v-31l-13 1v36z" stroke="#f5bcc5" stroke-width="1.5"/><path d="M-33-43h0" stroke-width="7"/></g>
 <g id="shut_door"><path d="M-11-44h22" stroke-width="6"/><rect x="-6" y="-86" width="12" height="86" fill="#c9566b"/></g>
 <g id="open_stair_door"><rect x="-46" y="0" width="8" height="26" rx="2" fill="#c9566b"/><rect x="38" y="0" width="8" height="26" rx="2" fill="#c9566b"/></g>
 <g id="shut_stair_door"><rect x="-46" y="-2" width="92" height="20" rx="3" fill="#c9566b"/><text y="13" font-size="14" text-anchor="middle" fill="#fffdf5" stroke="none">door shut</text></g>

@@ -3,6 +3,7 @@ import markup
 import ./enamel
 import ./house { Floor }
 import ./plan { Plan, Point, polyline, stairs_right }
+import ./smell { Level, floor_of }
 
 pub const foot_x = 600
 const turn_x = 812
@@ -11,10 +12,14 @@ const steps_per_flight = 8
 pub fn foot(plan: Plan, floor: Int) -> Point { plan.on_floor(floor, foot_x) }
 
 // The turn is halfway up, unless it has to be level with an extra kitchen's floor.
-pub fn turn(plan: Plan, floor: Floor) -> Point {
+fn turn(plan: Plan, floor: Floor) -> Point {
   ceiling = plan.on_ceiling(floor, stairs_right)
   halfway = ceiling.toward(plan.on_floor(floor, stairs_right), 0.5)
   Point { x: F64(turn_x), y: if plan.gaps_above.has(floor) { ceiling.y } else { halfway.y } }
+}
+
+pub fn at_level(plan: Plan, level: Level) -> Point {
+  if level % 2 == 0 { foot(plan, floor_of(level)) } else { turn(plan, floor_of(level)) }
 }
 
 // Draws the two flights above a floor.
