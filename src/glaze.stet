@@ -13,11 +13,11 @@ import ./staircase
 
 data Pool { center: Point, radius: F64 }
 
-// The glaze goes on in coats, from the widest and thinnest.
-table Coat | spread: F64 | color: Str | opacity: F64 {
-  haze     | 2.1         | "#fef0b4"  | 0.85
-  body     | 1.4         | "#fde48a"  | 0.9
-  heart    | 0.75        | "#fad555"  | 0.9
+// The glaze goes on in coats, from the widest and palest.
+table Coat | spread: F64 | color: Str {
+  haze     | 2.1         | "#fef0b4"
+  body     | 1.4         | "#fde48a"
+  heart    | 0.75        | "#fad75c"
 }
 
 const pool_spacing = 22.0
@@ -71,7 +71,6 @@ fn pour(line: [Point], first_radius: F64, edit rng: random.Rng) -> List<Pool> {
   pools
 }
 
-// One path holds all of a coat's circles, so that it's no darker where they overlap.
 fn Coat.draw(self, pools: [Pool]) -> Html {
   var circles = ""
   for pool in pools {
@@ -80,7 +79,7 @@ fn Coat.draw(self, pools: [Pool]) -> Html {
     circles.add("a1 1 0 0 0 {2 * radius} 0a1 1 0 0 0 {-2 * radius} 0")
   }
 
-  "<path d='{circles}' fill='{@color}' fill-opacity='{@opacity}'/>"
+  "<path d='{circles}' fill='{@color}'/>"
 }
 
 fn over_pan(plan: Plan, flat: Flat) -> Point {

@@ -4,6 +4,7 @@ import ./building
 import ./enamel { poster_width }
 import ./explain { Explanation }
 import ./extra_room
+import ./footprints { Footprints }
 import ./glaze
 import ./house { Evening }
 import ./ledger { Entry }
@@ -25,12 +26,13 @@ pub fn draw(evening: Evening) -> Text {
   scene = Scene(evening, explanation.trails)
   (heading, heading_end) = plaque(heading_of(evening), 56)
   plan = Plan(evening.floors, heading_end, explanation.extras.map(kitchen => kitchen.above))
+  footprints = Footprints(plan, scene.legs)
   (caption, caption_end) = plaque(caption_of(evening, explanation), plan.street() + 100)
   wall_end = (caption_end + 24).round_up(tile)
   wall = tiles.draw(plan, wall_end)
   backdrops = plan.gaps_above.map(above => extra_room.backdrop(plan, above))
   extra_rooms = explanation.extras.map(kitchen => extra_room.furnish(plan, kitchen))
-  (log, log_end) = ledger.draw(entries_of(evening, explanation), wall_end + 28)
+  (log, log_end) = ledger.draw(entries_of(evening, explanation, footprints), wall_end + 28)
   height = log_end + 40
   svg: Html = """
     <svg xmlns="http://www.w3.org/2000/svg" width="{poster_width}" height="{height}" viewBox="0 0 {poster_width} {height}" font-family="{lettering.fonts}">
@@ -45,6 +47,7 @@ pub fn draw(evening: Evening) -> Text {
     {extra_rooms}
     </g>
     {wall.finish}
+    {footprints.draw()}
     <rect x="-8" y="{wall_end}" width="{poster_width + 16}" height="{height - wall_end}" fill="{enamel.cream}" stroke="{enamel.ink}" stroke-width="8"/>
     <g class="heading">{heading}</g>
     <g class="caption">{caption}</g>
@@ -85,12 +88,14 @@ fn caption_of(evening: Evening, explanation: Explanation) -> List<Paragraph> {
   paragraphs
 }
 
-fn entries_of(evening: Evening, explanation: Explanation) -> List<Entry> {
+fn entries_of(evening: Evening, explanation: Explanation, footprints: Footprints) -> List<Entry> {
   var entries = List<Entry>(), whiff = 0
   for event in evening.events {
     var note: Text? = none
     if event.action is :smells(_, _) {
-      note = "from {wording.kitchen_name(explanation.trails[whiff].source)}"
+      trail = explanation.trails[whiff]
+      note =
+        "from {wording.kitchen_name(trail.source)}, footprints {footprints.numbers_along(trail)}"
       whiff += 1
     }
 

@@ -39,7 +39,7 @@ test "each event has its time and its sentence, and a whiff says where it came f
   expect groups(poster_of(soup), "event").map(group => words_in(group)) == [
     "19:00 Ann lights the stove in 1A for soup",
     "19:01 Ann opens the door of 1A",
-    "19:05 Bo smells soup on landing 2 from 1A",
+    "19:05 Bo smells soup on landing 2 from 1A, footprints 1–11",
   ]
 }
 

@@ -25,6 +25,7 @@ pub type Prop =
   | open_stair_door
   | shut_stair_door
   | neighbor
+  | footprint
   | chimney
   | attic_window
   | moon

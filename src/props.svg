@@ -20,6 +20,7 @@
 <g id="open_stair_door"><rect x="-46" y="0" width="8" height="26" rx="2" fill="#c9566b"/><rect x="38" y="0" width="8" height="26" rx="2" fill="#c9566b"/></g>
 <g id="shut_stair_door"><rect x="-46" y="-2" width="92" height="20" rx="3" fill="#c9566b"/><text y="13" font-size="14" text-anchor="middle" fill="#fffdf5" stroke="none">door shut</text></g>
 <g id="neighbor"><path d="M-5 0v-16M5 0v-16" stroke-width="4"/><path d="M-14-15l5-30q9-7 18 0l5 30z"/><path d="M5-67l15-4-9 13a11 11 0 1 1-6-9z" fill="#f8d9c4"/><path d="M2-69q-17-2-12 17q8-5 12-17z" fill="#24504b"/><path d="M3-62q2 2 4 0" fill="none" stroke-width="1.5"/><path d="M25-76q4-6 9-3t9-3M26-67q5-4 9 0t9-1" fill="none" stroke="#b9791a" stroke-width="2"/></g>
+<g id="footprint"><g fill="#6a3d26" stroke="#fdf6e4" stroke-width="2.5" paint-order="stroke"><path d="M-18-4q7 2 10-2q4-5 11-4.5q10 1 10 9q-1 12-13 12q-8 0-18-3q-6-1-6-6.5t6-5z"/><circle cx="17" cy="-7" r="3.8"/><circle cx="18" cy="0" r="2.6"/><circle cx="16" cy="5.5" r="2.4"/><circle cx="12.5" cy="10" r="2.1"/><circle cx="8" cy="12.8" r="1.8"/></g></g>
 <g id="chimney"><path d="M-16-110v-20h13v20M5-110v-26h13v26" fill="#dd8494"/><path d="M-26 0v-100h52v100" fill="#fdf6e4"/><rect x="-31" y="-112" width="62" height="13" rx="3" fill="#f5bcc5"/></g>
 <g id="attic_window"><circle r="30" fill="#fdf6e4"/><circle r="21" fill="#3d5a7a"/><path d="M-21 0h42M0-21v42" stroke="#fdf6e4"/></g>
 <g id="moon"><path d="M8-42a42 42 0 1 0 32 58a36 36 0 0 1-32-58z" fill="#fdf6e4"/></g>
