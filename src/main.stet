@@ -1,16 +1,19 @@
-// The command: reads an evening's log, and prints or saves its poster.
+// The command: reads or invents an evening's log, and prints or saves its poster.
 import cli
 import io
 import system
 import ./house { Evening }
+import ./invent
 import ./logbook
 import ./poster
 
 // Draws an apartment house's evening of doors, pans and smells as an SVG poster.
 data Options {
   file: cli.File?,  // the log, which is otherwise read from standard input
+  seed: Int?,       // invent an evening from this number, in place of reading a log
+  print_log: Bool,  // write the evening's log in place of its poster
   out: cli.File?,   // save to FILE in place of printing
-}
+} where file is none or seed is none, "give a log or --seed, but not both"
 
 Options is cli.Cli { file as "LOG", out as "-o --out FILE" }
 
@@ -47,7 +50,13 @@ fn refuse_to_overwrite_log(options: Options) {
 
 fn run(options: Options) {
   refuse_to_overwrite_log(options)
-  output = poster.draw(read_evening(options.file))
+  evening = if options.seed is some(seed) {
+    invent.evening_from(seed)
+  } else {
+    read_evening(options.file)
+  }
+
+  output = if options.print_log { logbook.write(evening) } else { poster.draw(evening) }
   io.save_or_print(options.out?.path(), add => add(output)) catch e {
     fail Failure { trouble: :cant_write, message: "{e}" }
   }

@@ -16,6 +16,15 @@ test "a log comes from a file or from standard input" with scenarios {
   })
 }
 
+test "a seed's poster is the poster of the log that it invents" with scenarios {
+  with_tool(() => {
+    log = run_command("--seed 3 --print-log").stdout
+    expect log.starts_with("house ")
+    expect run_command("--seed 3") == CommandResult { stdout: poster.draw(logbook.parse(log)) }
+    expect run_command("supper.log --seed 3").exit_code == 2
+  })
+}
+
 test "--out saves the poster, but never over the log" with scenarios {
   with_tool(() => {
     expect run_command("supper.log -o supper.svg") == CommandResult {}
