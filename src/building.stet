@@ -141,7 +141,7 @@ fn roof(plan: Plan) -> Html {
   for row in 1..=4 {
     y = plan.eaves - row * 26 - 6
     for x in house_left - 20 + row * 20..house_right + 20 - row * 20 by 40 {
-      shingles.add("M{plan.at(x, y)}Q{plan.at(x + 20, y + 34)} {plan.at(x + 40, y)}")
+      shingles.add("M{plan.at(x, y)}Q{plan.at(x + 20, y).moved(0, 30)} {plan.at(x + 40, y)}")
     }
   }
 
