@@ -4,6 +4,7 @@ import ./house { Action, Door, Evening, Event, Flat, Floor, Minute, Side, minute
 
 pub table Problem | message: Str {
   unprintable     | "the line has a character that can't be printed"
+  no_address      | "expected an address after `house`"
   no_floors       | "expected a line such as `floors 6` before any events"
   bad_floors      | "expected a number of floors from 1 to 99"
   late_heading    | "`house` and `floors` each come once, before the events"
@@ -41,6 +42,7 @@ fn Draft.add_line(edit self, line: Str) {
   match words[0] {
     "house" => {
       if @address is not none or not @events.is_empty() { fail Problem.late_heading }
+      if words.size == 1 { fail Problem.no_address }
       @address = words[1..].join(" ")
     }
     "floors" => {

@@ -73,6 +73,10 @@ test "a bad line is refused with its number and its problem" {
   expect problem_with("house Rose Court") == :late_heading
 }
 
+test "a house line needs its address" {
+  expect parse("house\nfloors 2") fails BadLine { number: 1, problem: :no_address }
+}
+
 test "a log has to say how many floors there are" {
   expect parse("") fails BadLine { number: 1, problem: :no_floors }
   expect parse("19:00 Ann: opens 1A") fails BadLine { number: 1, problem: :no_floors }
