@@ -70,6 +70,14 @@ test "a poster has an extra room exactly when smell from the flats misses a whif
   expect count_of(svg, :pulled_chair) == svg.count("Its door must have opened")
 }
 
+const quince_street: [u8] = embed "../examples/quince-street.log"
+
+test "the example has its kitchen between the fourth floor and the fifth" {
+  svg = draw(logbook.parse(quince_street.utf8_lossy()))
+  expect svg.contains("between the fourth floor and the fifth.") and svg.contains("by 19:41.")
+  expect groups(svg, "event").size == 18 and count_of(svg, :pulled_chair) == 1
+}
+
 test "a name can't become markup" {
   expect poster_of("19:00 <b>&: opens 1A").contains("&lt;b&gt;&amp; opens")
 }

@@ -1,0 +1,40 @@
+#!/usr/bin/env python3
+# Reads the built program's posters with a real XML parser: invented ones, and a very large one.
+import os
+import subprocess
+import xml.etree.ElementTree as xml
+
+SVG = "{http://www.w3.org/2000/svg}"
+
+
+def run(*arguments, log=""):
+    command = [os.environ["PROGRAM"], *arguments]
+    return subprocess.run(command, input=log.encode(), stdout=subprocess.PIPE, check=True).stdout
+
+
+def check_poster(log):
+    """Checks that each event is on the poster once, in order, and returns the caption."""
+    poster = xml.fromstring(run(log=log))
+    events = [line for line in log.splitlines() if line[0].isdigit()]
+    tiles = poster.findall(f"{SVG}g[@class='event']")
+    assert len(tiles) == len(events), (len(tiles), len(events))
+    for event, tile in zip(events, tiles):
+        time_and_name = event.rsplit(":", 1)[0].replace(" ", "")
+        lettering = "".join("".join(tile.itertext()).split())
+        assert lettering.startswith(time_and_name), (event, lettering)
+
+    ids = {element.get("id") for element in poster.iter()}
+    assert all(use.get("href")[1:] in ids for use in poster.iter(f"{SVG}use"))
+    return "".join(poster.find(f"{SVG}g[@class='caption']").itertext())
+
+
+for seed in map(str, range(-2, 10)):
+    assert run("--seed", seed) == run("--seed", seed)
+    check_poster(run("--seed", seed, "--print-log").decode())
+
+check_poster("floors 1\n19:00 <Zoë> & \"王\" " + "w" * 500 + ": smells ]]> on 1\n")
+
+# The tallest house, with every stair door shut, needs a kitchen for each landing.
+lines = ["floors 99"] + [f"18:00 Ann: shuts stairs {floor}" for floor in range(2, 100)]
+lines += [f"19:00 Guest {number}: smells jam on {number % 99 + 1}" for number in range(20_000)]
+assert check_poster("\n".join(lines)).count("There is another kitchen") == 99
