@@ -12,3 +12,16 @@
 4. An extra kitchen appears if some whiff can't have come from a known one, and never otherwise.
 5. The caption's time is right: if the extra door opened then, every whiff is explained, and a minute later would be too late.
 6. The same log, or the same seed, always gives the same poster.
+
+## Other rules that a user would notice
+- Events within one minute count as simultaneous, except that a door or a stove ends the minute as its last line leaves it.
+- A time more than twelve hours before the previous one means that midnight has passed. A log covers less than 24 hours.
+- Opening an open door or turning off a cold stove is listed, and changes nothing. Lighting a lit stove adds a pan, and turning it off stops them all.
+- Dishes match whatever their case, but otherwise exactly: "onion" isn't "onions".
+- If several flats fit a whiff, the freshest smell wins, then the lowest floor, then flat A.
+- One extra kitchen can cook any number of dishes, and its door stays open. The highest possible one is under the roof.
+- The house is one picture of the whole evening. A stove that was ever lit has a pan on it. A door that a trail passes is drawn open, and any other as the log leaves it.
+- The glaze shows the traced trails, and not everywhere that a smell could have got to.
+- Trails that share a stretch of stairs share its footprints, and each whiff's tile lists its own in the order they're walked.
+- The poster grows downward to fit the log, and its lettering never shrinks.
+- `--out` won't overwrite the log that's named on the command line.
