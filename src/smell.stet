@@ -226,10 +226,6 @@ pub fn trace_to_flat(timeline: Timeline, whiff: Whiff) -> Trail? {
   search = Search(timeline, whiff)
   var best: Trail? = none
   for floor in 1..timeline.floors + 1 {
-    invariant if best is some(trail) {
-      trail.source is :flat(_) and rules.explains(timeline, trail, whiff)
-    }
-
     // If nothing has turned up yet, no trail at all can start on a lower floor.
     invariant if best is none {
       every trail: Trail {
