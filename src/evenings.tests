@@ -32,6 +32,36 @@ fn any_action(edit rng: random.Rng, floors: Floor) -> Action {
   }
 }
 
+// Nobody cooks, and stair doors stay shut for long spells, so it often takes several extra
+// kitchens. Between those spells, a whiff may be in reach of more than one.
+pub fn haunted_evening(seed: Int) -> Evening {
+  var rng = random.new(seed), events = List<Event>(), minute = first_minute
+  floors = Floor(rng.between(3, 7))
+  doors = List.filled_by(rng.between(1, 3), _ => Door.stairs(Floor(rng.between(2, floors))))
+  for _ in 0..rng.between(2, 5) {
+    for door in doors {
+      action: Action = if rng.chance(0.6) { :shuts(door) } else { :opens(door) }
+      events.push(Event { minute, who: "Ann", action })
+    }
+
+    minute += rng.between(20, 45)
+    for _ in 0..rng.between(1, 2) {
+      events.push(Event {
+        minute,
+        who: "Bo",
+        action: :smells(Floor(rng.between(1, floors)), "jam"),
+      })
+
+      minute += rng.below(3)
+    }
+  }
+
+  Evening { address: none, floors, events }
+}
+
+// A test that calls this runs on both kinds of evening.
+pub fn of_each_kind(seed: Int) -> Evening { each(busy_evening(seed), haunted_evening(seed)) }
+
 pub fn was_open(evening: Evening, door: Door, minute: Int) -> Bool {
   was_on(evening, minute, door is :stairs(_), :opens(door), :shuts(door))
 }

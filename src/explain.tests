@@ -37,6 +37,17 @@ test "whiffs on both sides of a shut stair door need a kitchen each" {
     == [(1, "18:59"), (5, "18:59")]
 }
 
+test "a kitchen isn't kept from its best place by a whiff that its neighbor explains" {
+  expect extras_in("""
+    18:00 A: shuts stairs 3
+    19:10 A: smells jam on 1
+    19:11 B: smells jam on 6
+    19:16 A: opens stairs 3
+    19:17 C: smells jam on 3
+    """)
+    == [(1, "19:08"), (5, "19:10")]
+}
+
 test "the door may have opened on the day before" {
   expect extras_in("00:00 A: smells jam on 1") == [(1, "23:58")]
 }
@@ -57,27 +68,24 @@ fn serves_all(evening: Evening, extras: [ExtraKitchen], strays: [(Floor, Int)]) 
 }
 
 test "the extra kitchens explain every stray whiff, and no door could open later" (seed: Int) {
-  evening = evenings.busy_evening(seed)
+  evening = evenings.of_each_kind(seed)
   strays = stray_whiffs(evening)
   extras = explain(Timeline(evening), whiffs_of(evening)).extras
   expect extras.is_empty() == strays.is_empty()
   expect serves_all(evening, extras, strays)
-  for index in 0..extras.size {
-    var later = copy extras
-    later[index].opens += 1
-    expect not serves_all(evening, later, strays)
-  }
 
-  // A lone kitchen's door couldn't open later anywhere else either.
-  if extras is [only] {
+  // That goes for where each kitchen is, and for every other place that it could be moved to.
+  for index, kitchen in extras {
+    others = extras[..index] + extras[index + 1..]
+    own = strays.filter(stray => not serves_all(evening, others, [stray]))
     for above in 1..=evening.floors {
-      expect not serves_all(evening, [ExtraKitchen { above, opens: only.opens + 1 }], strays)
+      expect not serves_all(evening, [ExtraKitchen { above, opens: kitchen.opens + 1 }], own)
     }
   }
 }
 
 test "no smaller set of extra kitchens would do" (seed: Int) {
-  evening = evenings.busy_evening(seed)
+  evening = evenings.of_each_kind(seed)
 
   // For each stray whiff, a bit for each turn of the stair that can reach it.
   reaches = stray_whiffs(evening).map(((floor, now)) => {

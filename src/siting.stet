@@ -28,21 +28,26 @@ fn Reach.is_served_by(self, kitchen: ExtraKitchen) -> Bool {
   @latest_opening(kitchen.above) is some(latest) and kitchen.opens <= latest
 }
 
-// Returns as few kitchens as will explain these whiffs, from the lowest up. Each door stays shut
-// for as long as it can.
+// Returns as few kitchens as will explain these whiffs, from the lowest up. Each is in the place
+// where its door can stay shut longest, given the others.
 pub fn extra_kitchens(timeline: Timeline, whiffs: [Whiff]) -> List<ExtraKitchen> {
   reaches = whiffs.map(whiff => Reach(timeline, whiff))
-  var kitchens = group(reaches).map(best_site)
+  var kitchens = group(reaches).map(members => best_site(members))
 
-  // A kitchen may also serve some of its neighbor's whiffs, which lets that door open later.
-  for index in 0..kitchens.size {
-    above = kitchens[index].above
-    others = kitchens.filter(other => other.above != above)
-    own = reaches.filter(reach => not others.any(other => reach.is_served_by(other)))
-    kitchens[index].opens = latest_openings(own, above).min() else panic("no kitchen is spare")
+  // A kitchen may also serve some of its neighbor's whiffs, which lets that door open later,
+  // perhaps in another place. From there it may take over other whiffs in turn.
+  loop {
+    var has_moved = false
+    for index in 0..kitchens.size {
+      best = best_site(left_to(reaches, kitchens, index))
+      if best.opens > kitchens[index].opens {
+        kitchens[index] = best
+        has_moved = true
+      }
+    }
+
+    if not has_moved { return kitchens }
   }
-
-  kitchens
 }
 
 // Splits the reaches into the fewest groups that each have a turn in common. The reach that ends
@@ -60,9 +65,18 @@ fn group(reaches: [Reach]) -> List<List<Reach>> {
   groups
 }
 
-// Of the turns that serve a whole group, picks the one whose door can open last. A tie goes to the
-// one that's nearest to the whiffs in all, and then to the lowest.
-fn best_site(reaches: List<Reach>) -> ExtraKitchen {
+// Returns the reaches that this kitchen serves, and no other does.
+fn left_to(reaches: [Reach], kitchens: [ExtraKitchen], index: Int) -> List<Reach> {
+  reaches.filter(reach => {
+    reach.is_served_by(kitchens[index]) and every other in 0..kitchens.size {
+      other == index or not reach.is_served_by(kitchens[other])
+    }
+  })
+}
+
+// Of the turns that serve all these reaches, picks the one whose door can open last. A tie goes to
+// the one that's nearest to the whiffs in all, and then to the lowest.
+fn best_site(reaches: [Reach]) -> ExtraKitchen {
   var sites = List<(ExtraKitchen, Int)>()
   for above in reaches[0].lowest..=reaches[0].highest() {
     openings = latest_openings(reaches, above)
@@ -72,7 +86,7 @@ fn best_site(reaches: List<Reach>) -> ExtraKitchen {
   }
 
   best = sites.min_by(((kitchen, total)) => (-kitchen.opens, -total))
-    else panic("a group has a turn in common")
+    else panic("one kitchen serves them all")
   best.0
 }
 
