@@ -28,10 +28,30 @@ pub type Action =
   | shuts(Door)
   | smells(Floor, dish: Text)
 
+pub fn Action.floor(self) -> Floor {
+  match self {
+    :lights(flat, _) | :turns_off(flat) | :opens(:flat(flat)) | :shuts(:flat(flat)) => flat.floor
+    :opens(:stairs(floor)) | :shuts(:stairs(floor)) | :smells(floor, _) => floor
+  }
+}
+
 pub data Event { minute: Minute, who: Text, action: Action }
 
-// The events are in the order in which they happened.
 pub data Evening { address: Text?, floors: Floor, events: List<Event> }
+  where is_valid_log(events, floors)
+
+// The events are in the order in which they happened, and on floors that the house has.
+pub fn is_valid_log(events: [Event], floors: Floor) -> Bool {
+  (every i in 1..events.size { events[i - 1].minute <= events[i].minute })
+    and events.all(event => event.action.floor() <= floors)
+}
+
+test "a log can't go back in time, or above the top floor" {
+  first = Event { minute: 5, who: "Ann", action: :opens(:stairs(2)) }
+  expect is_valid_log([first, first], 2)
+  expect not is_valid_log([first, Event { ..first, minute: 4 }], 2)
+  expect not is_valid_log([first], 1)
+}
 
 // Returns the time of day, such as "19:05". A minute below 0 is on the day before.
 pub fn clock_time(minute: Int) -> Text {

@@ -21,7 +21,13 @@ pub table Problem | message: Str {
 pub data BadLine { number: Int, problem: Problem }
 
 // What the lines so far have said.
-data Draft { address: Text? = none, floors: Floor? = none, events: List<Event> = [] }
+type Draft { address: Text? = none, floors: Floor? = none, events: List<Event> = [] }
+  // Whatever the text is, no event is accepted out of order or on a floor that the house lacks.
+  claim if @floors is some(floors) {
+    house.is_valid_log(@events, floors)
+  } else {
+    @events.is_empty()
+  }
 
 pub fn parse(text: Str) -> Evening {
   var draft = Draft {}
