@@ -6,40 +6,47 @@ import ./smell { ExtraKitchen, Search, Trail, Whiff }
 import ./timeline { Dish, Timeline }
 
 // There's a trail for each whiff, in the log's order.
-pub data Explanation { extras: List<ExtraKitchen>, trails: List<Trail> }
+pub data Explanation { whiffs: List<Whiff>, trails: List<Trail>, extras: List<ExtraKitchen> }
 
-pub fn whiffs_of(evening: Evening) -> List<Whiff> {
+fn whiffs_of(evening: Evening) -> List<Whiff> {
+  claim rules.are_whiffs_of(evening.events, result)
+
   evening.events.filter_map(event => {
     :smells(floor, dish) = event.action else return none
     Whiff { floor, minute: event.minute, dish: Dish(dish) }
   })
 }
 
-pub fn explain(timeline: Timeline, whiffs: [Whiff]) -> Explanation {
-  // Every whiff is traced to a pan that was cooking, through doors that were open.
-  claim result.trails.size == whiffs.size
-  claim every i in 0..whiffs.size { rules.explains(timeline, result.trails[i], whiffs[i]) }
+pub fn explain(evening: Evening) -> Explanation {
+  // Every whiff in the log is traced to a pan that was cooking, through doors that were open.
+  claim rules.are_whiffs_of(evening.events, result.whiffs)
+  claim result.trails.size == result.whiffs.size
+  claim every i, whiff in result.whiffs { rules.explains(evening, result.trails[i], whiff) }
 
   // No whiff is blamed on an extra kitchen that isn't listed, or if a flat could have caused it.
-  claim every i in 0..whiffs.size {
+  claim every i, whiff in result.whiffs {
     if result.trails[i].source is :extra(kitchen) {
-      result.extras.has(kitchen) and rules.fits_no_flat(timeline, whiffs[i])
+      result.extras.has(kitchen) and rules.fits_no_flat(evening, whiff)
     }
   }
 
   // There's an extra kitchen exactly when no conceivable trail from a flat explains some whiff.
-  claim (result.extras.size > 0) == any whiff in whiffs { rules.fits_no_flat(timeline, whiff) }
+  claim (result.extras.size > 0)
+    == any whiff in result.whiffs { rules.fits_no_flat(evening, whiff) }
 
+  timeline = Timeline(evening)
+  whiffs = whiffs_of(evening)
   strays = whiffs.filter(whiff => smell.trace_to_flat(timeline, whiff) is none)
   extras = siting.extra_kitchens(timeline, strays)
-  Explanation { extras, trails: whiffs.map(whiff => find_trail(timeline, extras, whiff)) }
+  trails = whiffs.map(whiff => find_trail(timeline, extras, whiff))
+  Explanation { whiffs, trails, extras }
 }
 
 // A flat gets the blame whenever one fits.
 fn find_trail(timeline: Timeline, extras: [ExtraKitchen], whiff: Whiff) -> Trail {
-  claim rules.explains(timeline, result, whiff)
+  claim rules.explains(timeline.evening, result, whiff)
   claim if result.source is :extra(kitchen) {
-    extras.has(kitchen) and rules.fits_no_flat(timeline, whiff)
+    extras.has(kitchen) and rules.fits_no_flat(timeline.evening, whiff)
   }
 
   if smell.trace_to_flat(timeline, whiff) is some(trail) { return trail }

@@ -4,8 +4,7 @@ import ./logbook
 
 fn extras_in(lines: Str) -> List<(Int, Text)> {
   evening = logbook.parse("floors 6\n{lines}")
-  explain(Timeline(evening), whiffs_of(evening)).extras
-    .map(kitchen => (Int(kitchen.above), house.clock_time(kitchen.opens)))
+  explain(evening).extras.map(kitchen => (Int(kitchen.above), house.clock_time(kitchen.opens)))
 }
 
 test "an evening that explains itself needs no extra kitchen" {
@@ -70,7 +69,7 @@ fn serves_all(evening: Evening, extras: [ExtraKitchen], strays: [(Floor, Int)]) 
 test "the extra kitchens explain every stray whiff, and no door could open later" (seed: Int) {
   evening = evenings.of_each_kind(seed)
   strays = stray_whiffs(evening)
-  extras = explain(Timeline(evening), whiffs_of(evening)).extras
+  extras = explain(evening).extras
   expect extras.is_empty() == strays.is_empty()
   expect serves_all(evening, extras, strays)
 
@@ -97,7 +96,7 @@ test "no smaller set of extra kitchens would do" (seed: Int) {
     turns
   })
 
-  count = explain(Timeline(evening), whiffs_of(evening)).extras.size
+  count = explain(evening).extras.size
   for turns in 0..(1 << evening.floors) {
     if u32(turns).count_ones() < count { expect reaches.any(reach => (reach & turns) == 0) }
   }

@@ -2,10 +2,9 @@ import ./evenings
 import ./explain
 import ./house { Evening }
 import ./logbook
-import ./timeline { Timeline }
 
 fn walk(evening: Evening) -> (Footprints, List<Trail>) {
-  explanation = explain.explain(Timeline(evening), explain.whiffs_of(evening))
+  explanation = explain.explain(evening)
   plan = Plan(evening.floors, 0, explanation.extras.map(kitchen => kitchen.above))
   (Footprints(plan, route.all_legs(explanation.trails)), explanation.trails)
 }

@@ -2,11 +2,8 @@ import ./evenings
 import ./explain
 import ./house { Door, Evening }
 import ./logbook
-import ./timeline { Timeline }
 
-fn scene_of(evening: Evening) -> Scene {
-  Scene(evening, explain.explain(Timeline(evening), explain.whiffs_of(evening)).trails)
-}
+fn scene_of(evening: Evening) -> Scene { Scene(evening, explain.explain(evening).trails) }
 
 fn glazed_rooms(lines: Str) -> List<Room> {
   pools_by_room(Plan(4, 0, []), scene_of(logbook.parse("floors 4\n{lines}"))).keys()
@@ -41,10 +38,11 @@ fn door_between(rooms: [Room]) -> Door? {
 test "where the glaze crosses a door, it's drawn open, and was open before a whiff" (seed: Int) {
   evening = evenings.busy_evening(seed)
   scene = scene_of(evening)
+  whiffs = explain.explain(evening).whiffs
   for leg in scene.legs {
     door = door_between(leg.rooms().keys()) else continue
     expect scene.shows_open(door)
-    expect explain.whiffs_of(evening).any(whiff => {
+    expect whiffs.any(whiff => {
       List
         .filled_by(30, ago => whiff.minute - ago)
         .any(then => evenings.was_open(evening, door, then))

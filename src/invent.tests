@@ -3,13 +3,13 @@ import ./logbook
 
 fn extras_for(seed: Int) -> List<ExtraKitchen> {
   evening = evening_from(seed)
-  explain.explain(Timeline(evening), explain.whiffs_of(evening)).extras
+  explain.explain(evening).extras
 }
 
 test "an invented evening is a valid log, with one extra kitchen at most" (seed: Int) {
   evening = evening_from(seed)
   expect logbook.parse(logbook.write(evening)) == evening
-  expect not explain.whiffs_of(evening).is_empty()
+  expect not explain.explain(evening).whiffs.is_empty()
   expect extras_for(seed).size <= 1
 }
 

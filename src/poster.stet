@@ -13,7 +13,6 @@ import ./plan { Plan, tile }
 import ./props
 import ./scene { Scene }
 import ./tiles
-import ./timeline { Timeline }
 import ./wording
 
 const title = "Someone Is Cooking Upstairs"
@@ -22,7 +21,7 @@ const plaque_padding = 30
 const plaque_text_width = poster_width - 2 * plaque_margin - 2 * plaque_padding
 
 pub fn draw(evening: Evening) -> Text {
-  explanation = explain.explain(Timeline(evening), explain.whiffs_of(evening))
+  explanation = explain.explain(evening)
   scene = Scene(evening, explanation.trails)
   (heading, heading_end) = plaque(heading_of(evening), 56)
   plan = Plan(evening.floors, heading_end, explanation.extras.map(kitchen => kitchen.above))

@@ -56,8 +56,15 @@ fn minutes_between(from: Level, to: Level) -> Int {
 
 // Says whether smell can finish a move between two neighboring levels in this minute.
 fn can_pass(timeline: Timeline, from: Level, to: Level, minute: Int) -> Bool {
+  claim result == is_passable(timeline, from, to, minute)
+
   upper = max(from, to)
   upper % 2 == 1 or timeline.is_open(:stairs(floor_of(upper)), minute)
+}
+
+spec fn is_passable(timeline: Timeline, from: Level, to: Level, minute: Int) -> Bool {
+  upper = max(from, to)
+  upper % 2 == 1 or rules.was_open(timeline.evening.events, :stairs(upper / 2 + 1), minute)
 }
 
 fn Whiff.level(self) -> Level { landing_of(@floor) }
@@ -92,8 +99,8 @@ spec fn is_last_departure(
 ) -> Bool {
   arrival = departure + minutes_between(from, to)
   arrival <= due
-    and (arrival < whiff.horizon() or can_pass(timeline, from, to, arrival))
-    and every later in arrival + 1..due + 1 { not can_pass(timeline, from, to, later) }
+    and (arrival < whiff.horizon() or is_passable(timeline, from, to, arrival))
+    and every later in arrival + 1..due + 1 { not is_passable(timeline, from, to, later) }
 }
 
 spec fn is_settled(timeline: Timeline, whiff: Whiff, deadlines: [Int], level: Level) -> Bool {
@@ -144,7 +151,7 @@ fn last_departure(timeline: Timeline, whiff: Whiff, from: Level, to: Level, due:
 
 // However a smell wanders on its way to the nose, it meets every deadline.
 proof fn meets_deadlines(search: Search, timeline: Timeline, stops: [Stop], index: Int) {
-  require search.is_for(timeline, search.whiff), rules.is_walk(timeline, stops)
+  require search.is_for(timeline, search.whiff), rules.is_walk(timeline.evening, stops)
   require 0 <= index < stops.size
   require stops[stops.size - 1].level == search.whiff.level()
   require stops[stops.size - 1].minute <= search.whiff.minute
@@ -155,7 +162,7 @@ proof fn meets_deadlines(search: Search, timeline: Timeline, stops: [Stop], inde
 
   if index + 1 < stops.size {
     meets_deadlines(search, timeline, stops, index + 1)
-    prove rules.is_move(timeline, stops[index], stops[index + 1])
+    prove rules.is_move(timeline.evening, stops[index], stops[index + 1])
   }
 }
 
@@ -164,12 +171,12 @@ pub fn Search.trail_from(self, timeline: Timeline, source: Source) -> Trail? {
   proved require @is_for(timeline, @whiff)
   proved require if source is :flat(flat) { flat.floor <= timeline.floors }
   claim if result is some(trail) {
-    trail.source == source and rules.explains(timeline, trail, @whiff)
+    trail.source == source and rules.explains(timeline.evening, trail, @whiff)
   }
 
   claim if result is none {
     every trail: Trail {
-      if trail.source == source { not rules.explains(timeline, trail, @whiff) }
+      if trail.source == source { not rules.explains(timeline.evening, trail, @whiff) }
     }
   }
 
@@ -179,12 +186,24 @@ pub fn Search.trail_from(self, timeline: Timeline, source: Source) -> Trail? {
   cooked =
     last_minute(horizon, escaped - 1, minute => source.is_cooking(timeline, @whiff.dish, minute))
   if cooked < horizon {
+    prove if source is :flat(flat) {
+      every later in escaped + 1..@deadlines[start] + 1 {
+        not rules.was_open(timeline.evening.events, :flat(flat), later)
+      }
+    }
+
+    prove if source is :flat(flat) {
+      every later in cooked + 1..escaped {
+        not rules.was_cooking(timeline.evening.events, flat, @whiff.dish, later)
+      }
+    }
+
     prove every trail: Trail {
-      if trail.source == source and rules.explains(timeline, trail, @whiff) {
+      if trail.source == source and rules.explains(timeline.evening, trail, @whiff) {
         trail.stops[0].minute <= @deadlines[start]
       }
     } by {
-      if trail.source == source and rules.explains(timeline, trail, @whiff) {
+      if trail.source == source and rules.explains(timeline.evening, trail, @whiff) {
         meets_deadlines(self, timeline, trail.stops, 0)
       }
     }
@@ -197,7 +216,7 @@ pub fn Search.trail_from(self, timeline: Timeline, source: Source) -> Trail? {
     invariant stops.size > 0 and stops[0] == Stop { level: start, minute: escaped }
     invariant stops[stops.size - 1].level == level
     invariant horizon <= stops[stops.size - 1].minute <= @deadlines[level]
-    invariant rules.is_walk(timeline, stops)
+    invariant rules.is_walk(timeline.evening, stops)
 
     prove is_settled(timeline, @whiff, @deadlines, level)
     next: Level = if level < @whiff.level() { level + 1 } else { level - 1 }
@@ -218,10 +237,10 @@ pub fn Search.latest_opening(self, above: Floor) -> Int? {
 // lowest flat.
 pub fn trace_to_flat(timeline: Timeline, whiff: Whiff) -> Trail? {
   claim if result is some(trail) {
-    trail.source is :flat(_) and rules.explains(timeline, trail, whiff)
+    trail.source is :flat(_) and rules.explains(timeline.evening, trail, whiff)
   }
 
-  claim if result is none { rules.fits_no_flat(timeline, whiff) }
+  claim if result is none { rules.fits_no_flat(timeline.evening, whiff) }
 
   search = Search(timeline, whiff)
   var best: Trail? = none
@@ -230,7 +249,7 @@ pub fn trace_to_flat(timeline: Timeline, whiff: Whiff) -> Trail? {
     invariant if best is none {
       every trail: Trail {
         if trail.source is :flat(flat) and flat.floor < floor {
-          not rules.explains(timeline, trail, whiff)
+          not rules.explains(timeline.evening, trail, whiff)
         }
       }
     }
