@@ -10,6 +10,7 @@ pub data Explanation { whiffs: List<Whiff>, trails: List<Trail>, extras: List<Ex
 
 fn whiffs_of(evening: Evening) -> List<Whiff> {
   claim rules.are_whiffs_of(evening.events, result)
+  claim every whiff in result { whiff.floor <= evening.floors }
 
   evening.events.filter_map(event => {
     :smells(floor, dish) = event.action else return none
@@ -34,16 +35,35 @@ pub fn explain(evening: Evening) -> Explanation {
   claim (result.extras.size > 0)
     == any whiff in result.whiffs { rules.fits_no_flat(evening, whiff) }
 
+  // Each is above a floor that the house has.
+  claim every kitchen in result.extras { kitchen.above <= evening.floors }
+
   timeline = Timeline(evening)
   whiffs = whiffs_of(evening)
   strays = whiffs.filter(whiff => smell.trace_to_flat(timeline, whiff) is none)
   extras = siting.extra_kitchens(timeline, strays)
+  prove every whiff in whiffs {
+    if rules.fits_no_flat(evening, whiff) { strays.has(whiff) }
+  }
+
+  prove every whiff in strays { rules.fits_no_flat(evening, whiff) }
+  prove if strays.size > 0 {
+    whiffs.has(strays[0]) and rules.fits_no_flat(evening, strays[0])
+  }
+
   trails = whiffs.map(whiff => find_trail(timeline, extras, whiff))
   Explanation { whiffs, trails, extras }
 }
 
 // A flat gets the blame whenever one fits.
 fn find_trail(timeline: Timeline, extras: [ExtraKitchen], whiff: Whiff) -> Trail {
+  proved require whiff.floor <= timeline.floors
+  proved require every kitchen in extras { kitchen.above <= timeline.floors }
+  proved require if rules.fits_no_flat(timeline.evening, whiff) {
+    any kitchen in extras { rules.can_cause(timeline.evening, kitchen, whiff) }
+  }
+
+  claim never panics
   claim rules.explains(timeline.evening, result, whiff)
   claim if result.source is :extra(kitchen) {
     extras.has(kitchen) and rules.fits_no_flat(timeline.evening, whiff)
@@ -55,5 +75,5 @@ fn find_trail(timeline: Timeline, extras: [ExtraKitchen], whiff: Whiff) -> Trail
     if search.trail_from(timeline, :extra(kitchen)) is some(trail) { return trail }
   }
 
-  panic("the extra kitchens were sited to reach every stray whiff")
+  never
 }

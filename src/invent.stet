@@ -86,10 +86,10 @@ fn Author.cook(edit self, flat: Flat, dish: Str, start: Int) -> Int {
 // On the kitchen's landing and the next two up, someone may notice the smell as it first gets
 // there.
 fn Author.notice(edit self, timeline: Timeline, source: smell.Source, dish: Str, since: Int) {
-  require if source is :flat(flat) { flat.floor <= timeline.floors }
+  require source.floor() <= timeline.floors
 
-  nearest = smell.floor_of(source.level())
-  for floor in nearest..=min(nearest + 2, @evening.floors) {
+  nearest = source.floor()
+  for floor in nearest..=min(nearest + 2, timeline.floors) {
     is_beside_kitchen = (smell.landing_of(floor) - source.level()).abs() == 1
     if not (is_beside_kitchen or floor == nearest + 1 or @rng.chance(0.55)) { continue }
     for minute in since..since + smell.lifetime {

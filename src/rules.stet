@@ -2,7 +2,7 @@
 // are stated in these terms, which follow README.md. They read the events themselves, and
 // deliberately share no helper or constant with the search in smell.stet.
 import ./house { Door, Evening, Event, Flat }
-import ./smell { Stop, Trail, Whiff }
+import ./smell { ExtraKitchen, Stop, Trail, Whiff }
 import ./timeline { Dish }
 
 // A door is open in any minute in which it's opened, however briefly, and in any that it ends open.
@@ -47,10 +47,11 @@ pub spec fn lights(event: Event, flat: Flat, dish: Dish) -> Bool {
 }
 
 // Smell moves half a flight at a time, in at least a minute upward or two downward. A stair door
-// lies just below its landing, and has to be open as the move ends.
+// lies just below its landing, and has to be open as the move ends. The stairs end under the roof.
 pub spec fn is_move(evening: Evening, from: Stop, to: Stop) -> Bool {
   if to.level == from.level + 1 {
-    to.minute >= from.minute + 1
+    to.level < 2 * evening.floors
+      and to.minute >= from.minute + 1
       and if to.level % 2 == 0 {
         was_open(evening.events, :stairs(to.level / 2 + 1), to.minute)
       }
@@ -74,7 +75,9 @@ pub spec fn leaves_kitchen(evening: Evening, whiff: Whiff, trail: Trail, first: 
       and first.level == 2 * flat.floor - 2
       and was_cooking(evening.events, flat, whiff.dish, trail.cooked)
       and was_open(evening.events, :flat(flat), first.minute)
-    :extra(kitchen) => first.level == 2 * kitchen.above - 1 and kitchen.opens <= first.minute
+    :extra(kitchen) => kitchen.above <= evening.floors
+      and first.level == 2 * kitchen.above - 1
+      and kitchen.opens <= first.minute
   }
 }
 
@@ -96,6 +99,12 @@ pub spec fn explains(evening: Evening, trail: Trail, whiff: Whiff) -> Bool {
 pub spec fn fits_no_flat(evening: Evening, whiff: Whiff) -> Bool {
   every trail: Trail {
     if trail.source is :flat(_) { not explains(evening, trail, whiff) }
+  }
+}
+
+pub spec fn can_cause(evening: Evening, kitchen: ExtraKitchen, whiff: Whiff) -> Bool {
+  any trail: Trail {
+    trail.source == :extra(kitchen) and explains(evening, trail, whiff)
   }
 }
 

@@ -1,23 +1,53 @@
 // Works out where extra kitchens would have to be, for the whiffs that fit no flat.
-import ./house { Floor }
+import ./house { Evening, Floor, max_floors }
+import ./rules
 import ./smell { ExtraKitchen, Search, Whiff }
 import ./timeline { Timeline }
 
 // The turns of the stair from which a whiff can have come, and the last minute at which a door on
 // each could have opened. They're an unbroken run, and never empty, since no door comes between a
 // landing and the turn above it.
-data Reach { lowest: Floor, latest_openings: List<Int> }
+type Reach { lowest: Floor, latest_openings: List<Int> }
+  claim 0 < @latest_openings.size <= max_floors + 1 - @lowest
+
+spec fn Reach.is_for(self, evening: Evening, whiff: Whiff) -> Bool {
+  @highest() <= evening.floors and every kitchen: ExtraKitchen {
+    @is_served_by(kitchen) == rules.can_cause(evening, kitchen, whiff)
+  }
+}
 
 fn Reach.new(timeline: Timeline, whiff: Whiff) -> Reach {
+  proved require whiff.floor <= timeline.floors
+  claim result.is_for(timeline.evening, whiff)
+
   search = Search(timeline, whiff)
   var lowest = whiff.floor, latest_openings = List<Int>()
-  for above in 1..=timeline.floors {
+  for above in 1..timeline.floors + 1 {
+    invariant if latest_openings.is_empty() {
+      lowest == whiff.floor >= above
+    } else {
+      lowest <= whiff.floor and lowest + latest_openings.size <= above
+    }
+
+    invariant every done in 1..above {
+      search.latest_opening(done) == latest_openings.get(done - lowest)
+    }
+
+    proof smell.turns_are_unbroken(search, timeline, above, max(above - 1, 1))
+    proof smell.turns_are_unbroken(search, timeline, lowest, max(above - 1, 1))
     minute = search.latest_opening(above) else continue
     lowest = min(lowest, above)
     latest_openings.push(minute)
   }
 
-  Reach { lowest, latest_openings }
+  reach = Reach { lowest, latest_openings }
+  prove every kitchen: ExtraKitchen {
+    reach.is_served_by(kitchen) == rules.can_cause(timeline.evening, kitchen, whiff)
+  } by {
+    smell.settles_kitchen(search, timeline, kitchen)
+  }
+
+  reach
 }
 
 fn Reach.highest(self) -> Floor { @lowest + @latest_openings.size - 1 }
@@ -28,33 +58,119 @@ fn Reach.is_served_by(self, kitchen: ExtraKitchen) -> Bool {
   @latest_opening(kitchen.above) is some(latest) and kitchen.opens <= latest
 }
 
+spec fn serves_all(kitchen: ExtraKitchen, reaches: [Reach]) -> Bool {
+  every reach in reaches { reach.is_served_by(kitchen) }
+}
+
+spec fn covers(kitchens: [ExtraKitchen], reaches: [Reach]) -> Bool {
+  every reach in reaches {
+    any kitchen in kitchens { reach.is_served_by(kitchen) }
+  }
+}
+
 // Returns as few kitchens as will explain these whiffs, from the lowest up. Each is in the place
 // where its door can stay shut longest, given the others.
 pub fn extra_kitchens(timeline: Timeline, whiffs: [Whiff]) -> List<ExtraKitchen> {
+  proved require every whiff in whiffs { whiff.floor <= timeline.floors }
+  claim every kitchen in result { kitchen.above <= timeline.floors }
+  claim every whiff in whiffs {
+    any kitchen in result { rules.can_cause(timeline.evening, kitchen, whiff) }
+  }
+
+  claim result.is_empty() == whiffs.is_empty()
+
   reaches = whiffs.map(whiff => Reach(timeline, whiff))
+  prove every i, reach in reaches { reach.is_for(timeline.evening, whiffs[i]) }
+  serve(reaches)
+}
+
+fn serve(reaches: [Reach]) -> List<ExtraKitchen> {
+  claim covers(result, reaches)
+  claim every kitchen in result {
+    any reach in reaches { reach.is_served_by(kitchen) }
+  }
+
   var kitchens = group(reaches).map(members => best_site(members))
 
   // A kitchen may also serve some of its neighbor's whiffs, which lets that door open later,
   // perhaps in another place. From there it may take over other whiffs in turn.
   loop {
+    invariant covers(kitchens, reaches)
+    invariant every kitchen in kitchens {
+      any reach in reaches { reach.is_served_by(kitchen) }
+    }
+
     var has_moved = false
     for index in 0..kitchens.size {
-      best = best_site(left_to(reaches, kitchens, index))
-      if best.opens > kitchens[index].opens {
-        kitchens[index] = best
-        has_moved = true
+      invariant covers(kitchens, reaches)
+      invariant every kitchen in kitchens {
+        any reach in reaches { reach.is_served_by(kitchen) }
       }
+
+      if move_later(edit kitchens, index, reaches) { has_moved = true }
     }
 
     if not has_moved { return kitchens }
   }
 }
 
+// Moves a kitchen to where its door can open last. Returns false if it can't open any later.
+fn move_later(edit kitchens: List<ExtraKitchen>, index: Int, reaches: [Reach]) -> Bool {
+  proved require 0 <= index < kitchens.size and covers(kitchens, reaches)
+  claim kitchens == (old kitchens).with_item_at(index, kitchens[index])
+  claim covers(kitchens, reaches)
+  claim any reach in reaches { reach.is_served_by(kitchens[index]) }
+
+  own = left_to(reaches, kitchens, index)
+  best = best_site(own)
+  prove reaches.has(own[0]) and own[0].is_served_by(best) and own[0].is_served_by(kitchens[index])
+  if best.opens <= kitchens[index].opens { return false }
+  spec before = kitchens
+  kitchens[index] = best
+  prove every reach in reaches {
+    any kitchen in kitchens { reach.is_served_by(kitchen) }
+  } by {
+    if before.find_where(kitchen => reach.is_served_by(kitchen)) is some(first) {
+      prove if first != index { reach.is_served_by(kitchens[first]) }
+      prove if not is_served_by_another(reach, before, index) {
+        own.has(reach) and reach.is_served_by(kitchens[index])
+      }
+
+      prove every other in 0..before.size {
+        if other != index { before[other] == kitchens[other] }
+      }
+    }
+  }
+
+  true
+}
+
+spec fn is_served_by_another(reach: Reach, kitchens: [ExtraKitchen], index: Int) -> Bool {
+  any other in 0..kitchens.size { other != index and reach.is_served_by(kitchens[other]) }
+}
+
 // Splits the reaches into the fewest groups that each have a turn in common. The reach that ends
 // lowest needs a kitchen no higher than its end, so it shares with all that begin by there.
 fn group(reaches: [Reach]) -> List<List<Reach>> {
+  claim every reach in reaches {
+    any members in result { members.has(reach) }
+  }
+
+  claim every members in result {
+    members.size > 0 and every reach in members { reaches.has(reach) }
+  }
+
   var groups = List<List<Reach>>()
-  for reach in reaches.sorted_by(each => each.highest()) {
+  sorted = reaches.sorted_by(each => each.highest())
+  for at, reach in sorted {
+    invariant every done in sorted[..at] {
+      any members in groups { members.has(done) }
+    }
+
+    invariant every members in groups {
+      members.size > 0 and every member in members { reaches.has(member) }
+    }
+
     if edit groups.last() is some(last) and reach.lowest <= last[0].highest() {
       last.push(reach)
     } else {
@@ -67,6 +183,14 @@ fn group(reaches: [Reach]) -> List<List<Reach>> {
 
 // Returns the reaches that this kitchen serves, and no other does.
 fn left_to(reaches: [Reach], kitchens: [ExtraKitchen], index: Int) -> List<Reach> {
+  proved require 0 <= index < kitchens.size
+  claim every reach: Reach {
+    result.has(reach)
+      == (reaches.has(reach)
+        and reach.is_served_by(kitchens[index])
+        and not is_served_by_another(reach, kitchens, index))
+  }
+
   reaches.filter(reach => {
     reach.is_served_by(kitchens[index]) and every other in 0..kitchens.size {
       other == index or not reach.is_served_by(kitchens[other])
@@ -77,8 +201,12 @@ fn left_to(reaches: [Reach], kitchens: [ExtraKitchen], index: Int) -> List<Reach
 // Of the turns that serve all these reaches, picks the one whose door can open last. A tie goes to
 // the one that's nearest to the whiffs in all, and then to the lowest.
 fn best_site(reaches: [Reach]) -> ExtraKitchen {
+  claim reaches.size > 0 and serves_all(result, reaches)
+
   var sites = List<(ExtraKitchen, Int)>()
   for above in reaches[0].lowest..=reaches[0].highest() {
+    invariant every site in sites { serves_all(site.0, reaches) }
+
     openings = latest_openings(reaches, above)
     if openings.size == reaches.size and openings.min() is some(opens) {
       sites.push((ExtraKitchen { above, opens }, openings.sum()))

@@ -35,6 +35,8 @@ pub fn Source.level(self) -> Level {
   }
 }
 
+pub fn Source.floor(self) -> Floor { floor_of(@level()) }
+
 fn Source.is_open(self, timeline: Timeline, minute: Int) -> Bool {
   match self {
     :flat(flat) => timeline.is_open(:flat(flat), minute)
@@ -74,7 +76,7 @@ fn Whiff.horizon(self) -> Int { @minute - lifetime }
 
 // Returns the last minute from `low` to `high` that fits, or else some minute before `low`.
 fn last_minute(low: Int, high: Int, fits: fn(Int) -> Bool) -> Int {
-  claim result <= high
+  claim min(low - 1, high) <= result <= high
   claim result < low or fits(result)
   claim every later in result + 1..high + 1 { not fits(later) }
 
@@ -98,30 +100,34 @@ spec fn is_last_departure(
   departure: Int,
 ) -> Bool {
   arrival = departure + minutes_between(from, to)
-  arrival <= due
+  min(whiff.horizon() - 1, due) <= arrival <= due
     and (arrival < whiff.horizon() or is_passable(timeline, from, to, arrival))
     and every later in arrival + 1..due + 1 { not is_passable(timeline, from, to, later) }
 }
 
 spec fn is_settled(timeline: Timeline, whiff: Whiff, deadlines: [Int], level: Level) -> Bool {
-  if level < whiff.level() {
-    is_last_departure(timeline, whiff, level, level + 1, deadlines[level + 1], deadlines[level])
-  } else if level > whiff.level() {
-    is_last_departure(timeline, whiff, level, level - 1, deadlines[level - 1], deadlines[level])
-  } else {
-    deadlines[level] == whiff.minute
-  }
+  -lifetime - 1 - 2 * (level - whiff.level()).abs() <= deadlines[level] <= whiff.minute
+    and if level < whiff.level() {
+      is_last_departure(timeline, whiff, level, level + 1, deadlines[level + 1], deadlines[level])
+    } else if level > whiff.level() {
+      is_last_departure(timeline, whiff, level, level - 1, deadlines[level - 1], deadlines[level])
+    } else {
+      deadlines[level] == whiff.minute
+    }
 }
 
 pub spec fn Search.is_for(self, timeline: Timeline, whiff: Whiff) -> Bool {
   @whiff == whiff
+    and whiff.floor <= timeline.floors
     and @deadlines.size == 2 * max_floors
     and every level in 0..2 * max_floors { is_settled(timeline, whiff, @deadlines, level) }
 }
 
 // Works outward from the nose, in both directions. Smell can wait, so later is never worse.
 pub fn Search.new(timeline: Timeline, whiff: Whiff) -> Search {
+  proved require whiff.floor <= timeline.floors
   claim result.is_for(timeline, whiff)
+  claim never panics
 
   var deadlines = List.filled(2 * max_floors, Int(whiff.minute))
   for level in reverse 0..whiff.level() {
@@ -169,7 +175,9 @@ proof fn meets_deadlines(search: Search, timeline: Timeline, stops: [Stop], inde
 // Returns the trail by which the freshest smell from this source reaches the nose, if any does.
 pub fn Search.trail_from(self, timeline: Timeline, source: Source) -> Trail? {
   proved require @is_for(timeline, @whiff)
-  proved require if source is :flat(flat) { flat.floor <= timeline.floors }
+  proved require source.floor() <= timeline.floors
+  claim never panics
+  claim terminates
   claim if result is some(trail) {
     trail.source == source and rules.explains(timeline.evening, trail, @whiff)
   }
@@ -179,6 +187,8 @@ pub fn Search.trail_from(self, timeline: Timeline, source: Source) -> Trail? {
       if trail.source == source { not rules.explains(timeline.evening, trail, @whiff) }
     }
   }
+
+  claim if source is :extra(kitchen) { (result is not none) == @allows(kitchen) }
 
   horizon = @whiff.horizon()
   start = source.level()
@@ -217,6 +227,9 @@ pub fn Search.trail_from(self, timeline: Timeline, source: Source) -> Trail? {
     invariant stops[stops.size - 1].level == level
     invariant horizon <= stops[stops.size - 1].minute <= @deadlines[level]
     invariant rules.is_walk(timeline.evening, stops)
+    invariant level < 2 * timeline.floors
+    invariant stops.size + (level - @whiff.level()).abs() <= 2 * max_floors
+    decreases (level - @whiff.level()).abs()
 
     prove is_settled(timeline, @whiff, @deadlines, level)
     next: Level = if level < @whiff.level() { level + 1 } else { level - 1 }
@@ -233,9 +246,59 @@ pub fn Search.latest_opening(self, above: Floor) -> Int? {
   if deadline > @whiff.horizon() { deadline } else { none }
 }
 
+pub spec fn Search.allows(self, kitchen: ExtraKitchen) -> Bool {
+  deadline = @deadlines[2 * kitchen.above - 1]
+  deadline > @whiff.minute - lifetime and kitchen.opens <= deadline
+}
+
+// The deadlines say exactly which extra kitchens can cause the whiff.
+pub proof fn settles_kitchen(search: Search, timeline: Timeline, kitchen: ExtraKitchen) {
+  require search.is_for(timeline, search.whiff)
+  claim rules.can_cause(timeline.evening, kitchen, search.whiff)
+    == (kitchen.above <= timeline.floors and search.allows(kitchen))
+
+  if kitchen.above <= timeline.floors {
+    found = search.trail_from(timeline, :extra(kitchen))
+    prove (found is not none) == search.allows(kitchen)
+    if found is some(trail) { prove rules.explains(timeline.evening, trail, search.whiff) }
+  }
+}
+
+// The farther a level is from the nose, the earlier its deadline.
+proof fn deadlines_fall(search: Search, timeline: Timeline, near: Level, far: Level) {
+  require search.is_for(timeline, search.whiff)
+  require search.whiff.level() <= near <= far or far <= near <= search.whiff.level()
+  claim search.deadlines[far] <= search.deadlines[near]
+  decreases (far - near).abs()
+
+  prove is_settled(timeline, search.whiff, search.deadlines, far)
+
+  if far != near {
+    deadlines_fall(search, timeline, near, if far > near { far - 1 } else { far + 1 })
+  }
+}
+
+// The turns from which a whiff can have come are an unbroken run, with the whiff's own floor in it.
+pub proof fn turns_are_unbroken(search: Search, timeline: Timeline, far: Floor, near: Floor) {
+  require search.is_for(timeline, search.whiff)
+  claim search.latest_opening(search.whiff.floor) is not none
+  claim if search.latest_opening(far) is not none
+      and (far <= near <= search.whiff.floor or search.whiff.floor <= near <= far) {
+    search.latest_opening(near) is not none
+  }
+
+  prove is_settled(timeline, search.whiff, search.deadlines, search.whiff.level())
+  prove is_settled(timeline, search.whiff, search.deadlines, search.whiff.level() + 1)
+
+  if far <= near < search.whiff.floor or search.whiff.floor <= near <= far {
+    deadlines_fall(search, timeline, turn_above(near), turn_above(far))
+  }
+}
+
 // Traces a whiff to one of the house's flats. If several fit, the freshest smell wins, and then the
 // lowest flat.
 pub fn trace_to_flat(timeline: Timeline, whiff: Whiff) -> Trail? {
+  proved require whiff.floor <= timeline.floors
   claim if result is some(trail) {
     trail.source is :flat(_) and rules.explains(timeline.evening, trail, whiff)
   }
