@@ -38,19 +38,20 @@ pub fn explain(evening: Evening) -> Explanation {
   // Each is above a floor that the house has.
   claim every kitchen in result.extras { kitchen.above <= evening.floors }
 
+  // The doors open in time to explain every whiff. If any one opened later, whether that kitchen
+  // stayed where it is or moved anywhere else, some whiff would have no explanation.
+  claim rules.are_enough(evening, result.extras, result.whiffs)
+  claim every i in 0..result.extras.size {
+    every rival: ExtraKitchen {
+      if rival.opens > result.extras[i].opens {
+        not rules.are_enough(evening, result.extras.with_item_at(i, rival), result.whiffs)
+      }
+    }
+  }
+
   timeline = Timeline(evening)
   whiffs = whiffs_of(evening)
-  strays = whiffs.filter(whiff => smell.trace_to_flat(timeline, whiff) is none)
-  extras = siting.extra_kitchens(timeline, strays)
-  prove every whiff in whiffs {
-    if rules.fits_no_flat(evening, whiff) { strays.has(whiff) }
-  }
-
-  prove every whiff in strays { rules.fits_no_flat(evening, whiff) }
-  prove if strays.size > 0 {
-    whiffs.has(strays[0]) and rules.fits_no_flat(evening, strays[0])
-  }
-
+  extras = siting.extra_kitchens(timeline, whiffs)
   trails = whiffs.map(whiff => find_trail(timeline, extras, whiff))
   Explanation { whiffs, trails, extras }
 }

@@ -108,6 +108,15 @@ pub spec fn can_cause(evening: Evening, kitchen: ExtraKitchen, whiff: Whiff) -> 
   }
 }
 
+// With these extra kitchens beside the flats, no whiff is left unexplained.
+pub spec fn are_enough(evening: Evening, kitchens: [ExtraKitchen], whiffs: [Whiff]) -> Bool {
+  every whiff in whiffs {
+    if fits_no_flat(evening, whiff) {
+      any kitchen in kitchens { can_cause(evening, kitchen, whiff) }
+    }
+  }
+}
+
 // The whiffs are the log's own, in its order.
 pub spec fn are_whiffs_of(events: [Event], whiffs: [Whiff]) -> Bool {
   sniffs = events.filter(event => event.action is :smells(_, _))

@@ -68,24 +68,87 @@ spec fn covers(kitchens: [ExtraKitchen], reaches: [Reach]) -> Bool {
   }
 }
 
-// Returns as few kitchens as will explain these whiffs, from the lowest up. Each is in the place
-// where its door can stay shut longest, given the others.
+// Any kitchen that opened later than this one would miss a reach that none of the others serves.
+spec fn opens_last(kitchens: [ExtraKitchen], index: Int, reaches: [Reach]) -> Bool {
+  every rival: ExtraKitchen {
+    if rival.opens > kitchens[index].opens {
+      not covers(kitchens.with_item_at(index, rival), reaches)
+    }
+  }
+}
+
+// Returns as few kitchens as will explain the stray whiffs, from the lowest up. Each is in the
+// place where its door can stay shut longest, given the others.
 pub fn extra_kitchens(timeline: Timeline, whiffs: [Whiff]) -> List<ExtraKitchen> {
   proved require every whiff in whiffs { whiff.floor <= timeline.floors }
   claim every kitchen in result { kitchen.above <= timeline.floors }
-  claim every whiff in whiffs {
-    any kitchen in result { rules.can_cause(timeline.evening, kitchen, whiff) }
+  claim rules.are_enough(timeline.evening, result, whiffs)
+  claim (result.size > 0) == any whiff in whiffs { rules.fits_no_flat(timeline.evening, whiff) }
+  claim every i in 0..result.size {
+    every rival: ExtraKitchen {
+      if rival.opens > result[i].opens {
+        not rules.are_enough(timeline.evening, result.with_item_at(i, rival), whiffs)
+      }
+    }
   }
 
-  claim result.is_empty() == whiffs.is_empty()
+  reaches = stray_reaches(timeline, whiffs)
+  kitchens = serve(reaches)
+  proof covers_if_enough(timeline.evening, kitchens, reaches, whiffs)
+  prove every i in 0..kitchens.size {
+    every rival: ExtraKitchen {
+      rivals = kitchens.with_item_at(i, rival)
+      covers(rivals, reaches) == rules.are_enough(timeline.evening, rivals, whiffs)
+    }
+  } by {
+    covers_if_enough(timeline.evening, kitchens.with_item_at(i, rival), reaches, whiffs)
+  }
 
-  reaches = whiffs.map(whiff => Reach(timeline, whiff))
-  prove every i, reach in reaches { reach.is_for(timeline.evening, whiffs[i]) }
-  serve(reaches)
+  kitchens
+}
+
+// There's a reach for each whiff that fits no flat, and for nothing else.
+spec fn are_stray_reaches(evening: Evening, reaches: [Reach], whiffs: [Whiff]) -> Bool {
+  (every whiff in whiffs {
+    if rules.fits_no_flat(evening, whiff) {
+      any reach in reaches { reach.is_for(evening, whiff) }
+    }
+  })
+    and every reach in reaches {
+      any whiff in whiffs {
+        rules.fits_no_flat(evening, whiff) and reach.is_for(evening, whiff)
+      }
+    }
+}
+
+fn stray_reaches(timeline: Timeline, whiffs: [Whiff]) -> List<Reach> {
+  proved require every whiff in whiffs { whiff.floor <= timeline.floors }
+  claim are_stray_reaches(timeline.evening, result, whiffs)
+
+  var reaches = List<Reach>()
+  for at, whiff in whiffs {
+    invariant are_stray_reaches(timeline.evening, reaches, whiffs[..at])
+
+    if smell.trace_to_flat(timeline, whiff) is none { reaches.push(Reach(timeline, whiff)) }
+  }
+
+  reaches
+}
+
+// So the rest of this module can reason about reaches alone.
+proof fn covers_if_enough(
+  evening: Evening,
+  kitchens: [ExtraKitchen],
+  reaches: [Reach],
+  whiffs: [Whiff],
+) {
+  require are_stray_reaches(evening, reaches, whiffs)
+  claim covers(kitchens, reaches) == rules.are_enough(evening, kitchens, whiffs)
 }
 
 fn serve(reaches: [Reach]) -> List<ExtraKitchen> {
   claim covers(result, reaches)
+  claim every index in 0..result.size { opens_last(result, index, reaches) }
   claim every kitchen in result {
     any reach in reaches { reach.is_served_by(kitchen) }
   }
@@ -107,6 +170,8 @@ fn serve(reaches: [Reach]) -> List<ExtraKitchen> {
         any reach in reaches { reach.is_served_by(kitchen) }
       }
 
+      invariant has_moved or every done in 0..index { opens_last(kitchens, done, reaches) }
+
       if move_later(edit kitchens, index, reaches) { has_moved = true }
     }
 
@@ -119,12 +184,20 @@ fn move_later(edit kitchens: List<ExtraKitchen>, index: Int, reaches: [Reach]) -
   proved require 0 <= index < kitchens.size and covers(kitchens, reaches)
   claim kitchens == (old kitchens).with_item_at(index, kitchens[index])
   claim covers(kitchens, reaches)
+  claim result or (kitchens == old kitchens and opens_last(kitchens, index, reaches))
   claim any reach in reaches { reach.is_served_by(kitchens[index]) }
 
   own = left_to(reaches, kitchens, index)
   best = best_site(own)
   prove reaches.has(own[0]) and own[0].is_served_by(best) and own[0].is_served_by(kitchens[index])
-  if best.opens <= kitchens[index].opens { return false }
+  if best.opens <= kitchens[index].opens {
+    prove every rival: ExtraKitchen {
+      if covers(kitchens.with_item_at(index, rival), reaches) { serves_all(rival, own) }
+    }
+
+    return false
+  }
+
   spec before = kitchens
   kitchens[index] = best
   prove every reach in reaches {
@@ -202,10 +275,18 @@ fn left_to(reaches: [Reach], kitchens: [ExtraKitchen], index: Int) -> List<Reach
 // the one that's nearest to the whiffs in all, and then to the lowest.
 fn best_site(reaches: [Reach]) -> ExtraKitchen {
   claim reaches.size > 0 and serves_all(result, reaches)
+  claim every rival: ExtraKitchen {
+    if serves_all(rival, reaches) { rival.opens <= result.opens }
+  }
 
   var sites = List<(ExtraKitchen, Int)>()
-  for above in reaches[0].lowest..=reaches[0].highest() {
+  for above in reaches[0].lowest..reaches[0].highest() + 1 {
     invariant every site in sites { serves_all(site.0, reaches) }
+    invariant every rival: ExtraKitchen {
+      if rival.above < above and serves_all(rival, reaches) {
+        any site in sites { rival.opens <= site.0.opens }
+      }
+    }
 
     openings = latest_openings(reaches, above)
     if openings.size == reaches.size and openings.min() is some(opens) {
