@@ -49,6 +49,11 @@ pub fn explain(evening: Evening) -> Explanation {
     }
   }
 
+  // No smaller set of extra kitchens would do, wherever they were and whenever they opened.
+  claim every rivals: List<ExtraKitchen> {
+    if rules.are_enough(evening, rivals, result.whiffs) { rivals.size >= result.extras.size }
+  }
+
   timeline = Timeline(evening)
   whiffs = whiffs_of(evening)
   extras = siting.extra_kitchens(timeline, whiffs)

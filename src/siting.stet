@@ -77,6 +77,12 @@ spec fn opens_last(kitchens: [ExtraKitchen], index: Int, reaches: [Reach]) -> Bo
   }
 }
 
+spec fn needs_at_least(reaches: [Reach], count: Int) -> Bool {
+  every rivals: List<ExtraKitchen> {
+    if covers(rivals, reaches) { rivals.size >= count }
+  }
+}
+
 // Returns as few kitchens as will explain the stray whiffs, from the lowest up. Each is in the
 // place where its door can stay shut longest, given the others.
 pub fn extra_kitchens(timeline: Timeline, whiffs: [Whiff]) -> List<ExtraKitchen> {
@@ -92,6 +98,10 @@ pub fn extra_kitchens(timeline: Timeline, whiffs: [Whiff]) -> List<ExtraKitchen>
     }
   }
 
+  claim every rivals: List<ExtraKitchen> {
+    if rules.are_enough(timeline.evening, rivals, whiffs) { rivals.size >= result.size }
+  }
+
   reaches = stray_reaches(timeline, whiffs)
   kitchens = serve(reaches)
   proof covers_if_enough(timeline.evening, kitchens, reaches, whiffs)
@@ -102,6 +112,12 @@ pub fn extra_kitchens(timeline: Timeline, whiffs: [Whiff]) -> List<ExtraKitchen>
     }
   } by {
     covers_if_enough(timeline.evening, kitchens.with_item_at(i, rival), reaches, whiffs)
+  }
+
+  prove every rivals: List<ExtraKitchen> {
+    covers(rivals, reaches) == rules.are_enough(timeline.evening, rivals, whiffs)
+  } by {
+    covers_if_enough(timeline.evening, rivals, reaches, whiffs)
   }
 
   kitchens
@@ -147,25 +163,31 @@ proof fn covers_if_enough(
 }
 
 fn serve(reaches: [Reach]) -> List<ExtraKitchen> {
-  claim covers(result, reaches)
+  claim covers(result, reaches) and needs_at_least(reaches, result.size)
   claim every index in 0..result.size { opens_last(result, index, reaches) }
   claim every kitchen in result {
     any reach in reaches { reach.is_served_by(kitchen) }
   }
 
-  var kitchens = group(reaches).map(members => best_site(members))
+  groups = group(reaches)
+  var kitchens = groups.map(members => best_site(members))
+  prove every rivals: List<ExtraKitchen> {
+    if covers(rivals, reaches) { rivals.size >= groups.size }
+  } by {
+    one_for_each_group(groups, rivals, groups.size)
+  }
 
   // A kitchen may also serve some of its neighbor's whiffs, which lets that door open later,
   // perhaps in another place. From there it may take over other whiffs in turn.
   loop {
-    invariant covers(kitchens, reaches)
+    invariant covers(kitchens, reaches) and kitchens.size == groups.size
     invariant every kitchen in kitchens {
       any reach in reaches { reach.is_served_by(kitchen) }
     }
 
     var has_moved = false
     for index in 0..kitchens.size {
-      invariant covers(kitchens, reaches)
+      invariant covers(kitchens, reaches) and kitchens.size == groups.size
       invariant every kitchen in kitchens {
         any reach in reaches { reach.is_served_by(kitchen) }
       }
@@ -222,6 +244,41 @@ spec fn is_served_by_another(reach: Reach, kitchens: [ExtraKitchen], index: Int)
   any other in 0..kitchens.size { other != index and reach.is_served_by(kitchens[other]) }
 }
 
+// The groups' first reaches come one above another, with no turn in common.
+spec fn are_apart(groups: [List<Reach>]) -> Bool {
+  (every members in groups { members.size > 0 })
+    and every i in 1..groups.size { groups[i - 1][0].highest() < groups[i][0].lowest }
+}
+
+// So the lowest `count` groups take that many kitchens.
+proof fn one_for_each_group(groups: [List<Reach>], kitchens: [ExtraKitchen], count: Int) {
+  require are_apart(groups), 0 <= count <= groups.size
+  require every members in groups {
+    any kitchen in kitchens { members[0].is_served_by(kitchen) }
+  }
+
+  claim if count > 0 {
+    kitchens.count(kitchen => kitchen.above <= groups[count - 1][0].highest()) >= count
+  }
+
+  if count > 0 {
+    one_for_each_group(groups, kitchens, count - 1)
+    reach = groups[count - 1][0]
+    prove any kitchen in kitchens { reach.lowest <= kitchen.above <= reach.highest() }
+    one_more_below(
+      kitchens,
+      if count > 1 { groups[count - 2][0].highest() } else { 0 },
+      reach.highest(),
+    )
+  }
+}
+
+proof fn one_more_below(kitchens: [ExtraKitchen], low: Int, high: Int) {
+  require any kitchen in kitchens { low < kitchen.above <= high }
+  claim kitchens.count(kitchen => kitchen.above <= high)
+    > kitchens.count(kitchen => kitchen.above <= low)
+}
+
 // Splits the reaches into the fewest groups that each have a turn in common. The reach that ends
 // lowest needs a kitchen no higher than its end, so it shares with all that begin by there.
 fn group(reaches: [Reach]) -> List<List<Reach>> {
@@ -233,9 +290,12 @@ fn group(reaches: [Reach]) -> List<List<Reach>> {
     members.size > 0 and every reach in members { reaches.has(reach) }
   }
 
+  claim are_apart(result)
+
   var groups = List<List<Reach>>()
   sorted = reaches.sorted_by(each => each.highest())
   for at, reach in sorted {
+    invariant are_apart(groups)
     invariant every done in sorted[..at] {
       any members in groups { members.has(done) }
     }
