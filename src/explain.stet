@@ -54,6 +54,10 @@ pub fn explain(evening: Evening) -> Explanation {
     if rules.are_enough(evening, rivals, result.whiffs) { rivals.size >= result.extras.size }
   }
 
+  // There's always an answer.
+  claim never panics
+  claim terminates
+
   timeline = Timeline(evening)
   whiffs = whiffs_of(evening)
   extras = siting.extra_kitchens(timeline, whiffs)

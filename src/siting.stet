@@ -1,13 +1,13 @@
 // Works out where extra kitchens would have to be, for the whiffs that fit no flat.
-import ./house { Evening, Floor, max_floors }
+import ./house { Evening, Floor, max_floors, minutes_per_day }
 import ./rules
-import ./smell { ExtraKitchen, Search, Whiff }
+import ./smell { ExtraKitchen, Opening, Search, Whiff }
 import ./timeline { Timeline }
 
 // The turns of the stair from which a whiff can have come, and the last minute at which a door on
 // each could have opened. They're an unbroken run, and never empty, since no door comes between a
 // landing and the turn above it.
-type Reach { lowest: Floor, latest_openings: List<Int> }
+type Reach { lowest: Floor, latest_openings: List<Opening> }
   claim 0 < @latest_openings.size <= max_floors + 1 - @lowest
 
 spec fn Reach.is_for(self, evening: Evening, whiff: Whiff) -> Bool {
@@ -21,7 +21,7 @@ fn Reach.new(timeline: Timeline, whiff: Whiff) -> Reach {
   claim result.is_for(timeline.evening, whiff)
 
   search = Search(timeline, whiff)
-  var lowest = whiff.floor, latest_openings = List<Int>()
+  var lowest = whiff.floor, latest_openings = List<Opening>()
   for above in 1..timeline.floors + 1 {
     invariant if latest_openings.is_empty() {
       lowest == whiff.floor >= above
@@ -52,7 +52,7 @@ fn Reach.new(timeline: Timeline, whiff: Whiff) -> Reach {
 
 fn Reach.highest(self) -> Floor { @lowest + @latest_openings.size - 1 }
 
-fn Reach.latest_opening(self, above: Floor) -> Int? { @latest_openings.get(above - @lowest) }
+fn Reach.latest_opening(self, above: Floor) -> Opening? { @latest_openings.get(above - @lowest) }
 
 fn Reach.is_served_by(self, kitchen: ExtraKitchen) -> Bool {
   @latest_opening(kitchen.above) is some(latest) and kitchen.opens <= latest
@@ -162,6 +162,11 @@ proof fn covers_if_enough(
   claim covers(kitchens, reaches) == rules.are_enough(evening, kitchens, whiffs)
 }
 
+// How much later the doors could conceivably open, in all. Every move uses some of it up.
+spec fn slack(kitchens: [ExtraKitchen]) -> Int {
+  kitchens.sum(kitchen => max(2 * minutes_per_day - kitchen.opens, 0))
+}
+
 fn serve(reaches: [Reach]) -> List<ExtraKitchen> {
   claim covers(result, reaches) and needs_at_least(reaches, result.size)
   claim every index in 0..result.size { opens_last(result, index, reaches) }
@@ -180,11 +185,13 @@ fn serve(reaches: [Reach]) -> List<ExtraKitchen> {
   // A kitchen may also serve some of its neighbor's whiffs, which lets that door open later,
   // perhaps in another place. From there it may take over other whiffs in turn.
   loop {
+    decreases slack(kitchens)
     invariant covers(kitchens, reaches) and kitchens.size == groups.size
     invariant every kitchen in kitchens {
       any reach in reaches { reach.is_served_by(kitchen) }
     }
 
+    spec slack_before = slack(kitchens)
     var has_moved = false
     for index in 0..kitchens.size {
       invariant covers(kitchens, reaches) and kitchens.size == groups.size
@@ -192,6 +199,7 @@ fn serve(reaches: [Reach]) -> List<ExtraKitchen> {
         any reach in reaches { reach.is_served_by(kitchen) }
       }
 
+      invariant slack(kitchens) <= slack_before - if has_moved { 1 } else { 0 }
       invariant has_moved or every done in 0..index { opens_last(kitchens, done, reaches) }
 
       if move_later(edit kitchens, index, reaches) { has_moved = true }
@@ -203,13 +211,17 @@ fn serve(reaches: [Reach]) -> List<ExtraKitchen> {
 
 // Moves a kitchen to where its door can open last. Returns false if it can't open any later.
 fn move_later(edit kitchens: List<ExtraKitchen>, index: Int, reaches: [Reach]) -> Bool {
-  proved require 0 <= index < kitchens.size and covers(kitchens, reaches)
+  proved require 0 <= index < kitchens.size
+  proved require covers(kitchens, reaches) and needs_at_least(reaches, kitchens.size)
+  claim if result { slack(kitchens) < slack(old kitchens) }
   claim kitchens == (old kitchens).with_item_at(index, kitchens[index])
   claim covers(kitchens, reaches)
   claim result or (kitchens == old kitchens and opens_last(kitchens, index, reaches))
   claim any reach in reaches { reach.is_served_by(kitchens[index]) }
 
   own = left_to(reaches, kitchens, index)
+  proof none_is_spare(kitchens, index, reaches)
+  prove serves_all(kitchens[index], own)
   best = best_site(own)
   prove reaches.has(own[0]) and own[0].is_served_by(best) and own[0].is_served_by(kitchens[index])
   if best.opens <= kitchens[index].opens {
@@ -242,6 +254,28 @@ fn move_later(edit kitchens: List<ExtraKitchen>, index: Int, reaches: [Reach]) -
 
 spec fn is_served_by_another(reach: Reach, kitchens: [ExtraKitchen], index: Int) -> Bool {
   any other in 0..kitchens.size { other != index and reach.is_served_by(kitchens[other]) }
+}
+
+// If a kitchen had no reach to itself, the others would do without it.
+proof fn none_is_spare(kitchens: List<ExtraKitchen>, index: Int, reaches: [Reach]) {
+  require 0 <= index < kitchens.size,
+    covers(kitchens, reaches),
+    needs_at_least(reaches, kitchens.size)
+  claim any reach in reaches {
+    reach.is_served_by(kitchens[index]) and not is_served_by_another(reach, kitchens, index)
+  }
+
+  others = kitchens.without(index)
+  prove not covers(others, reaches)
+  prove every other in 0..kitchens.size {
+    if other != index { others.has(kitchens[other]) }
+  }
+}
+
+// They'd all be served from the highest turn of the first, by a door that opened early enough.
+spec fn share_a_turn(members: [Reach]) -> Bool {
+  members.size > 0
+    and serves_all(ExtraKitchen { above: members[0].highest(), opens: -smell.lifetime }, members)
 }
 
 // The groups' first reaches come one above another, with no turn in common.
@@ -291,11 +325,15 @@ fn group(reaches: [Reach]) -> List<List<Reach>> {
   }
 
   claim are_apart(result)
+  claim every members in result { share_a_turn(members) }
 
   var groups = List<List<Reach>>()
   sorted = reaches.sorted_by(each => each.highest())
   for at, reach in sorted {
     invariant are_apart(groups)
+    invariant every members in groups { share_a_turn(members) }
+    invariant groups.size == 0
+      or (at > 0 and groups[groups.size - 1][0].highest() <= sorted[at - 1].highest())
     invariant every done in sorted[..at] {
       any members in groups { members.has(done) }
     }
@@ -334,7 +372,9 @@ fn left_to(reaches: [Reach], kitchens: [ExtraKitchen], index: Int) -> List<Reach
 // Of the turns that serve all these reaches, picks the one whose door can open last. A tie goes to
 // the one that's nearest to the whiffs in all, and then to the lowest.
 fn best_site(reaches: [Reach]) -> ExtraKitchen {
-  claim reaches.size > 0 and serves_all(result, reaches)
+  proved require reaches.size > 0 and any kitchen: ExtraKitchen { serves_all(kitchen, reaches) }
+  claim serves_all(result, reaches)
+  claim never panics
   claim every rival: ExtraKitchen {
     if serves_all(rival, reaches) { rival.opens <= result.opens }
   }
@@ -354,11 +394,10 @@ fn best_site(reaches: [Reach]) -> ExtraKitchen {
     }
   }
 
-  best = sites.min_by(((kitchen, total)) => (-kitchen.opens, -total))
-    else panic("one kitchen serves them all")
+  best = sites.min_by(((kitchen, total)) => (-kitchen.opens, -total)) else never
   best.0
 }
 
-fn latest_openings(reaches: [Reach], above: Floor) -> List<Int> {
+fn latest_openings(reaches: [Reach], above: Floor) -> List<Opening> {
   reaches.filter_map(reach => reach.latest_opening(above))
 }

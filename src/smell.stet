@@ -1,5 +1,5 @@
 // How smell moves through the house, and how a whiff is traced back to a pan.
-import ./house { Flat, Floor, Minute, Side, max_floors }
+import ./house { Flat, Floor, Minute, Side, max_floors, minutes_per_day }
 import ./rules
 import ./timeline { Dish, Timeline }
 
@@ -89,6 +89,8 @@ fn last_minute(low: Int, high: Int, fits: fn(Int) -> Bool) -> Int {
 // A whiff, with the last minute at which its smell can have been on each level. A deadline that's
 // before the whiff's horizon means that the smell can't have come that way.
 pub type Search { pub readonly whiff: Whiff, deadlines: List<Int> }
+  claim @deadlines.size == 2 * max_floors
+  claim every deadline in @deadlines { deadline <= @whiff.minute }
 
 // Says that `departure` is the last that gets to the next level by `due`, unless it's too stale.
 spec fn is_last_departure(
@@ -119,7 +121,6 @@ spec fn is_settled(timeline: Timeline, whiff: Whiff, deadlines: [Int], level: Le
 pub spec fn Search.is_for(self, timeline: Timeline, whiff: Whiff) -> Bool {
   @whiff == whiff
     and whiff.floor <= timeline.floors
-    and @deadlines.size == 2 * max_floors
     and every level in 0..2 * max_floors { is_settled(timeline, whiff, @deadlines, level) }
 }
 
@@ -240,8 +241,13 @@ pub fn Search.trail_from(self, timeline: Timeline, source: Source) -> Trail? {
   Trail { source, cooked, stops }
 }
 
+// An extra door may have had to open before the midnight that the minutes are counted from.
+pub type Opening = Int where -lifetime < it < 2 * minutes_per_day
+
 // Returns the last minute in which a door at this turn of the stair could open and cause the whiff.
-pub fn Search.latest_opening(self, above: Floor) -> Int? {
+pub fn Search.latest_opening(self, above: Floor) -> Opening? {
+  claim never panics
+
   deadline = @deadlines[turn_above(above)]
   if deadline > @whiff.horizon() { deadline } else { none }
 }
