@@ -1,0 +1,128 @@
+// What must never happen, said of the log's own lines. These hold of any trail that rules.stet
+// accepts, so a slip in its terms can't quietly let smell through a shut door.
+import ./house { Door, Evening, Event, Flat, Floor }
+import ./rules
+import ./smell { Stop, Trail, Whiff }
+import ./timeline { Dish }
+
+// Nobody smells a flat's dish unless the log has it lit there in an earlier minute.
+pub proof fn is_lit_first(evening: Evening, trail: Trail, whiff: Whiff, flat: Flat) {
+  require rules.explains(evening, trail, whiff), trail.source == :flat(flat)
+  claim any event in evening.events {
+    rules.lights(event, flat, whiff.dish) and event.minute < whiff.minute
+  }
+
+  walks_forward(evening, trail.stops, 0)
+  was_lit(evening.events, flat, whiff.dish, trail.cooked)
+  prove rules.was_cooking(evening.events, flat, whiff.dish, trail.cooked)
+}
+
+// Nothing is smelled from a flat until the log has opened its door.
+pub proof fn is_opened_first(evening: Evening, trail: Trail, whiff: Whiff, flat: Flat) {
+  require rules.explains(evening, trail, whiff), trail.source == :flat(flat)
+  claim any event in evening.events {
+    event.action == :opens(:flat(flat)) and event.minute <= whiff.minute
+  }
+
+  walks_forward(evening, trail.stops, 0)
+  was_opened(evening.events, flat, trail.stops[0].minute)
+}
+
+// The log shuts this door by the minute `from`, and doesn't open it between then and `until`.
+pub spec fn stays_shut(events: [Event], door: Door, from: Int, until: Int) -> Bool {
+  any shutting in events {
+    shutting.action == :shuts(door) and shutting.minute <= from and every event in events {
+      event.action != :opens(door) or event.minute < shutting.minute or event.minute > until
+    }
+  }
+}
+
+// No smell gets out of a flat whose door was shut all the while.
+pub proof fn stays_in_its_flat(evening: Evening, trail: Trail, whiff: Whiff, flat: Flat) {
+  require rules.explains(evening, trail, whiff)
+  require stays_shut(evening.events, :flat(flat), trail.cooked, whiff.minute)
+  claim trail.source != :flat(flat)
+
+  walks_forward(evening, trail.stops, 0)
+  is_never_open(evening, :flat(flat), trail.cooked, whiff.minute, trail.stops[0].minute)
+}
+
+// If a stair door was shut all the while, the kitchen and the nose are on the same side of it.
+pub proof fn stays_on_its_side(evening: Evening, trail: Trail, whiff: Whiff, floor: Floor) {
+  require rules.explains(evening, trail, whiff)
+  require stays_shut(evening.events, :stairs(floor), trail.cooked, whiff.minute)
+  claim match trail.source {
+    :flat(flat) => (flat.floor < floor) == (whiff.floor < floor)
+    :extra(kitchen) => (kitchen.above < floor) == (whiff.floor < floor)
+  }
+
+  prove every minute in trail.cooked..whiff.minute + 1 {
+    not rules.was_open(evening.events, :stairs(floor), minute)
+  } by {
+    is_never_open(evening, :stairs(floor), trail.cooked, whiff.minute, minute)
+  }
+
+  prove every i in 0..trail.stops.size {
+    trail.cooked <= trail.stops[i].minute <= whiff.minute
+  } by {
+    walks_forward(evening, trail.stops, i)
+  }
+
+  never_crosses(evening, trail.stops, floor, trail.stops.size - 1)
+}
+
+proof fn never_crosses(evening: Evening, stops: [Stop], floor: Floor, index: Int) {
+  require rules.is_walk(evening, stops), 0 <= index < stops.size
+  require every stop in stops {
+    not rules.was_open(evening.events, :stairs(floor), stop.minute)
+  }
+
+  claim (stops[index].level < 2 * floor - 2) == (stops[0].level < 2 * floor - 2)
+
+  if index > 0 {
+    never_crosses(evening, stops, floor, index - 1)
+    prove rules.is_move(evening, stops[index - 1], stops[index])
+  }
+}
+
+proof fn walks_forward(evening: Evening, stops: [Stop], index: Int) {
+  require rules.is_walk(evening, stops), 0 <= index < stops.size
+  claim stops[0].minute <= stops[index].minute <= stops[stops.size - 1].minute
+
+  prove every i in 1..stops.size { stops[i - 1].minute <= stops[i].minute }
+}
+
+proof fn was_lit(events: [Event], flat: Flat, dish: Dish, minute: Int) {
+  claim if rules.is_left_cooking(events, flat, dish, minute) {
+    any event in events { rules.lights(event, flat, dish) and event.minute <= minute }
+  }
+}
+
+proof fn was_opened(events: [Event], flat: Flat, minute: Int) {
+  claim if rules.is_left_open(events, :flat(flat), minute) {
+    any event in events {
+      event.action == :opens(:flat(flat)) and event.minute <= minute
+    }
+  }
+}
+
+proof fn is_never_open(evening: Evening, door: Door, from: Int, until: Int, minute: Int) {
+  require stays_shut(evening.events, door, from, until), from <= minute <= until
+  claim not rules.was_open(evening.events, door, minute)
+
+  is_left_shut(evening.events, door, from, until, minute)
+}
+
+proof fn is_left_shut(events: [Event], door: Door, from: Int, until: Int, minute: Int) {
+  require every j in 0..events.size {
+    every i in 0..j { events[i].minute <= events[j].minute }
+  }
+
+  require stays_shut(events, door, from, until), from <= minute <= until
+  claim not rules.is_left_open(events, door, minute)
+
+  last = events[events.size - 1]
+  if not (last.action == :shuts(door) and last.minute <= minute) {
+    is_left_shut(events[..events.size - 1], door, from, until, minute)
+  }
+}
