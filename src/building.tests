@@ -55,8 +55,9 @@ test "each door is drawn once, and is open just if a trail passes it or it's lef
     }
 
     if floor == 1 { continue }
-    is_open = notes.any(note => note.floors().has(floor - 1) and note.floors().has(floor))
-      or evenings.was_open(evening, :stairs(floor), next_day)
+    is_open = notes.any(
+      note => ["landing {floor - 1}", "landing {floor}"].all(room => note.rooms().has(room))
+    ) or evenings.was_open(evening, :stairs(floor), next_day)
     expected.get_or_insert(if is_open { "open_stair_door" } else { "shut_stair_door" }, [])
       .push("landing {floor}")
   }

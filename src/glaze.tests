@@ -2,6 +2,7 @@ import ./evenings
 import ./explain
 import ./house { Door, Evening }
 import ./logbook
+import ./picture { Picture }
 
 fn scene_of(evening: Evening) -> Scene { Scene(evening, explain.explain(evening).trails) }
 
@@ -48,4 +49,51 @@ test "where the glaze crosses a door, it's drawn open, and was open before a whi
         .any(then => evenings.was_open(evening, door, then))
     })
   }
+}
+
+// The rest look at the glaze as it's drawn, after clipping.
+fn yellow_rooms(pools: [Set<Text>]) -> List<Text> {
+  Set.of(pools.flat_map(rooms => rooms.keys())).keys().sorted()
+}
+
+test "glaze that would spill over a wall, a floor or a shut door is clipped" {
+  drawn = picture.of_log("""
+    floors 3
+    18:00 Bo: shuts stairs 3
+    19:00 Ann: lights 1B for onions
+    19:01 Ann: opens 1B
+    19:02 Cy: lights 2A for toast
+    19:09 Bo: smells onions on 2
+    19:20 Bo: smells jam on 3
+    """)
+  expect yellow_rooms(drawn.rooms_of_pools())
+    == ["1B", "2A", "3½", "landing 1", "landing 2", "landing 3"]
+}
+
+// Says whether these rooms are on the two sides of a door that's drawn open.
+fn share_an_open_door(drawn: Picture, rooms: Set<Text>) -> Bool {
+  drawn.rooms_with("open_door")
+      .any(kitchen => rooms == Set.of([kitchen, "landing {picture.floor_of(kitchen)}"]))
+    or drawn.rooms_with("open_stair_door")
+      .any(upper => rooms == Set.of([upper, "landing {picture.floor_of(upper) - 1}"]))
+}
+
+test "yellow only shows over pans and along trails, and only crosses open doors" (seed: Int) {
+  evening = evenings.of_each_kind(seed)
+  drawn = Picture(evening)
+  var expected = Set<Text>()
+  for event in evening.events {
+    if event.action is :lights(flat, _) { _ = expected.add(flat.name()) }
+  }
+
+  for note in drawn.notes() { expected.extend(note.rooms()) }
+  pools = drawn.rooms_of_pools()
+  expect yellow_rooms(pools) == expected.keys().sorted()
+
+  var crossings = List<Set<Text>>()
+  for rooms in pools {
+    if rooms.size > 1 { _ = crossings.push_unique(rooms) }
+  }
+
+  for rooms in crossings { expect share_an_open_door(drawn, rooms) }
 }

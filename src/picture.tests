@@ -8,12 +8,17 @@ import ./poster
 // A prop or a piece of lettering, and where it stands.
 pub data Mark { name: Text, at: Point }
 
+// Round pools of butter yellow, which only show inside their clip if they have one.
+data Paint { circles: List<(Point, F64)>, clips: List<Text> }
+
 pub type Picture {
   pub readonly svg: Text,
   props: List<Mark> = [],
   plates: List<Mark> = [],
   walls: List<F64> = [],
   slabs: List<List<Point>> = [],
+  paint: List<Paint> = [],
+  clip_outlines: Map<Text, List<Point>> = Map(),
 }
 
 const masonry_width = 11.0
@@ -28,10 +33,10 @@ pub fn Picture.new(evening: Evening) -> Picture {
   for piece in (svg.cut_text("</defs>").1 else panic("no props")).split('<') {
     (tag, words) = piece.cut('>')
     match tag.cut(' ').0 {
-      "g" => around.push(tag)
-      "/g" => _ = around.pop()
+      "g" | "clipPath" => around.push(tag)
+      "/g" | "/clipPath" => _ = around.pop()
       "use" => picture.add_prop(tag)
-      "path" => picture.add_path(tag)
+      "path" => picture.add_path(tag, around)
       "text" => if around.last() is some(group) and attribute(group, "transform") is some(shift) {
         picture.add_label(Mark { name: words else "", at: last_point(shift) })
       }
@@ -73,9 +78,34 @@ fn Picture.add_prop(edit self, tag: Str) {
   }
 }
 
-fn Picture.add_path(edit self, tag: Str) {
+fn Picture.add_path(edit self, tag: Str, around: [Str]) {
   outline = attribute(tag, "d") else panic("no outline")
-  if attribute(tag, "stroke-width")?.to_float() != masonry_width { return }
+  if around.last() is some(parent) and parent.starts_with("clipPath") {
+    id = attribute(parent, "id") else panic("a clip has no id")
+    if @clip_outlines.put("url(#{id})", points_in(outline)) is not none {
+      panic("{id} is used twice")
+    }
+  } else if attribute(tag, "fill") is some(color) and is_yellow(color) {
+    clips = around.filter_map(group => attribute(group, "clip-path")).map(url => copy url)
+    @paint.push(Paint { circles: outline.split('M').filter_map(circle_in), clips })
+  } else if attribute(tag, "stroke-width")?.to_float() == masonry_width {
+    @add_masonry(outline)
+  }
+}
+
+fn is_yellow(color: Str) -> Bool {
+  rgb = color.trim_prefix("#").parse_digits(16) else return false
+  (rgb >> 16) >= 0xf0 and ((rgb >> 8) & 0xff) >= 0xd0 and (rgb & 0xff) < 0xc0
+}
+
+// A circle is two arcs, from its leftmost point and back. Returns its center and its radius.
+fn circle_in(arcs: Str) -> (Point, F64)? {
+  if arcs.is_empty() { return none }
+  [x, y, _, _, _, _, _, width, _, _, _, _, _, _, _, _] = numbers_in(arcs) else panic("not a circle")
+  (Point { x: x + width / 2.0, y }, width / 2.0)
+}
+
+fn Picture.add_masonry(edit self, outline: Str) {
   for line in outline.split('M').map(points_in) {
     start = line.first() else continue
     if line[1].x == start.x { _ = @walls.push_unique(start.x) } else { @slabs.push(line) }
@@ -131,6 +161,47 @@ pub fn Picture.rooms_with(self, prop: Str) -> List<Text> {
     .sorted()
 }
 
+// A line from a point that's inside a shape, straight up, crosses its outline an odd number of
+// times.
+fn is_inside(point: Point, outline: [Point]) -> Bool {
+  var is_in = false, from = outline[outline.size - 1]
+  for to in outline {
+    if (from.x <= point.x) != (to.x <= point.x)
+        and from.toward(to, (point.x - from.x) / (to.x - from.x)).y < point.y {
+      is_in = not is_in
+    }
+
+    from = to
+  }
+
+  is_in
+}
+
+fn Picture.is_unclipped(self, paint: Paint, point: Point) -> Bool {
+  // A viewer ignores a clip that it can't find.
+  paint.clips.all(url => if @clip_outlines.get(url) is some(outline) {
+    is_inside(point, outline)
+  } else {
+    true
+  })
+}
+
+// Returns the rooms in which each pool of glaze can be seen, by looking at its middle and its rim.
+pub fn Picture.rooms_of_pools(self) -> List<Set<Text>> {
+  var by_center = Map<Text, Set<Text>>()
+  for paint in @paint {
+    for (center, radius) in paint.circles {
+      edit rooms = by_center.get_or_insert("{center}", Set())
+      for (right, down) in [(0.0, 0.0), (-1.0, 0.0), (1.0, 0.0), (0.0, -1.0), (0.0, 1.0)] {
+        point = Point { x: center.x + right * radius, y: center.y + down * radius }
+        if @is_unclipped(paint, point) and @room_at(point) is some(room) { _ = rooms.add(room) }
+      }
+    }
+  }
+
+  by_center.values()
+}
+
 // Returns the words in each group of this class. Such a group has none inside it.
 pub fn Picture.lettering(self, class: Str) -> List<Text> {
   @svg.split_text("<g class=\"{class}\">").list()[1..].map(group => {
@@ -150,10 +221,16 @@ pub fn Picture.notes(self) -> List<Note> {
   })
 }
 
-// Returns the floors whose landings lie between the kitchen and the nose, in the order they're met.
-pub fn Note.floors(self) -> List<Int> {
-  first =
-    @kitchen.trim_suffix("A").trim_suffix("B").trim_suffix("½").to_int() else panic("no floor")
+// Returns the number in a room's name.
+pub fn floor_of(room: Str) -> Int {
+  room.trim_prefix("landing ").trim_chars(ascii_set("AB")).trim_suffix("½").to_int()
+    else panic("{room} has no floor")
+}
+
+// Returns the rooms from the kitchen to the nose, in the order in which they're met.
+pub fn Note.rooms(self) -> List<Text> {
+  first = floor_of(@kitchen)
   step = (@landing - first).sign()
-  List.filled_by((@landing - first).abs() + 1, count => first + step * count)
+  [copy @kitchen]
+    + List.filled_by((@landing - first).abs() + 1, count => "landing {first + step * count}")
 }
