@@ -59,8 +59,30 @@ pub fn haunted_evening(seed: Int) -> Evening {
   Evening { address: none, floors, events }
 }
 
-// A test that calls this runs on both kinds of evening.
-pub fn of_each_kind(seed: Int) -> Evening { each(busy_evening(seed), haunted_evening(seed)) }
+// Several flats cook with their doors open, so that they compete for the blame, and their trails
+// share the stairs in both directions.
+fn crowded_evening(seed: Int) -> Evening {
+  var rng = random.new(seed), events = List<Event>(), minute = first_minute
+  floors = Floor(rng.between(2, 5))
+  for _ in 0..rng.between(2, 6) {
+    flat = Flat { floor: Floor(rng.between(1, floors)), side: Side.all[rng.below(2)] }
+    for action in [Action.lights(flat, ["onions", "toast"][rng.below(2)]), :opens(:flat(flat))] {
+      events.push(Event { minute, who: "Ann", action })
+    }
+  }
+
+  for _ in 0..rng.between(4, 12) {
+    minute += rng.below(6)
+    events.push(Event { minute, who: "Bo", action: any_action(edit rng, floors) })
+  }
+
+  Evening { address: none, floors, events }
+}
+
+// A test that calls this runs on every kind of evening.
+pub fn of_each_kind(seed: Int) -> Evening {
+  each(busy_evening(seed), haunted_evening(seed), crowded_evening(seed))
+}
 
 pub fn was_open(evening: Evening, door: Door, minute: Int) -> Bool {
   was_on(evening, minute, door is :stairs(_), :opens(door), :shuts(door))
@@ -112,12 +134,39 @@ fn spread(evening: Evening, until: Int, released: fn(Int, Int) -> Int?) -> Map<(
 
 // Returns when the freshest smell of this dish on a landing left a flat's pan, unless it has faded.
 pub fn freshest_from_flats(evening: Evening, floor: Floor, dish: Str, now: Int) -> Int? {
+  freshest_from(evening, floor, dish, now, _ => true)
+}
+
+// Returns the flat that gets the blame: the one with the freshest smell, then the lowest, then A.
+pub fn culprit(evening: Evening, floor: Floor, dish: Str, now: Int) -> Flat? {
+  cooked = try freshest_from_flats(evening, floor, dish, now)
+  for home in 1..=evening.floors {
+    for side in [Side.left, :right] {
+      suspect = Flat { floor: home, side }
+      if was_cooking(evening, suspect, dish, cooked)
+          and freshest_from(evening, floor, dish, now, flat => flat == suspect) == cooked {
+        return suspect
+      }
+    }
+  }
+
+  panic("the smell came from nowhere")
+}
+
+fn freshest_from(
+  evening: Evening,
+  floor: Floor,
+  dish: Str,
+  now: Int,
+  is_suspect: fn(Flat) -> Bool,
+) -> Int? {
   freshest = spread(evening, now, (minute, level) => {
     if level % 2 == 1 { return none }
     var cooked: Int? = none
     for earlier in now - 30..minute {
       for side in Side.all {
         flat = Flat { floor: level / 2 + 1, side }
+        if not is_suspect(flat) { continue }
         if was_open(evening, :flat(flat), minute) and was_cooking(evening, flat, dish, earlier) {
           cooked = earlier
         }

@@ -13,6 +13,7 @@ data Paint { circles: List<(Point, F64)>, clips: List<Text> }
 
 pub type Picture {
   pub readonly svg: Text,
+  pub readonly footprints: Map<Int, Point> = Map(),
   props: List<Mark> = [],
   plates: List<Mark> = [],
   walls: List<F64> = [],
@@ -113,7 +114,11 @@ fn Picture.add_masonry(edit self, outline: Str) {
 }
 
 fn Picture.add_label(edit self, take label: Mark) {
-  if label.name.to_int() is none { @plates.push(label) }
+  if label.name.to_int() is some(step) {
+    if @footprints.put(step, label.at) is not none { panic("footprint {step} is drawn twice") }
+  } else {
+    @plates.push(label)
+  }
 }
 
 // Returns how high a line is at `x`, if it gets there. The line runs from left to right.
@@ -159,6 +164,14 @@ pub fn Picture.rooms_with(self, prop: Str) -> List<Text> {
       @room_at(mark.at.moved(outward, -40)) else panic("{prop} is inside a wall")
     })
     .sorted()
+}
+
+// Returns where the neighbor stands on this landing.
+pub fn Picture.nose_on(self, landing: Int) -> Point {
+  neighbor = @props.first_where(
+    mark => mark.name == "neighbor" and @room_at(mark.at.moved(0, -40)) == "landing {landing}"
+  ) else panic("nobody is on landing {landing}")
+  neighbor.at
 }
 
 // A line from a point that's inside a shape, straight up, crosses its outline an odd number of
@@ -211,20 +224,30 @@ pub fn Picture.lettering(self, class: Str) -> List<Text> {
 }
 
 // What a whiff's tile says.
-pub data Note { landing: Int, kitchen: Text }
+pub data Note { landing: Int, kitchen: Text, footprints: List<Int> }
 
 pub fn Picture.notes(self) -> List<Note> {
   @lettering("event").filter_map(tile => {
-    [landing, "from", kitchen, "footprints", _, ..] =
-      (try tile.cut_text(" on landing ").1).words().list() else panic("a whiff's tile has no note")
-    Note { landing: landing.to_int() else panic("no landing"), kitchen: kitchen.trim_suffix(",") }
+    words = (try tile.cut_text(" on landing ").1).replace(",", "").words().map(word => copy word)
+    [landing, "from", kitchen, "footprints", _, ..] = words else panic("a whiff's tile has no note")
+    Note {
+      landing: number(landing),
+      kitchen,
+      footprints: words[4..].flat_map(run => numbers_of_run(run)),
+    }
   })
+}
+
+fn number(digits: Str) -> Int { digits.to_int() else panic("{digits} isn't a number") }
+
+fn numbers_of_run(run: Str) -> List<Int> {
+  (first, some(last)) = run.cut_text("–") else panic("{run} isn't a run")
+  List.filled_by(number(last) - number(first) + 1, count => number(first) + count)
 }
 
 // Returns the number in a room's name.
 pub fn floor_of(room: Str) -> Int {
-  room.trim_prefix("landing ").trim_chars(ascii_set("AB")).trim_suffix("½").to_int()
-    else panic("{room} has no floor")
+  number(room.trim_prefix("landing ").trim_chars(ascii_set("AB")).trim_suffix("½"))
 }
 
 // Returns the rooms from the kitchen to the nose, in the order in which they're met.

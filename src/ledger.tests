@@ -1,0 +1,94 @@
+import ./evenings
+import ./picture { Picture }
+import ./plan { Point }
+
+test "each kind of event has its own sentence, and each whiff its own note" {
+  drawn = picture.of_log("""
+    floors 3
+    23:50 Ann: lights 1B for soup
+    23:50 Ann: opens 1B
+    23:51 Bo: shuts stairs 3
+    23:55 Cy: smells soup on 2
+    23:56 Di: smells soup on 3
+    23:57 Ann: smells soup on 1
+    23:58 Ann: turns off 1B
+    23:59 Ann: shuts 1B
+    00:01 Bo: opens stairs 3
+    """)
+  expect drawn.lettering("event") == [
+    "23:50 Ann lights the stove in 1B for soup",
+    "23:50 Ann opens the door of 1B",
+    "23:51 Bo shuts the stair door to 3",
+    "23:55 Cy smells soup on landing 2 from 1B, footprints 1–14",
+    "23:56 Di smells soup on landing 3 from 3½, footprints 15–21",
+    "23:57 Ann smells soup on landing 1 from 1B, footprints 1–6",
+    "23:58 Ann turns off the stove in 1B",
+    "23:59 Ann shuts the door of 1B",
+    "00:01 Bo opens the stair door to 3",
+  ]
+}
+
+test "of flats whose smells are equally fresh, a tile blames the lowest, and then A" {
+  var log = "floors 4\n"
+  for flat in ["4A", "1B", "1A"] {
+    log.add("19:00 Ann: lights {flat} for soup\n19:00 Ann: opens {flat}\n")
+  }
+
+  // Two floors up takes as long as one floor down.
+  expect picture.of_log("{log}19:20 Bo: smells soup on 3").notes()[0].kitchen == "1A"
+}
+
+test "each whiff's tile names the flat that's to blame, or else an extra kitchen" (seed: Int) {
+  evening = evenings.of_each_kind(seed)
+  notes = Picture(evening).notes()
+  sniffs = evening.events.filter(event => event.action is :smells(_, _))
+  expect notes.size == sniffs.size
+  for index, sniff in sniffs {
+    :smells(floor, dish) = sniff.action else never
+    expect notes[index].landing == floor
+    if evenings.culprit(evening, floor, dish, sniff.minute) is some(flat) {
+      expect notes[index].kitchen == flat.name()
+    } else {
+      expect notes[index].kitchen.ends_with("½")
+    }
+  }
+}
+
+// No stride is as long as a flight of stairs, and no stretch would be shorter the other way round.
+fn is_in_walking_order(walk: [Point]) -> Bool {
+  every first in 1..walk.size {
+    walk[first - 1].distance_to(walk[first]) < 200.0 and every last in first + 1..walk.size - 1 {
+      (before, after) = (walk[first - 1], walk[last + 1])
+      before.distance_to(walk[first]) + walk[last].distance_to(after)
+        < before.distance_to(walk[last]) + walk[first].distance_to(after)
+    }
+  }
+}
+
+test "a tile's footprints lead from its kitchen to its landing, and none is left over" (seed: Int) {
+  drawn = Picture(evenings.of_each_kind(seed))
+  var cited = Set<Int>()
+  for note in drawn.notes() {
+    cited.extend(note.footprints)
+    steps = note.footprints.map(
+      number => drawn.footprints.get(number) else panic("no footprint {number}")
+    )
+    expect drawn.room_at(steps[0]) == note.kitchen
+
+    // Footprints that climb to a landing stop at its door, so the nose ends the walk.
+    walk = steps + [drawn.nose_on(note.landing).moved(0, -14)]
+    var rooms = walk.filter_map(step => drawn.room_at(step))
+    rooms.dedup()
+
+    // An A flat's door is beside the stair door, so the way down needn't touch its own landing.
+    home = picture.floor_of(note.kitchen)
+    if note.kitchen.ends_with("A") and note.landing < home and not rooms.has("landing {home}") {
+      rooms.insert(1, "landing {home}")
+    }
+
+    expect rooms == note.rooms()
+    expect is_in_walking_order(walk)
+  }
+
+  expect cited == Set.of(drawn.footprints.keys())
+}
