@@ -1,6 +1,7 @@
 // Small, busy evenings for generated tests, and a slow reading of them that README.md describes.
 import random
 import ./house { Action, Door, Evening, Event, Flat, Floor, Side }
+import ./smell { ExtraKitchen }
 
 pub const first_minute = 19 * 60
 
@@ -187,4 +188,19 @@ pub fn extra_reaches(evening: Evening, above: Int, opens: Int, floor: Floor, now
   })
 
   freshest.get((now, 2 * (floor - 1))) is some(cooked) and now - cooked <= 30
+}
+
+// Returns the floor and the minute of each whiff that no flat's smell reaches.
+pub fn stray_whiffs(evening: Evening) -> List<(Floor, Int)> {
+  evening.events.filter_map(event => {
+    :smells(floor, dish) = event.action else return none
+    if freshest_from_flats(evening, floor, dish, event.minute) is not none { return none }
+    (floor, Int(event.minute))
+  })
+}
+
+pub fn serves_all(evening: Evening, extras: [ExtraKitchen], strays: [(Floor, Int)]) -> Bool {
+  strays.all(((floor, now)) => {
+    extras.any(kitchen => extra_reaches(evening, kitchen.above, kitchen.opens, floor, now))
+  })
 }

@@ -1,5 +1,4 @@
-import ./evenings
-import ./house { Floor }
+import ./evenings { serves_all, stray_whiffs }
 import ./logbook
 
 fn extras_in(lines: Str) -> List<(Int, Text)> {
@@ -52,20 +51,6 @@ test "the door may have opened on the day before" {
 }
 
 // The rest is checked against evenings.tests, where smell spreads forward.
-fn stray_whiffs(evening: Evening) -> List<(Floor, Int)> {
-  evening.events.filter_map(event => {
-    :smells(floor, dish) = event.action else return none
-    if evenings.freshest_from_flats(evening, floor, dish, event.minute) is not none { return none }
-    (floor, Int(event.minute))
-  })
-}
-
-fn serves_all(evening: Evening, extras: [ExtraKitchen], strays: [(Floor, Int)]) -> Bool {
-  strays.all(((floor, now)) => {
-    extras.any(kitchen => evenings.extra_reaches(evening, kitchen.above, kitchen.opens, floor, now))
-  })
-}
-
 test "the extra kitchens explain every stray whiff, and no door could open later" (seed: Int) {
   evening = evenings.of_each_kind(seed)
   strays = stray_whiffs(evening)

@@ -62,3 +62,13 @@ pub fn clock_time(minute: Int) -> Text {
 expect clock_time(19 * 60 + 5) == "19:05"
 expect clock_time(minutes_per_day + 1) == "00:01"
 expect clock_time(-1) == "23:59"
+
+test "a whole day's clock times count up a minute at a time" {
+  var minute = each(-minutes_per_day, 0, minutes_per_day)
+  for hour in 0..24 {
+    for past in 0..60 {
+      expect clock_time(minute) == "{hour / 10}{hour % 10}:{past / 10}{past % 10}"
+      minute += 1
+    }
+  }
+}

@@ -1,5 +1,7 @@
 import ./evenings
 import ./logbook
+import ./picture { Picture }
+import ./smell { ExtraKitchen }
 
 // Returns what's inside each group of this class. Such a group has none inside it.
 fn groups(svg: Str, class: Str) -> List<Text> {
@@ -28,6 +30,75 @@ test "the caption says where the extra kitchen is, and when its door opened" {
   expect groups(poster_of(plums), "caption").map(group => words_in(group)) == [
     "There is another kitchen, between the fourth floor and the fifth. Its door must have opened by 19:41.",
   ]
+}
+
+test "each of several kitchens has its own floor and time, even across midnight" {
+  expect picture.of_log("""
+    floors 6
+    22:00 Ann: shuts stairs 3
+    22:00 Ann: shuts stairs 6
+    23:30 Bo: smells jam on 6
+    00:00 Cy: smells jam on 2
+    00:20 Di: smells jam on 4
+    """)
+      .lettering("caption")
+    == [
+      [
+        "There is another kitchen, between the first floor and the second.",
+        "Its door must have opened by 23:59.",
+        "There is another kitchen, between the third floor and the fourth.",
+        "Its door must have opened by 00:19.",
+        "There is another kitchen, between the sixth floor and the roof.",
+        "Its door must have opened by 23:28.",
+      ].join(" "),
+    ]
+}
+
+// Reads the kitchens back out of a caption. Their times have to be before midnight.
+fn kitchens_in_caption(drawn: Picture, floors: Int) -> List<ExtraKitchen> {
+  var names =
+    "first second third fourth fifth sixth seventh eighth ninth tenth eleventh twelfth".words()
+      .list()
+  names.extend(["thirteenth", "14th", "15th", "16th", "17th", "18th"])
+  names.truncate(floors)
+  names.push("roof")
+  caption = drawn.lettering("caption")[0]
+  caption.split_text("There is another kitchen, between the ").list()[1..].map(remark => {
+    index = names.find(remark.cut(' ').0) else panic("no floor in: {remark}")
+    time = remark.trim().strip_prefix(
+      "{names[index]} floor and the {names[index + 1]}. Its door must have opened by "
+    )
+    [hour, minute] = (time else "").trim_suffix(".")
+        .split(':')
+        .filter_map(digits => digits.to_int())
+      else panic("can't read: {remark}")
+    ExtraKitchen { above: index + 1, opens: 60 * hour + minute }
+  })
+}
+
+test "the caption's kitchens are the ones drawn, and its times are the latest that work" (
+  seed: Int,
+) {
+  evening = evenings.of_each_kind(seed)
+  drawn = Picture(evening)
+  kitchens = kitchens_in_caption(drawn, evening.floors)
+  expect kitchens.map(kitchen => kitchen.above).is_sorted()
+  expect kitchens.map(kitchen => "{kitchen.above}½").sorted() == drawn.rooms_with("pulled_chair")
+
+  // A tile only blames a kitchen whose smell gets there in time, by the caption's own account.
+  notes = drawn.notes()
+  for index, sniff in evening.events.filter(event => event.action is :smells(_, _)) {
+    if not notes[index].kitchen.ends_with("½") { continue }
+    blamed = kitchens.filter(kitchen => "{kitchen.above}½" == notes[index].kitchen)
+    expect evenings.serves_all(evening, blamed, [(sniff.action.floor(), Int(sniff.minute))])
+  }
+
+  strays = evenings.stray_whiffs(evening)
+  for index in 0..kitchens.size {
+    var later = copy kitchens
+    later[index].opens += 1
+    expect not evenings.serves_all(evening, later, strays)
+  }
 }
 
 test "the caption says when nothing needs explaining" {

@@ -1,6 +1,7 @@
 #!/usr/bin/env python3
 # Reads the built program's posters with a real XML parser: invented ones, and a very large one.
 import os
+import re
 import subprocess
 import xml.etree.ElementTree as xml
 
@@ -38,3 +39,22 @@ check_poster("floors 1\n19:00 <Zoë> & \"王\" " + "w" * 500 + ": smells ]]> on 
 lines = ["floors 99"] + [f"18:00 Ann: shuts stairs {floor}" for floor in range(2, 100)]
 lines += [f"19:00 Guest {number}: smells jam on {number % 99 + 1}" for number in range(20_000)]
 assert check_poster("\n".join(lines)).count("There is another kitchen") == 99
+
+
+def clock(minute):
+    return f"{minute // 60 % 24:02}:{minute % 60:02}"
+
+
+def ordinal(floor):
+    words = "first second third fourth fifth sixth seventh eighth ninth tenth eleventh twelfth thirteenth"
+    if floor <= 13:
+        return words.split()[floor - 1]
+    return "roof" if floor == 100 else f"{floor}" + {1: "st", 2: "nd", 3: "rd"}.get(floor % 10, "th")
+
+
+# The same house, with one whiff a minute from the top down. No smell can climb to a landing, so each
+# kitchen is on the turn above its own, and has to open two minutes before the whiff.
+smelled_at = {floor: 23 * 60 + 99 - floor for floor in range(99, 0, -1)}
+lines = lines[:99] + [f"{clock(minute)} Bo: smells jam on {floor}" for floor, minute in smelled_at.items()]
+remarks = re.findall(r"the (\w+) floor and the (\w+)\.\D*(\d\d:\d\d)", check_poster("\n".join(lines)))
+assert remarks == [(ordinal(floor), ordinal(floor + 1), clock(smelled_at[floor] - 2)) for floor in range(1, 100)]
