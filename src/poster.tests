@@ -153,6 +153,36 @@ test "a name can't become markup" {
   expect poster_of("19:00 <b>&: opens 1A").contains("&lt;b&gt;&amp; opens")
 }
 
+// The space that a line of lettering takes, by its estimated width.
+data Extent { left: F64, right: F64, top: Int, bottom: Int }
+
+fn extent_of(line: Str) -> Extent {
+  (x, y, size) = (F64(number_in(line, "x")), number_in(line, "y"), number_in(line, "font-size"))
+  width = Style { size }.width_of((line.cut('>').1 else "").cut('<').0)
+  left = if line.contains(`text-anchor="middle"`) { x - width / 2.0 } else { x }
+  Extent { left, right: left + width, top: y - size, bottom: y }
+}
+
+// Expects a tile's or a plaque's lettering to be big enough, inside it, and clear of itself.
+fn expect_legible(card: Str) {
+  (left, top) = (number_in(card, "x"), number_in(card, "y"))
+  extents = card.split_text("<text").list()[1..].map(extent_of)
+  for index, extent in extents {
+    expect extent.bottom - extent.top >= 16
+    expect F64(left) < extent.left and extent.right < F64(left + number_in(card, "width"))
+    expect top <= extent.top and extent.bottom < top + number_in(card, "height")
+    for earlier in extents[..index] {
+      expect earlier.right < extent.left or earlier.bottom < extent.top
+    }
+  }
+}
+
+test "long names, dishes and addresses stay inside their tiles and plaques" {
+  long = each("W".repeat(200), "mm ".repeat(70), "王".repeat(90))
+  svg = draw(logbook.parse("house {long}\nfloors 2\n19:00 {long}: smells {long} on 2"))
+  for class in ["heading", "caption", "event"] { expect_legible(groups(svg, class)[0]) }
+}
+
 test "every event is on the poster once, inside a tile that overlaps no other" (seed: Int) {
   var evening = evenings.busy_evening(seed)
   for index, edit event in evening.events { event.who = "Ann {"la ".repeat(index % 11)}{index}" }
@@ -169,6 +199,8 @@ test "every event is on the poster once, inside a tile that overlaps no other" (
     for line in card.split_text("<text").list()[1..] {
       expect top + number_in(line, "font-size") <= number_in(line, "y") < bottom
     }
+
+    expect_legible(card)
 
     for later in cards[index + 1..] {
       expect number_in(later, "x") > x + number_in(card, "width") or number_in(later, "y") > bottom
