@@ -23,7 +23,7 @@ const dishes: List<Text> = [
 
 type Author { rng: random.Rng, evening: Evening, tenants: List<Text> }
 
-pub fn evening_from(seed: Int) -> Evening {
+pub fn evening_from(seed: Int) -> Evening uses nothing {
   var rng = random.new(seed)
   floors = Floor(rng.between(5, 6))
   address = "{rng.between(2, 88)} {streets[rng.below(streets.size)]}"

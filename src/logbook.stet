@@ -29,7 +29,7 @@ type Draft { address: Text? = none, floors: Floor? = none, events: List<Event> =
     @events.is_empty()
   }
 
-pub fn parse(text: Str) -> Evening {
+pub fn parse(text: Str) -> Evening uses nothing {
   var draft = Draft {}
   lines = text.trim_prefix("\u{feff}").lines()
   for index, line in lines {

@@ -20,7 +20,8 @@ const plaque_margin = 100
 const plaque_padding = 30
 const plaque_text_width = poster_width - 2 * plaque_margin - 2 * plaque_padding
 
-pub fn draw(evening: Evening) -> Text {
+// No clock, file or fresh random number can get in, so the same evening gives the same poster.
+pub fn draw(evening: Evening) -> Text uses nothing {
   explanation = explain.explain(evening)
   scene = Scene(evening, explanation.trails)
   (heading, heading_end) = plaque(heading_of(evening), 56)
