@@ -13,8 +13,6 @@ pub proof fn is_lit_first(evening: Evening, trail: Trail, whiff: Whiff, flat: Fl
   }
 
   walks_forward(evening, trail.stops, 0)
-  was_lit(evening.events, flat, whiff.dish, trail.cooked)
-  prove rules.was_cooking(evening.events, flat, whiff.dish, trail.cooked)
 }
 
 // Nothing is smelled from a flat until the log has opened its door.
@@ -25,7 +23,6 @@ pub proof fn is_opened_first(evening: Evening, trail: Trail, whiff: Whiff, flat:
   }
 
   walks_forward(evening, trail.stops, 0)
-  was_opened(evening.events, flat, trail.stops[0].minute)
 }
 
 // The log shuts this door by the minute `from`, and doesn't open it between then and `until`.
@@ -79,50 +76,15 @@ proof fn never_crosses(evening: Evening, stops: [Stop], floor: Floor, index: Int
 
   claim (stops[index].level < 2 * floor - 2) == (stops[0].level < 2 * floor - 2)
 
-  if index > 0 {
-    never_crosses(evening, stops, floor, index - 1)
-    prove rules.is_move(evening, stops[index - 1], stops[index])
-  }
+  if index > 0 { never_crosses(evening, stops, floor, index - 1) }
 }
 
 proof fn walks_forward(evening: Evening, stops: [Stop], index: Int) {
   require rules.is_walk(evening, stops), 0 <= index < stops.size
   claim stops[0].minute <= stops[index].minute <= stops[stops.size - 1].minute
-
-  prove every i in 1..stops.size { stops[i - 1].minute <= stops[i].minute }
-}
-
-proof fn was_lit(events: [Event], flat: Flat, dish: Dish, minute: Int) {
-  claim if rules.is_left_cooking(events, flat, dish, minute) {
-    any event in events { rules.lights(event, flat, dish) and event.minute <= minute }
-  }
-}
-
-proof fn was_opened(events: [Event], flat: Flat, minute: Int) {
-  claim if rules.is_left_open(events, :flat(flat), minute) {
-    any event in events {
-      event.action == :opens(:flat(flat)) and event.minute <= minute
-    }
-  }
 }
 
 proof fn is_never_open(evening: Evening, door: Door, from: Int, until: Int, minute: Int) {
   require stays_shut(evening.events, door, from, until), from <= minute <= until
   claim not rules.was_open(evening.events, door, minute)
-
-  is_left_shut(evening.events, door, from, until, minute)
-}
-
-proof fn is_left_shut(events: [Event], door: Door, from: Int, until: Int, minute: Int) {
-  require every j in 0..events.size {
-    every i in 0..j { events[i].minute <= events[j].minute }
-  }
-
-  require stays_shut(events, door, from, until), from <= minute <= until
-  claim not rules.is_left_open(events, door, minute)
-
-  last = events[events.size - 1]
-  if not (last.action == :shuts(door) and last.minute <= minute) {
-    is_left_shut(events[..events.size - 1], door, from, until, minute)
-  }
 }

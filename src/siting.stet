@@ -102,25 +102,7 @@ pub fn extra_kitchens(timeline: Timeline, whiffs: [Whiff]) -> List<ExtraKitchen>
     if rules.are_enough(timeline.evening, rivals, whiffs) { rivals.size >= result.size }
   }
 
-  reaches = stray_reaches(timeline, whiffs)
-  kitchens = serve(reaches)
-  proof covers_if_enough(timeline.evening, kitchens, reaches, whiffs)
-  prove every i in 0..kitchens.size {
-    every rival: ExtraKitchen {
-      rivals = kitchens.with_item_at(i, rival)
-      covers(rivals, reaches) == rules.are_enough(timeline.evening, rivals, whiffs)
-    }
-  } by {
-    covers_if_enough(timeline.evening, kitchens.with_item_at(i, rival), reaches, whiffs)
-  }
-
-  prove every rivals: List<ExtraKitchen> {
-    covers(rivals, reaches) == rules.are_enough(timeline.evening, rivals, whiffs)
-  } by {
-    covers_if_enough(timeline.evening, rivals, reaches, whiffs)
-  }
-
-  kitchens
+  serve(stray_reaches(timeline, whiffs))
 }
 
 // There's a reach for each whiff that fits no flat, and for nothing else.
@@ -142,24 +124,11 @@ fn stray_reaches(timeline: Timeline, whiffs: [Whiff]) -> List<Reach> {
   claim are_stray_reaches(timeline.evening, result, whiffs)
 
   var reaches = List<Reach>()
-  for at, whiff in whiffs {
-    invariant are_stray_reaches(timeline.evening, reaches, whiffs[..at])
-
+  for whiff in whiffs {
     if smell.trace_to_flat(timeline, whiff) is none { reaches.push(Reach(timeline, whiff)) }
   }
 
   reaches
-}
-
-// So the rest of this module can reason about reaches alone.
-proof fn covers_if_enough(
-  evening: Evening,
-  kitchens: [ExtraKitchen],
-  reaches: [Reach],
-  whiffs: [Whiff],
-) {
-  require are_stray_reaches(evening, reaches, whiffs)
-  claim covers(kitchens, reaches) == rules.are_enough(evening, kitchens, whiffs)
 }
 
 // How much later the doors could conceivably open, in all. Every move uses some of it up.
@@ -187,14 +156,10 @@ fn serve(reaches: [Reach]) -> List<ExtraKitchen> {
   loop {
     decreases slack(kitchens)
     invariant covers(kitchens, reaches) and kitchens.size == groups.size
-    invariant every kitchen in kitchens {
-      any reach in reaches { reach.is_served_by(kitchen) }
-    }
 
     spec slack_before = slack(kitchens)
     var has_moved = false
     for index in 0..kitchens.size {
-      invariant covers(kitchens, reaches) and kitchens.size == groups.size
       invariant every kitchen in kitchens {
         any reach in reaches { reach.is_served_by(kitchen) }
       }
@@ -221,34 +186,9 @@ fn move_later(edit kitchens: List<ExtraKitchen>, index: Int, reaches: [Reach]) -
 
   own = left_to(reaches, kitchens, index)
   proof none_is_spare(kitchens, index, reaches)
-  prove serves_all(kitchens[index], own)
   best = best_site(own)
-  prove reaches.has(own[0]) and own[0].is_served_by(best) and own[0].is_served_by(kitchens[index])
-  if best.opens <= kitchens[index].opens {
-    prove every rival: ExtraKitchen {
-      if covers(kitchens.with_item_at(index, rival), reaches) { serves_all(rival, own) }
-    }
-
-    return false
-  }
-
-  spec before = kitchens
+  if best.opens <= kitchens[index].opens { return false }
   kitchens[index] = best
-  prove every reach in reaches {
-    any kitchen in kitchens { reach.is_served_by(kitchen) }
-  } by {
-    if before.find_where(kitchen => reach.is_served_by(kitchen)) is some(first) {
-      prove if first != index { reach.is_served_by(kitchens[first]) }
-      prove if not is_served_by_another(reach, before, index) {
-        own.has(reach) and reach.is_served_by(kitchens[index])
-      }
-
-      prove every other in 0..before.size {
-        if other != index { before[other] == kitchens[other] }
-      }
-    }
-  }
-
   true
 }
 
@@ -295,22 +235,7 @@ proof fn one_for_each_group(groups: [List<Reach>], kitchens: [ExtraKitchen], cou
     kitchens.count(kitchen => kitchen.above <= groups[count - 1][0].highest()) >= count
   }
 
-  if count > 0 {
-    one_for_each_group(groups, kitchens, count - 1)
-    reach = groups[count - 1][0]
-    prove any kitchen in kitchens { reach.lowest <= kitchen.above <= reach.highest() }
-    one_more_below(
-      kitchens,
-      if count > 1 { groups[count - 2][0].highest() } else { 0 },
-      reach.highest(),
-    )
-  }
-}
-
-proof fn one_more_below(kitchens: [ExtraKitchen], low: Int, high: Int) {
-  require any kitchen in kitchens { low < kitchen.above <= high }
-  claim kitchens.count(kitchen => kitchen.above <= high)
-    > kitchens.count(kitchen => kitchen.above <= low)
+  if count > 0 { one_for_each_group(groups, kitchens, count - 1) }
 }
 
 // Splits the reaches into the fewest groups that each have a turn in common. The reach that ends

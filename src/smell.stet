@@ -224,15 +224,11 @@ pub fn Search.trail_from(self, timeline: Timeline, source: Source) -> Trail? {
 
   var stops: List<Stop> = [Stop { level: start, minute: escaped }], level = start
   while level != @whiff.level() {
-    invariant stops.size > 0 and stops[0] == Stop { level: start, minute: escaped }
     invariant stops[stops.size - 1].level == level
     invariant horizon <= stops[stops.size - 1].minute <= @deadlines[level]
-    invariant rules.is_walk(timeline.evening, stops)
-    invariant level < 2 * timeline.floors
     invariant stops.size + (level - @whiff.level()).abs() <= 2 * max_floors
     decreases (level - @whiff.level()).abs()
 
-    prove is_settled(timeline, @whiff, @deadlines, level)
     next: Level = if level < @whiff.level() { level + 1 } else { level - 1 }
     stops.push(Stop { level: next, minute: @deadlines[level] + minutes_between(level, next) })
     level = next
@@ -277,8 +273,6 @@ proof fn deadlines_fall(search: Search, timeline: Timeline, near: Level, far: Le
   claim search.deadlines[far] <= search.deadlines[near]
   decreases (far - near).abs()
 
-  prove is_settled(timeline, search.whiff, search.deadlines, far)
-
   if far != near {
     deadlines_fall(search, timeline, near, if far > near { far - 1 } else { far + 1 })
   }
@@ -292,9 +286,6 @@ pub proof fn turns_are_unbroken(search: Search, timeline: Timeline, far: Floor, 
       and (far <= near <= search.whiff.floor or search.whiff.floor <= near <= far) {
     search.latest_opening(near) is not none
   }
-
-  prove is_settled(timeline, search.whiff, search.deadlines, search.whiff.level())
-  prove is_settled(timeline, search.whiff, search.deadlines, search.whiff.level() + 1)
 
   if far <= near < search.whiff.floor or search.whiff.floor <= near <= far {
     deadlines_fall(search, timeline, turn_above(near), turn_above(far))

@@ -212,8 +212,6 @@ pub fn Timeline.is_cooking(self, flat: Flat, dish: Dish, minute: Int) -> Bool {
 
   spec history = pan_history(@pans, flat, dish)
   prove history.is_turned_on_in(minute) == rules.is_lit_in(@evening.events, flat, dish, minute)
-  prove (state_after(history.changes, minute) else false)
-    == rules.is_left_cooking(@evening.events, flat, dish, minute)
   by_flat = @pans.get(dish) else return false
   by_flat.get(flat)?.state_at(minute) else false
 }
