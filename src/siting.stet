@@ -1,4 +1,6 @@
 // Works out where extra kitchens would have to be, for the whiffs that fit no flat.
+part proofs/siting
+
 import ./house { Evening, Floor, max_floors, minutes_per_day }
 import ./rules
 import ./smell { ExtraKitchen, Opening, Search, Whiff }
@@ -9,12 +11,6 @@ import ./timeline { Timeline }
 // landing and the turn above it.
 type Reach { lowest: Floor, latest_openings: List<Opening> }
   claim 0 < @latest_openings.size <= max_floors + 1 - @lowest
-
-spec fn Reach.is_for(self, evening: Evening, whiff: Whiff) -> Bool {
-  @highest() <= evening.floors and every kitchen: ExtraKitchen {
-    @is_served_by(kitchen) == rules.can_cause(evening, kitchen, whiff)
-  }
-}
 
 fn Reach.new(timeline: Timeline, whiff: Whiff) -> Reach {
   proved require whiff.floor <= timeline.floors
@@ -58,31 +54,6 @@ fn Reach.is_served_by(self, kitchen: ExtraKitchen) -> Bool {
   @latest_opening(kitchen.above) is some(latest) and kitchen.opens <= latest
 }
 
-spec fn serves_all(kitchen: ExtraKitchen, reaches: [Reach]) -> Bool {
-  every reach in reaches { reach.is_served_by(kitchen) }
-}
-
-spec fn covers(kitchens: [ExtraKitchen], reaches: [Reach]) -> Bool {
-  every reach in reaches {
-    any kitchen in kitchens { reach.is_served_by(kitchen) }
-  }
-}
-
-// Any kitchen that opened later than this one would miss a reach that none of the others serves.
-spec fn opens_last(kitchens: [ExtraKitchen], index: Int, reaches: [Reach]) -> Bool {
-  every rival: ExtraKitchen {
-    if rival.opens > kitchens[index].opens {
-      not covers(kitchens.with_item_at(index, rival), reaches)
-    }
-  }
-}
-
-spec fn needs_at_least(reaches: [Reach], count: Int) -> Bool {
-  every rivals: List<ExtraKitchen> {
-    if covers(rivals, reaches) { rivals.size >= count }
-  }
-}
-
 // Returns as few kitchens as will explain the stray whiffs, from the lowest up. Each is in the
 // place where its door can stay shut longest, given the others.
 pub fn extra_kitchens(timeline: Timeline, whiffs: [Whiff]) -> List<ExtraKitchen> {
@@ -105,20 +76,6 @@ pub fn extra_kitchens(timeline: Timeline, whiffs: [Whiff]) -> List<ExtraKitchen>
   serve(stray_reaches(timeline, whiffs))
 }
 
-// There's a reach for each whiff that fits no flat, and for nothing else.
-spec fn are_stray_reaches(evening: Evening, reaches: [Reach], whiffs: [Whiff]) -> Bool {
-  (every whiff in whiffs {
-    if rules.fits_no_flat(evening, whiff) {
-      any reach in reaches { reach.is_for(evening, whiff) }
-    }
-  })
-    and every reach in reaches {
-      any whiff in whiffs {
-        rules.fits_no_flat(evening, whiff) and reach.is_for(evening, whiff)
-      }
-    }
-}
-
 fn stray_reaches(timeline: Timeline, whiffs: [Whiff]) -> List<Reach> {
   proved require every whiff in whiffs { whiff.floor <= timeline.floors }
   claim are_stray_reaches(timeline.evening, result, whiffs)
@@ -131,11 +88,7 @@ fn stray_reaches(timeline: Timeline, whiffs: [Whiff]) -> List<Reach> {
   reaches
 }
 
-// How much later the doors could conceivably open, in all. Every move uses some of it up.
-spec fn slack(kitchens: [ExtraKitchen]) -> Int {
-  kitchens.sum(kitchen => max(2 * minutes_per_day - kitchen.opens, 0))
-}
-
+// From here on, only the reaches matter, and not the log.
 fn serve(reaches: [Reach]) -> List<ExtraKitchen> {
   claim covers(result, reaches) and needs_at_least(reaches, result.size)
   claim every index in 0..result.size { opens_last(result, index, reaches) }
@@ -190,52 +143,6 @@ fn move_later(edit kitchens: List<ExtraKitchen>, index: Int, reaches: [Reach]) -
   if best.opens <= kitchens[index].opens { return false }
   kitchens[index] = best
   true
-}
-
-spec fn is_served_by_another(reach: Reach, kitchens: [ExtraKitchen], index: Int) -> Bool {
-  any other in 0..kitchens.size { other != index and reach.is_served_by(kitchens[other]) }
-}
-
-// If a kitchen had no reach to itself, the others would do without it.
-proof fn none_is_spare(kitchens: List<ExtraKitchen>, index: Int, reaches: [Reach]) {
-  require 0 <= index < kitchens.size,
-    covers(kitchens, reaches),
-    needs_at_least(reaches, kitchens.size)
-  claim any reach in reaches {
-    reach.is_served_by(kitchens[index]) and not is_served_by_another(reach, kitchens, index)
-  }
-
-  others = kitchens.without(index)
-  prove not covers(others, reaches)
-  prove every other in 0..kitchens.size {
-    if other != index { others.has(kitchens[other]) }
-  }
-}
-
-// They'd all be served from the highest turn of the first, by a door that opened early enough.
-spec fn share_a_turn(members: [Reach]) -> Bool {
-  members.size > 0
-    and serves_all(ExtraKitchen { above: members[0].highest(), opens: -smell.lifetime }, members)
-}
-
-// The groups' first reaches come one above another, with no turn in common.
-spec fn are_apart(groups: [List<Reach>]) -> Bool {
-  (every members in groups { members.size > 0 })
-    and every i in 1..groups.size { groups[i - 1][0].highest() < groups[i][0].lowest }
-}
-
-// So the lowest `count` groups take that many kitchens.
-proof fn one_for_each_group(groups: [List<Reach>], kitchens: [ExtraKitchen], count: Int) {
-  require are_apart(groups), 0 <= count <= groups.size
-  require every members in groups {
-    any kitchen in kitchens { members[0].is_served_by(kitchen) }
-  }
-
-  claim if count > 0 {
-    kitchens.count(kitchen => kitchen.above <= groups[count - 1][0].highest()) >= count
-  }
-
-  if count > 0 { one_for_each_group(groups, kitchens, count - 1) }
 }
 
 // Splits the reaches into the fewest groups that each have a turn in common. The reach that ends

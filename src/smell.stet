@@ -248,6 +248,7 @@ pub fn Search.latest_opening(self, above: Floor) -> Opening? {
   if deadline > @whiff.horizon() { deadline } else { none }
 }
 
+// Says that this kitchen's door opens in time, and near enough for its smell to be fresh.
 pub spec fn Search.allows(self, kitchen: ExtraKitchen) -> Bool {
   deadline = @deadlines[2 * kitchen.above - 1]
   deadline > @whiff.minute - lifetime and kitchen.opens <= deadline
