@@ -16,7 +16,7 @@
 ## Other rules that a user would notice
 - Events within one minute count as simultaneous, except that a door or a stove ends the minute as its last line leaves it.
 - A time more than twelve hours before the previous one means that midnight has passed. A log covers less than 24 hours.
-- Opening an open door or turning off a cold stove is listed, and changes nothing. Lighting a lit stove adds a pan, and turning it off stops them all.
+- Opening an open door or turning off a cold stove is listed, and changes nothing. But any door that's logged as opened counts as open for that minute, even if it's also shut then. Lighting a lit stove adds a pan, and turning it off stops them all.
 - Dishes match whatever their case, but otherwise exactly: "onion" isn't "onions".
 - If several flats fit a whiff, the freshest smell wins, then the lowest floor, then flat A.
 - One extra kitchen can cook any number of dishes, and its door stays open. The highest possible one is under the roof.

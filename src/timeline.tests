@@ -24,6 +24,15 @@ test "a door that's opened and shut within a minute is open for that minute" {
   ) == [2]
 }
 
+test "opening an open door only matters if it's shut in that same minute" {
+  for (opened_again, expected) in [("00:01", 2), ("00:02", 3)] {
+    expect minutes_where(
+      "{opened_again} Ann: opens stairs 2\n00:02 Ann: shuts stairs 2",
+      (timeline, minute) => timeline.is_open(:stairs(2), minute),
+    ).size == expected
+  }
+}
+
 test "a stair door is open until it's shut" {
   expect minutes_where(
     "00:02 Ann: shuts stairs 2\n00:08 Ann: opens stairs 2",
