@@ -27,17 +27,27 @@ floors 6
 - The flats' doors start shut, the stair doors open and the stoves off. A door is open from the minute it's opened up to, but not including, the minute it's shut, and always for at least a minute. The same goes for a stove.
 - Smell takes a minute to get from the pan to the landing. It climbs half a flight in a minute, and sinks as far in two. A door has to be open in the minute that such a move ends.
 - Smell can wait anywhere, but it can only be noticed for 30 minutes after it leaves the pan.
-- An extra kitchen opens onto the turn of the stair above a floor. There are as few as will explain the log. Of the places that would do, each takes the one where its door can stay shut longest.
+- An extra kitchen opens onto the turn of the stair above a floor. There are as few as will explain the log. Of the places that would do, each takes the one where its door can stay shut longest, given the others.
 
 ## What's proved, and what's tested
-Proved, for every log, of the trails and kitchens that the poster is drawn from (src/rules.stet has the terms):
-- Each whiff's trail starts at a pan of that dish while it's cooking, passes doors only while they're open, moves no faster than smell does, and arrives in time.
-- There's an extra kitchen exactly when some whiff can't be explained by any trail at all from a flat, and only such a whiff is blamed on one.
+Proved, for every log, of the trails and kitchens that the poster is drawn from. The claims are on `explain` in src/explain.stet, and their terms in src/rules.stet read the log's events themselves.
+- Each whiff in the log has a trail. It starts at a pan of that dish while the log has it cooking, or at an extra kitchen once its door is open. It passes doors only while the log has them open, stays inside the house, moves no faster than smell does, and arrives in time and before it fades.
+- So nobody smells a flat's dish before it's lit or before that flat's door has been opened, and no smell gets past a door that was shut all the while (src/harm.stet).
+- There's an extra kitchen exactly when some whiff can't be explained by any trail at all from a flat, and only such a whiff is blamed on one. Each is above a floor that the house has, and no fewer would do.
+- The extra doors open in time to explain every such whiff. If any one of them opened later, where it is or anywhere else, and the others stayed as they are, some whiff would be unexplained.
+- Working this out always ends, and never crashes unless memory runs out.
 
-Both rest on one thing that's checked on every run, and not proved: that the extra kitchens, as they were placed, reach all of those whiffs.
+It's also proved that the parser accepts no event that's out of order or above the top floor. For an invented evening, that's checked on every run. The compiler checks that parsing, inventing and drawing use no clock, file or fresh random number, so the same log or seed gives the same poster.
 
-Only tested:
-- Reading the log, and working out from it which doors were open and which pans were on in each minute.
-- That no fewer extra kitchens would do, and that no door could have opened later than its caption says. These are compared with a slow model in which smell spreads forward.
-- The picture: each event appears once in a tile of its own, the glaze only crosses doors that are drawn open, and the footprints are numbered in order and keep apart. Lines are wrapped by estimated widths, since the font is the viewer's.
-- Invented evenings, and that a seed repeats its poster.
+The proofs begin with the events as they were parsed, and end before anything is drawn or worded. They take the Unicode library's word for when two dishes have the same name.
+
+Only tested, mostly on generated evenings and against a slow model in which smell spreads forward:
+- That the log's text is read as the right events, and that a bad line is refused.
+- Which flat is blamed when several fit.
+- The picture, which the tests read back from the finished SVG, finding its rooms by the walls that are drawn:
+  - The glaze, after clipping, only shows in kitchens with a pan and along the trails, and only crosses doors that are drawn open. Each pool is looked at in five places.
+  - Each door is drawn open or shut as the trails and the log say.
+  - Each whiff's tile names the right kitchen, and its footprints lead from there to its landing. Footprints keep apart.
+  - The caption gives each extra kitchen's floor and time.
+  - Each event appears once, with its lettering inside a tile of its own. That goes by estimated widths, since the font is the viewer's.
+- That invented evenings are valid logs, and need one extra kitchen at most.
