@@ -47,7 +47,8 @@ Only tested, mostly on generated evenings and against a slow model in which smel
 - The picture, which the tests read back from the finished SVG, finding its rooms by the walls that are drawn:
   - The glaze, after clipping, only shows in kitchens with a pan and along the trails, and only crosses doors that are drawn open. Each pool is looked at in five places.
   - Each door is drawn open or shut as the trails and the log say.
-  - Each whiff's tile names the right kitchen, and its footprints lead from there to its landing. Footprints keep apart.
+  - Each whiff's tile names the right kitchen, and its footprints lead from there to its landing.
   - The caption gives each extra kitchen's floor and time.
   - Each event appears once, with its lettering inside a tile of its own. That goes by estimated widths, since the font is the viewer's.
+- That footprints are numbered in order and keep apart.
 - That invented evenings are valid logs, and need one extra kitchen at most.
