@@ -35,6 +35,14 @@ test "--out saves the poster, but never over the log" with scenarios {
   })
 }
 
+test "--out doesn't overwrite a log that came by standard input" with scenarios {
+  with_tool(() => {
+    expect run_command("-o supper.log", input: supper)
+      == CommandResult { exit_code: 2, stderr: "upstairs: --out would overwrite the log\n" }
+    expect read_file("supper.log") == supper
+  })
+}
+
 test "each kind of trouble has its message and its exit code" with scenarios {
   with_tool(() => {
     expect run_command("", input: "floors 2\n19:00 Ann: opens 3A")
