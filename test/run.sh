@@ -27,3 +27,30 @@ expect_text err 'no such file or folder'
 
 expect_exit 0 "$PROGRAM" --help
 expect_text out usage
+
+# However the log gets in, and whatever name --out has for it, the log is left as it was.
+printf '# Tuesday\nfloors 2\n' > original
+for feed in '"$@" log' '"$@" soft' '"$@" < log' '"$@" <> log' 'cat log | "$@"' 'cat log | "$@" /dev/stdin'; do
+  for name in log ./log soft hard; do
+    for option in '' --print-log; do
+      rm -f log soft hard
+      cp original log
+      ln -s log soft
+      ln log hard
+      expect_exit 2 sh -c "$feed" sh "$PROGRAM" $option -o "$name"
+      expect_text err 'would overwrite the log'
+      cmp original log
+    done
+  done
+done
+
+# Any other file is replaced, even one of the log's size, and a pipe is written and never read.
+tr T X < original > other
+expect_exit 0 "$PROGRAM" -o other < log
+expect_text other 'Nobody smelled a thing.'
+"$PROGRAM" -o /dev/stdout < log | cmp other -
+
+# Nothing is lost by writing the same tidy log twice.
+expect_exit 0 "$PROGRAM" in --print-log -o tidy
+expect_exit 0 "$PROGRAM" in --print-log -o tidy
+cmp in tidy
