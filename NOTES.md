@@ -24,4 +24,4 @@
 - The glaze shows the traced trails, and not everywhere that a smell could have got to.
 - Trails that share a stretch of stairs share its footprints, and each whiff's tile lists its own in the order they're walked.
 - The poster grows downward to fit the log, and its lettering never shrinks.
-- `--out` won't overwrite the log that's named on the command line.
+- `--out` won't change the log that's being read, or an exact copy of it, even if the log comes by standard input.

@@ -25,38 +25,55 @@ table Trouble | exit_code: u8 {
 
 data Failure { trouble: Trouble, message: Text }
 
-fn read_evening(file: cli.File?) -> Evening {
-  bytes = io.reader_or_stdin(file?.path()).read_all() catch e {
+fn read_log(file: cli.File?) -> List<u8> {
+  io.reader_or_stdin(file?.path()).read_all() catch e {
     fail Failure { trouble: :cant_start, message: "{e}" }
   }
+}
 
-  text = bytes.utf8() else fail Failure { trouble: :bad_log, message: "the log isn't UTF-8" }
+fn parse_log(log: [u8]) -> Evening {
+  text = log.utf8() else fail Failure { trouble: :bad_log, message: "the log isn't UTF-8" }
   logbook.parse(text) catch bad {
     fail Failure { trouble: :bad_log, message: "line {bad.number}: {bad.problem.message}" }
   }
 }
 
-fn refuse_to_overwrite_log(options: Options) {
-  file = options.file else return
+fn is_the_log(out: Path, file: cli.File?, log: [u8]) -> Bool {
+  if file is some(named) and io.is_same_file(named.path(), out) { return true }
+
+  // A log that came down a pipe can only be known by its contents.
+  stat = io.stat(out) else return false
+  stat.kind == :file and stat.size == log.size and io.read(out) == log
+}
+
+fn refuse_to_overwrite_log(options: Options, log: [u8]) {
   out = options.out else return
-  is_same = io.is_same_file(file.path(), out.path()) catch e {
-    fail Failure { trouble: :cant_start, message: "{e}" }
+  is_log = is_the_log(out.path(), options.file, log) catch e {
+    fail Failure { trouble: :cant_write, message: "{e}" }
   }
 
-  if is_same {
+  if is_log {
     fail Failure { trouble: :cant_start, message: "--out would overwrite the log" }
   }
 }
 
-fn run(options: Options) {
-  refuse_to_overwrite_log(options)
-  evening = if options.seed is some(seed) {
-    invent.evening_from(seed)
-  } else {
-    read_evening(options.file)
-  }
+fn render(options: Options, evening: Evening) -> Text {
+  if options.print_log { logbook.write(evening) } else { poster.draw(evening) }
+}
 
-  output = if options.print_log { logbook.write(evening) } else { poster.draw(evening) }
+fn make_output(options: Options) -> Text {
+  if options.seed is some(seed) { return render(options, invent.evening_from(seed)) }
+
+  log = read_log(options.file)
+  output = render(options, parse_log(log))
+
+  // With --print-log the two may be the same, and then nothing can be lost.
+  if output.bytes != log { refuse_to_overwrite_log(options, log) }
+  output
+}
+
+fn run(options: Options) {
+  output = make_output(options)
   io.save_or_print(options.out?.path(), add => add(output)) catch e {
     fail Failure { trouble: :cant_write, message: "{e}" }
   }
