@@ -73,6 +73,11 @@ test "a bad line is refused with its number and its problem" {
   expect problem_with("house Rose Court") == :late_heading
 }
 
+test "an event can't hide in a comment or a dish, behind an odd line break" {
+  expect problem_with("# airing\r19:01 Ann: opens 2A") is not none
+  expect problem_with("19:01 Ann: lights 2A for soup\u{2028}19:01 Ann: opens 2A") is not none
+}
+
 test "a house line needs its address" {
   expect parse("house\nfloors 2") fails BadLine { number: 1, problem: :no_address }
 }
