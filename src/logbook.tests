@@ -1,3 +1,5 @@
+import ./evenings
+
 const every_kind = """
   house 12 Quince Street
   floors 3
@@ -76,6 +78,35 @@ test "a bad line is refused with its number and its problem" {
 test "an event can't hide in a comment or a dish, behind an odd line break" {
   expect problem_with("# airing\r19:01 Ann: opens 2A") is not none
   expect problem_with("19:01 Ann: lights 2A for soup\u{2028}19:01 Ann: opens 2A") is not none
+}
+
+test "whatever ends a line, every event is read, or else that line is refused" (
+  seed: Int,
+  position: u8,
+) {
+  evening = evenings.busy_evening(seed)
+  lines = write(evening).replace("\n", "\n# and then\n").lines().map(line => copy line)
+  odd_one = Int(position) % lines.size
+  for ending in [
+    "\n",
+    "\r\n",
+    "\r\r\n",
+    "\n\u{c}",
+    "\r",
+    "\u{b}",
+    "\u{c}",
+    "\u{85}",
+    "\u{2028}",
+    "\u{2029}",
+  ] {
+    log = lines[..odd_one + 1].join("\n") + ending + lines[odd_one + 1..].join("\n")
+    parsed = parse(log) catch bad {
+      expect not ending.has('\n') and bad.number == odd_one + 1
+      continue
+    }
+
+    expect parsed == evening
+  }
 }
 
 test "a house line needs its address" {
