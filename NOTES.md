@@ -14,6 +14,7 @@
 6. The same log, or the same seed, always gives the same poster.
 
 ## Other rules that a user would notice
+- A line ends with LF or CR LF. Any other line break in the middle of one is refused, even in a comment.
 - Events within one minute count as simultaneous, except that a door or a stove ends the minute as its last line leaves it.
 - A time more than twelve hours before the previous one means that midnight has passed. A log covers less than 24 hours.
 - Opening an open door or turning off a cold stove is listed, and changes nothing. But any door that's logged as opened counts as open for that minute, even if it's also shut then. Lighting a lit stove adds a pan, and turning it off stops them all.

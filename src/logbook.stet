@@ -4,6 +4,7 @@ import ./house { Action, Door, Evening, Event, Flat, Floor, Minute, Side, minute
 
 pub table Problem | message: Str {
   unprintable     | "the line has a character that can't be printed"
+  odd_line_break  | "the line has a break inside it that isn't LF or CR LF"
   no_address      | "expected an address after `house`"
   no_floors       | "expected a line such as `floors 6` before any events"
   bad_floors      | "expected a number of floors from 1 to 99"
@@ -41,6 +42,9 @@ pub fn parse(text: Str) -> Evening uses nothing {
 }
 
 fn Draft.add_line(edit self, line: Str) {
+  // What follows such a break may be an event, so even a comment can't have one.
+  if unicode.trim(line).char_list().any(is_line_break) { fail Problem.odd_line_break }
+
   words = unicode.words(line)
   if words.is_empty() or words[0].starts_with("#") { return }
   if words.any(word => word.char_list().any(is_unprintable)) { fail Problem.unprintable }
@@ -66,6 +70,8 @@ fn Draft.add_line(edit self, line: Str) {
     }
   }
 }
+
+fn is_line_break(c: Char) -> Bool { c is '\n'..='\r' | '\u{85}' | '\u{2028}' | '\u{2029}' }
 
 // XML can't hold the last two.
 fn is_unprintable(c: Char) -> Bool { c.is_unsafe_to_print() or c is '\u{fffe}' | '\u{ffff}' }

@@ -76,8 +76,8 @@ test "a bad line is refused with its number and its problem" {
 }
 
 test "an event can't hide in a comment or a dish, behind an odd line break" {
-  expect problem_with("# airing\r19:01 Ann: opens 2A") is not none
-  expect problem_with("19:01 Ann: lights 2A for soup\u{2028}19:01 Ann: opens 2A") is not none
+  expect problem_with("# airing\r19:01 Ann: opens 2A") == :odd_line_break
+  expect problem_with("19:01 Ann: lights 2A for soup\u{2028}19:01 Ann: opens 2A") == :odd_line_break
 }
 
 test "whatever ends a line, every event is read, or else that line is refused" (
