@@ -106,6 +106,14 @@ test "the caption says when nothing needs explaining" {
   expect poster_of("").contains("Nobody smelled a thing.")
 }
 
+test "a capital letter or an invisible character doesn't call for an extra kitchen" {
+  (cooked, smelled) = each(("İmam bayıldı", "imam bayıldı"), ("onions\u{200b}", "onions"))
+  svg = poster_of(
+    "19:00 Ann: lights 1A for {cooked}\n19:01 Ann: opens 1A\n19:05 Bo: smells {smelled} on 2"
+  )
+  expect count_of(svg, :pulled_chair) == 0
+}
+
 test "each event has its time and its sentence, and a whiff says where it came from" {
   expect groups(poster_of(soup), "event").map(group => words_in(group)) == [
     "19:00 Ann lights the stove in 1A for soup",
