@@ -47,6 +47,32 @@ test "a second pan leaves the first on, and turning the stove off stops both" {
   ) == [1, 2, 3]
 }
 
+test "a dish is the same in either case of any letter, and with any invisible character" {
+  for code in 0..0x110000 {
+    c = Char.of(u32(code)) else continue
+    if unicode.is_upper(c) or unicode.is_lower(c) {
+      name = "{c}a{c}"
+      expect Dish(unicode.upper(name)) == Dish(name) and Dish(unicode.lower(name)) == Dish(name)
+    }
+
+    if unicode.is_default_ignorable(c) {
+      for name in ["{c}thé vert{c}", "the{c}\u{301} vert", "thé {c} vert {c}"] {
+        expect Dish(name) == Dish("thé vert")
+      }
+    }
+  }
+
+  // Turkish pairs these two letters in its own way.
+  expect Dish("PİLAV") == Dish("pilav") and Dish("Ispanak") == Dish("ıspanak")
+}
+
+test "dishes that are spelled differently stay apart" {
+  names = ["pate", "pâte", "pâté", "pates", "pa te", "pate.", "żur", "zur", "щи", "汤", "🧅", "🧄"]
+  for index, name in names {
+    for other in names[..index] { expect Dish(name) != Dish(other) }
+  }
+}
+
 test "the timeline agrees with a slow reading of the log" (seed: Int) {
   evening = evenings.busy_evening(seed)
   timeline = Timeline(evening)
