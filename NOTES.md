@@ -18,7 +18,7 @@
 - Events within one minute count as simultaneous, except that a door or a stove ends the minute as its last line leaves it.
 - A time more than twelve hours before the previous one means that midnight has passed. A log covers less than 24 hours.
 - Opening an open door or turning off a cold stove is listed, and changes nothing. But any door that's logged as opened counts as open for that minute, even if it's also shut then. Lighting a lit stove adds a pan, and turning it off stops them all.
-- Dishes match whatever their case, but otherwise exactly: "onion" isn't "onions".
+- Dishes match whatever their case, and whatever invisible characters they hold, but otherwise exactly: "onion" isn't "onions". Turkish ı and İ count as i.
 - If several flats fit a whiff, the freshest smell wins, then the lowest floor, then flat A.
 - One extra kitchen can cook any number of dishes, and its door stays open. The highest possible one is under the roof.
 - The house is one picture of the whole evening. A stove that was ever lit has a pan on it. A door that a trail passes is drawn open, and any other as the log leaves it.

@@ -3,15 +3,23 @@ import unicode
 import ./house { Door, Evening, Event, Flat, Floor, Minute }
 import ./rules
 
-// Two dishes are the same if they differ only in case, or in how an accent was typed.
+// Two dishes are the same if they differ only in case, in how an accent was typed, or in characters
+// that can't be seen.
 pub type Dish { key: Text }
 
-pub fn Dish.new(name: Str) -> Dish { Dish { key: unicode.name_key(name) } }
+pub fn Dish.new(name: Str) -> Dish { Dish { key: plain_spelling(name) } }
+
+fn plain_spelling(name: Str) -> Text {
+  visible = unicode.split_where(name, unicode.is_default_ignorable).join("")
+
+  // Turkish pairs I with ı and İ with i, so all four have to count as one letter.
+  unicode.name_key(unicode.words(visible).join(" ")).replace("ı", "i").replace("i\u{307}", "i")
+}
 
 pub spec fn Dish.is_named(self, name: Str) -> Bool { key_of(name) == @key }
 
 // The result is optional only so that a proof needn't show that the call returns.
-fn key_of(name: Str) -> Text? { unicode.name_key(name) }
+fn key_of(name: Str) -> Text? { plain_spelling(name) }
 
 // A minute in which a door or a pan was touched. It counts as on during that minute if it was
 // turned on then, even briefly, or if the minute ended with it on.
