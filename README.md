@@ -37,12 +37,13 @@ Proved, for every log, of the trails and kitchens that the poster is drawn from.
 - The extra doors open in time to explain every such whiff. If any one of them opened later, where it is or anywhere else, and the others stayed as they are, some whiff would be unexplained.
 - Working this out always ends, and never crashes unless memory runs out.
 
-It's also proved that the parser accepts no event that's out of order or above the top floor. For an invented evening, that's checked on every run. The compiler checks that parsing, inventing and drawing use no clock, file or fresh random number, so the same log or seed gives the same poster.
+It's also proved that the parsed events are in order of time, and none is above the top floor. For an invented evening, that's checked on every run. The compiler checks that parsing, inventing and drawing use no clock, file or fresh random number, so the same log or seed gives the same poster.
 
-The proofs begin with the events as they were parsed, and end before anything is drawn or worded. They take the Unicode library's word for when two dishes have the same name.
+The proofs begin with the events as they were parsed, and end before anything is drawn or worded. They say nothing of which names count as the same dish.
 
 Only tested, mostly on generated evenings and against a slow model in which smell spreads forward:
-- That the log's text is read as the right events, and that a bad line is refused.
+- That the log's text is read as the right events, with none left out and each on the right side of midnight, and that a bad line is refused.
+- Which names count as the same dish.
 - Which flat is blamed when several fit.
 - The picture, which the tests read back from the finished SVG, finding its rooms by the walls that are drawn:
   - The glaze, after clipping, only shows in kitchens with a pan and along the trails, and only crosses doors that are drawn open. Each pool is looked at in five places.
@@ -52,3 +53,4 @@ Only tested, mostly on generated evenings and against a slow model in which smel
   - Each event appears once, with its lettering inside a tile of its own. That goes by estimated widths, since the font is the viewer's.
 - That footprints are numbered in order and keep apart.
 - That invented evenings are valid logs, and need one extra kitchen at most.
+- That `--out` leaves the log alone.

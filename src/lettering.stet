@@ -1,5 +1,6 @@
 // Sets text in lines that fit their space. The viewer supplies the font, so widths are estimated on
-// the generous side: they hold for DejaVu Serif, which is the widest of the usual serif fonts.
+// the generous side: they hold for DejaVu Serif, which is the widest of the usual serif fonts,
+// except for a few rare characters such as Ǆ and ‱.
 import markup
 import unicode
 import unicode/wrapping
