@@ -114,6 +114,42 @@ test "a capital letter or an invisible character doesn't call for an extra kitch
   expect count_of(svg, :pulled_chair) == 0
 }
 
+// Ann cooks the first of each pair with her door open, and Bo smells the second just outside.
+fn cooked_and_smelled(pairs: [(Str, Str)]) -> Picture {
+  var log = "floors 4\n"
+  for (cooked, _) in pairs { log.add("19:00 Ann: lights 3A for {cooked}\n") }
+  log.add("19:00 Ann: opens 3A\n")
+  for (_, smelled) in pairs { log.add("19:10 Bo: smells {smelled} on 3\n") }
+  picture.of_log(log)
+}
+
+test "spaces and punctuation don't call for an extra kitchen, and stay on the tiles" {
+  pairs = [
+    ("shepherd’s pie", "shepherd's pie"),
+    ("onions.", "Onions"),
+    ("stir-fry", "stir fry"),
+    ("meat balls", "“meatballs”"),
+    ("???", "???"),
+  ]
+  drawn = cooked_and_smelled(pairs)
+  expect drawn.notes().map(note => note.kitchen) == ["3A", "3A", "3A", "3A", "3A"]
+  expect drawn.rooms_with("pulled_chair").is_empty()
+  expect drawn.lettering("event")[0] == "19:00 Ann lights the stove in 3A for shepherd’s pie"
+  expect drawn.lettering("event")[9].starts_with("19:10 Bo smells “meatballs” on landing 3")
+}
+
+test "letters, accents, digits, emoji and bare punctuation tell dishes apart" {
+  drawn = cooked_and_smelled([
+    ("onion", "onions"),
+    ("pâté", "pate"),
+    ("soup 1", "soup 2"),
+    ("🧅 stew", "🐟 stew"),
+    ("?", "!"),
+  ])
+  expect drawn.notes().map(note => note.kitchen) == ["2½", "2½", "2½", "2½", "2½"]
+  expect kitchens_in_caption(drawn, 4) == [ExtraKitchen { above: 2, opens: 19 * 60 + 9 }]
+}
+
 test "each event has its time and its sentence, and a whiff says where it came from" {
   expect groups(poster_of(soup), "event").map(group => words_in(group)) == [
     "19:00 Ann lights the stove in 1A for soup",
