@@ -66,8 +66,49 @@ test "a dish is the same in either case of any letter, and with any invisible ch
   expect Dish("PİLAV") == Dish("pilav") and Dish("Ispanak") == Dish("ıspanak")
 }
 
+// Returns the code points that have any of these Unicode properties.
+fn codes_with(properties: [Str]) -> Set<Int> {
+  var codes = Set<Int>()
+  for property in properties {
+    ranges = unicode.property_ranges(property) else panic("no property {property}")
+    for range in ranges.chunks(2) {
+      for code in range[0]..=range[1] { _ = codes.add(code) }
+    }
+  }
+
+  codes
+}
+
+test "no space or punctuation mark changes a dish, wherever it's put" {
+  name = each("The\u{301} vert", "I\u{307}mam", "soup 12", "汤", "🧅").char_list()
+  plain = Dish(name.map(c => "{c}").join(""))
+  for code in codes_with(["Punctuation", "White_Space"]) {
+    mark = Char.of(u32(code)) else never
+    for place in 0..=name.size {
+      var marked = name.map(c => "{c}")
+      marked.insert(place, "{mark}")
+      expect Dish(marked.join("")) == plain
+    }
+  }
+}
+
+test "any other character that can be seen makes another dish" {
+  ignored = codes_with(["Punctuation", "White_Space", "Default_Ignorable_Code_Point"])
+  stew = Dish("stew")
+  for code in codes_with(["Assigned"]) {
+    c = Char.of(u32(code)) else continue
+    expect (Dish("st{c}ew") == stew) == ignored.has(code)
+  }
+}
+
+test "a name of nothing but punctuation keeps its marks, and the gaps between them" {
+  names = ["?", "!", "??", "? ?", "?!", "!?", "'", "’", "\u{200b}"]
+  expect Set.of(names.map(name => Dish(name))).size == names.size
+  expect Dish("?\u{200b}  ?") == Dish("? ?")
+}
+
 test "dishes that are spelled differently stay apart" {
-  names = ["pate", "pâte", "pâté", "pates", "pa te", "pate.", "żur", "zur", "щи", "汤", "🧅", "🧄"]
+  names = ["pate", "pâte", "pâté", "pates", "żur", "zur", "щи", "汤", "🧅", "🧄"]
   for index, name in names {
     for other in names[..index] { expect Dish(name) != Dish(other) }
   }
