@@ -4,7 +4,6 @@
 - **How fast does smell move, and how long does it last?** The spec doesn't say, but whether a log needs an extra kitchen depends on it. We chose a minute to leave a kitchen, two minutes a floor upward, four downward, and half an hour from the pan in all.
 - **What if one extra kitchen isn't enough?** The spec speaks of one, but a shut stair door can separate two unexplained whiffs. We draw as few as will explain the log. If two of them could each explain a whiff, one door may be able to open later only if the other opens earlier. We give one answer in which no door can open later by itself, and there may be others.
 - **A log only fixes the latest time at which the extra door can have opened,** so the caption says "must have opened by".
-- **Should punctuation tell dishes apart?** It does, so a pan of "onions." or "onions # again" doesn't explain a whiff of "onions", nor "shepherd’s pie" one of "shepherd's pie", and an extra kitchen appears. Accents count too, even those that Greek drops in capitals. Looser matching could hide a kitchen that's needed.
 - **Should a gap of over twelve hours always be refused?** A log that begins at 00:05 and goes on to 23:58 is read as one long day, though the lines may just be out of order around midnight.
 - **Does shutting a shut door mean that it had been open?** We take it that it wasn't, and likewise for a cold stove. So a log that leaves out an `opens` or a `lights` may get an extra kitchen.
 - **When does a sinking smell pass a stair door?** As its two-minute move ends, though the door is at the top of the flight. So a smell that reaches a landing at 19:01 can't go down if that door is shut at 19:03. It could pass as the move begins.
@@ -13,7 +12,7 @@
 1. Every event in my log is on the poster once, and I can read all of it.
 2. Smell never passes a door while it's shut.
 3. Nobody smells a dish before it's cooking.
-4. An extra kitchen appears if some whiff can't have come from a known one, and never otherwise.
+4. An extra kitchen appears if some whiff can't have come from a known one, and never otherwise. It never appears because of how I punctuated a dish's words.
 5. The caption's time is right: if the extra door opened then, every whiff is explained, and a minute later would be too late. With several extra kitchens, that goes for each, given the others' places and times.
 6. The same log, or the same seed, always gives the same poster.
 
@@ -22,7 +21,9 @@
 - Events within one minute count as simultaneous, except that a door or a stove ends the minute as its last line leaves it.
 - A time more than twelve hours before the previous one means that midnight has passed. After that, a time more than twelve hours ahead is refused as out of order. A log covers less than 24 hours.
 - Opening an open door or turning off a cold stove is listed, and changes nothing. But any door that's logged as opened counts as open for that minute, even if it's also shut then. Lighting a lit stove adds a pan, and turning it off stops them all.
-- Dishes match whatever their case, and whatever invisible characters they hold, but otherwise exactly: "onion" isn't "onions". Turkish ı and İ count as i.
+- Dishes match whatever invisible characters they hold. Turkish ı and İ count as i. Accents tell dishes apart, even those that Greek drops in capitals.
+- Punctuation is Unicode's category P. So & / % * and ‼ are ignored, even where ‼ is drawn as an emoji, and "soup 1.5" is "soup 15". Symbols such as + and ´ count, and so does the letter ʼ.
+- A dish that's nothing but punctuation is compared with its marks and the gaps between them: "??" isn't "?" or "? ?".
 - If several flats fit a whiff, the freshest smell wins, then the lowest floor, then flat A. If several extra kitchens do, the lowest is named.
 - If an extra door could open equally late in several places, the kitchen goes where its smell reaches its whiffs soonest in all, and then in the lowest.
 - One extra kitchen can cook any number of dishes, and its door stays open. The highest possible one is under the roof.

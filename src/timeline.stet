@@ -3,18 +3,22 @@ import unicode
 import ./house { Door, Evening, Event, Flat, Floor, Minute }
 import ./rules
 
-// Two dishes are the same if they differ only in case, in how an accent was typed, or in characters
-// that can't be seen.
+// Two dishes are the same if they differ only in case, in how an accent was typed, in characters
+// that can't be seen, or in spaces and punctuation. A name that's all punctuation keeps those two.
 pub type Dish { key: Text }
 
 pub fn Dish.new(name: Str) -> Dish { Dish { key: plain_spelling(name) } }
 
 fn plain_spelling(name: Str) -> Text {
   visible = unicode.split_where(name, unicode.is_default_ignorable).join("")
+  bare = unicode.split_where(visible, c => c.is_space() or is_punctuation(c)).join("")
+  spelling = if bare.is_empty() { unicode.words(visible).join(" ") } else { bare }
 
   // Turkish pairs I with ı and İ with i, so all four have to count as one letter.
-  unicode.name_key(unicode.words(visible).join(" ")).replace("ı", "i").replace("i\u{307}", "i")
+  unicode.name_key(spelling).replace("ı", "i").replace("i\u{307}", "i")
 }
+
+fn is_punctuation(c: Char) -> Bool { unicode.category(c).label.starts_with("P") }
 
 pub spec fn Dish.is_named(self, name: Str) -> Bool { key_of(name) == @key }
 
