@@ -43,6 +43,16 @@ test "--out doesn't overwrite a log that came by standard input" with scenarios 
   })
 }
 
+test "a comment after a dish is refused" with scenarios {
+  with_tool(() => {
+    expect run_command("", input: "floors 4\n19:00 Ann: lights 3A for onions # again\n")
+      == CommandResult {
+        exit_code: 1,
+        stderr: "upstairs: line 2: a dish can't have `#` in it: a comment needs its own line\n",
+      }
+  })
+}
+
 test "each kind of trouble has its message and its exit code" with scenarios {
   with_tool(() => {
     expect run_command("", input: "floors 2\n19:00 Ann: opens 3A")
