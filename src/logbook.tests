@@ -109,6 +109,30 @@ test "whatever ends a line, every event is read, or else that line is refused" (
   }
 }
 
+test "no event takes in a comment, wherever in its action that begins" {
+  lines = every_kind.lines().map(line => copy line)
+  index = each(2..lines.size)
+  (line, comment) = (lines[index], each("#", " # again ", " # as on 1"))
+  action_start = (line.find_last(':') else never) + 1
+  for place in action_start..=line.size {
+    var commented = copy lines
+    commented[index].insert(place, comment)
+    expect parse(commented.join("\n")) fails BadLine { number, .. } and number == index + 1
+  }
+}
+
+test "a person or a house may have a # in its name" {
+  log = """
+    house Block #4
+    floors 4
+    07:00 Guest #2: opens 2A
+    19:00 Ann: lights 2A for stir-fry!
+    00:05 Ann: shuts 2A
+
+    """
+  expect write(parse(log)) == log
+}
+
 test "a house line needs its address" {
   expect parse("house\nfloors 2") fails BadLine { number: 1, problem: :no_address }
 }
