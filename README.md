@@ -23,7 +23,7 @@ floors 6
 ```
 `house` is optional. There are 1 to 99 floors, counted from the street, and each has a landing and two flats, A on the left and B on the right. `stairs 4` is the door at the top of the flight that climbs to floor 4. Events come in order of time, and may run past midnight.
 
-Dishes match whatever their case, spaces and punctuation, so "Stir-fry!" is "stir fry". Letters, accents, digits and emoji tell them apart: "onion" isn't "onions". Tiles show each name as it was written.
+Dishes match whatever their case, spaces and punctuation, so "Stir-fry!" is "stir fry". Letters, accents, digits and emoji tell them apart: "onion" isn't "onions". Tiles show each name as it was written. A dish with `#` in it is refused, since a comment needs its own line. People and houses may have one.
 
 ## How smell moves
 - The flats' doors start shut, the stair doors open and the stoves off. A door is open from the minute it's opened up to, but not including, the minute it's shut, and always for at least a minute. The same goes for a stove.

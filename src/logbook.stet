@@ -14,6 +14,7 @@ pub table Problem | message: Str {
   too_long        | "a log has to cover less than 24 hours"
   no_name         | "expected a name and a colon after the time"
   bad_action      | "expected `lights 2A for DISH`, `turns off 2A`, `opens 2A`, `shuts stairs 3` or `smells DISH on 4`"
+  comment_in_dish | "a dish can't have `#` in it: a comment needs its own line"
   no_such_floor   | "the house has no such floor"
   no_such_flat    | "expected a flat such as 2A or 2B"
   no_stair_door   | "floor 1 has no stair door"
@@ -100,14 +101,20 @@ fn next_minute(earlier: [Event], time_of_day: Int) -> Minute {
 fn parse_action(text: Str, floors: Floor) -> Action {
   words = unicode.words(text)
   match words {
-    ["lights", flat, "for", _, ..] => :lights(parse_flat(flat, floors), words[3..].join(" "))
+    ["lights", flat, "for", _, ..] => :lights(parse_flat(flat, floors), parse_dish(words[3..]))
     ["turns", "off", flat] => :turns_off(parse_flat(flat, floors))
     ["opens", ..] => :opens(parse_door(words[1..], floors))
     ["shuts", ..] => :shuts(parse_door(words[1..], floors))
     ["smells", _, _, _, ..] if words[words.size - 2] == "on" =>
-      :smells(parse_floor(words[words.size - 1], floors), words[1..words.size - 2].join(" "))
+      :smells(parse_floor(words[words.size - 1], floors), parse_dish(words[1..words.size - 2]))
     else => fail Problem.bad_action
   }
+}
+
+fn parse_dish(words: [Str]) -> Text {
+  name = words.join(" ")
+  if name.has('#') { fail Problem.comment_in_dish }
+  name
 }
 
 fn parse_door(words: [Str], floors: Floor) -> Door {

@@ -66,6 +66,7 @@ test "a bad line is refused with its number and its problem" {
   expect problem_with("19:01 Ann: sings") == :bad_action
   expect problem_with("19:01 Ann: lights 1A for") == :bad_action
   expect problem_with("19:01 Ann: smells on 2") == :bad_action
+  expect problem_with("19:01 Ann: smells soup#2 on 2") == :comment_in_dish
   expect problem_with("19:01 Ann: smells soup on 4") == :no_such_floor
   expect problem_with("19:01 Ann: opens 0A") == :no_such_floor
   expect problem_with("19:01 Ann: opens 1C") == :no_such_flat
