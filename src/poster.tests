@@ -150,6 +150,33 @@ test "letters, accents, digits, emoji and bare punctuation tell dishes apart" {
   expect kitchens_in_caption(drawn, 4) == [ExtraKitchen { above: 2, opens: 19 * 60 + 9 }]
 }
 
+test "a stair door that's shut behind a sinking smell doesn't call for an extra kitchen" {
+  drawn = picture.of_log("""
+    floors 4
+    19:00 Ann: lights 3A for onions
+    19:00 Ann: opens 3A
+    {each("19:02", "19:03")} Cy: shuts stairs 3
+    19:10 Bo: smells onions on 2
+    """)
+  expect drawn.notes().map(note => note.kitchen) == ["3A"]
+  expect drawn.rooms_with("pulled_chair").is_empty()
+}
+
+test "smell that waited behind a stair door takes four minutes to sink a floor" {
+  drawn = picture.of_log("""
+    floors 4
+    18:00 Cy: shuts stairs 3
+    19:00 Ann: lights 3A for onions
+    19:00 Ann: opens 3A
+    19:10 Cy: opens stairs 3
+    19:11 Cy: shuts stairs 3
+    19:13 Bo: smells onions on 2
+    19:14 Di: smells onions on 2
+    """)
+  expect drawn.notes().map(note => note.kitchen) == ["1½", "3A"]
+  expect kitchens_in_caption(drawn, 4) == [ExtraKitchen { above: 1, opens: 19 * 60 + 12 }]
+}
+
 test "each event has its time and its sentence, and a whiff says where it came from" {
   expect groups(poster_of(soup), "event").map(group => words_in(group)) == [
     "19:00 Ann lights the stove in 1A for soup",
