@@ -122,8 +122,10 @@ fn spread(evening: Evening, until: Int, released: fn(Int, Int) -> Int?) -> Map<(
         arrivals[2] = freshest.get((minute - 1, level - 1)) else 0
       }
 
-      if level % 2 == 0 or was_open(evening, :stairs(level / 2 + 2), minute) {
-        arrivals[3] = freshest.get((minute - 2, level + 1)) else 0
+      // A sinking smell passes the door in the minute that it leaves the landing.
+      left_at = minute - 2
+      if level % 2 == 0 or was_open(evening, :stairs(level / 2 + 2), left_at) {
+        arrivals[3] = freshest.get((left_at, level + 1)) else 0
       }
 
       freshest[(minute, level)] = arrivals.max() else 0

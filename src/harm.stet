@@ -1,6 +1,6 @@
-// What must never happen, said of the log's own lines. These hold of any trail that rules.stet
-// accepts, so a slip in its terms can't quietly let smell through a shut door.
-import ./house { Door, Evening, Event, Flat, Floor }
+// What must never happen, said of the log's own lines. These follow from rules.stet, so a slip in
+// its terms can't quietly let smell through a shut door, or hold it back at an open one.
+import ./house { Door, Evening, Event, Flat, Floor, Minute }
 import ./rules
 import ./smell { Stop, Trail, Whiff }
 import ./timeline { Dish }
@@ -59,24 +59,78 @@ pub proof fn stays_on_its_side(evening: Evening, trail: Trail, whiff: Whiff, flo
     is_never_open(evening, :stairs(floor), trail.cooked, whiff.minute, minute)
   }
 
-  prove every i in 0..trail.stops.size {
-    trail.cooked <= trail.stops[i].minute <= whiff.minute
-  } by {
-    walks_forward(evening, trail.stops, i)
+  never_crosses(evening, trail.stops, floor, trail.stops.size - 1)
+}
+
+// Smell from above a stair door has passed it, while it was open, early enough to sink the rest of
+// the way at four minutes a floor.
+pub proof fn sinks_from_an_open_door(evening: Evening, trail: Trail, whiff: Whiff, floor: Floor) {
+  require rules.explains(evening, trail, whiff), whiff.floor < floor
+  require match trail.source {
+    :flat(flat) => flat.floor >= floor
+    :extra(kitchen) => kitchen.above >= floor
   }
 
-  never_crosses(evening, trail.stops, floor, trail.stops.size - 1)
+  claim any minute in trail.cooked + 1..whiff.minute - 4 * (floor - whiff.floor) + 1 {
+    rules.was_open(evening.events, :stairs(floor), minute)
+  }
+
+  sinks_past(evening, trail.stops, floor, trail.stops.size - 1)
+}
+
+// A fresh smell that's beside an open stair door can be downstairs four minutes later, whatever
+// becomes of that door, so a whiff of it there needs no extra kitchen.
+pub proof fn is_not_shut_in(
+  evening: Evening,
+  whiff: Whiff,
+  flat: Flat,
+  cooked: Minute,
+  leaves: Minute,
+) {
+  require flat.floor <= evening.floors, whiff.floor == flat.floor - 1
+  require rules.was_cooking(evening.events, flat, whiff.dish, cooked)
+  require rules.was_open(evening.events, :flat(flat), cooked + 1)
+  require cooked < leaves, rules.was_open(evening.events, :stairs(flat.floor), leaves)
+  require leaves + 4 <= whiff.minute <= cooked + 30
+  claim not rules.fits_no_flat(evening, whiff)
+
+  landing = 2 * flat.floor - 2
+  stops: List<Stop> = [
+    Stop { level: landing, minute: cooked + 1 },
+    Stop { level: landing - 1, minute: leaves + 2 },
+    Stop { level: landing - 2, minute: leaves + 4 },
+  ]
+  prove rules.explains(evening, Trail { source: :flat(flat), cooked, stops }, whiff)
+}
+
+proof fn sinks_past(evening: Evening, stops: [Stop], floor: Floor, index: Int) {
+  require rules.is_walk(evening, stops), 0 <= index < stops.size
+  require stops[index].level < 2 * floor - 2 <= stops[0].level
+  claim any minute: Int {
+    rules.was_open(evening.events, :stairs(floor), minute)
+      and stops[0].minute <= minute
+      and minute + 2 * (2 * floor - 2 - stops[index].level) <= stops[index].minute
+  }
+
+  prove rules.is_move(evening, stops[index - 1], stops[index])
+
+  walks_forward(evening, stops, index - 1)
+  if stops[index - 1].level < 2 * floor - 2 { sinks_past(evening, stops, floor, index - 1) }
 }
 
 proof fn never_crosses(evening: Evening, stops: [Stop], floor: Floor, index: Int) {
   require rules.is_walk(evening, stops), 0 <= index < stops.size
-  require every stop in stops {
-    not rules.was_open(evening.events, :stairs(floor), stop.minute)
+  require every minute in stops[0].minute..stops[stops.size - 1].minute + 1 {
+    not rules.was_open(evening.events, :stairs(floor), minute)
   }
 
   claim (stops[index].level < 2 * floor - 2) == (stops[0].level < 2 * floor - 2)
 
-  if index > 0 { never_crosses(evening, stops, floor, index - 1) }
+  if index > 0 {
+    never_crosses(evening, stops, floor, index - 1)
+    walks_forward(evening, stops, index - 1)
+    walks_forward(evening, stops, index)
+  }
 }
 
 proof fn walks_forward(evening: Evening, stops: [Stop], index: Int) {

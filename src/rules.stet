@@ -47,7 +47,8 @@ pub spec fn lights(event: Event, flat: Flat, dish: Dish) -> Bool {
 }
 
 // Smell moves half a flight at a time, in at least a minute upward or two downward. A stair door
-// lies just below its landing, and has to be open as the move ends. The stairs end under the roof.
+// is at the top of its flight, so it has to be open as a climb ends, or as the two minutes of
+// sinking begin. The stairs end under the roof.
 pub spec fn is_move(evening: Evening, from: Stop, to: Stop) -> Bool {
   if to.level == from.level + 1 {
     to.level < 2 * evening.floors
@@ -59,7 +60,7 @@ pub spec fn is_move(evening: Evening, from: Stop, to: Stop) -> Bool {
     to.level == from.level - 1
       and to.minute >= from.minute + 2
       and if from.level % 2 == 0 {
-        was_open(evening.events, :stairs(from.level / 2 + 1), to.minute)
+        was_open(evening.events, :stairs(from.level / 2 + 1), to.minute - 2)
       }
   }
 }

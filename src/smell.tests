@@ -35,6 +35,24 @@ test "a shut stair door holds the smell until it's opened" {
   expect culprit(log, 4, 20) == "3A"
 }
 
+test "smell passes a stair door only in the minute that it's on that door's landing" {
+  // The door of landing 3 is open for just this minute. The kitchens' doors open at 00:10.
+  ajar = each(5..20)
+  time = "00:{ajar.zero_pad(2)}"
+  door = "{time} Bo: opens stairs 3\n{time} Bo: shuts stairs 3\n"
+
+  // Each has the minute that its smell can be at the door, and how long it takes from there.
+  (flat, floor, at_door, onward) =
+    each(("3A", 2, 10, 4), ("3A", 1, 10, 8), ("4A", 2, 14, 4), ("2A", 3, 12, 0), ("1A", 4, 14, 2))
+  airing = "00:10 Ann: opens {flat}\n"
+  log = "00:00 Bo: shuts stairs 3\n00:00 Ann: lights {flat} for onions\n"
+    + if ajar < 10 { door + airing } else { airing + door }
+  for minute in 0..30 {
+    expect (culprit(log, Floor(floor), minute) == flat)
+      == (ajar >= at_door and minute >= ajar + onward)
+  }
+}
+
 test "what got through a door stays there after it's shut" {
   expect culprit("{frying}00:13 Bo: shuts stairs 4", 5, 25) == "3A"
 }
