@@ -6,11 +6,10 @@
 - **A log only fixes the latest time at which the extra door can have opened,** so the caption says "must have opened by".
 - **Should a gap of over twelve hours always be refused?** A log that begins at 00:05 and goes on to 23:58 is read as one long day, though the lines may just be out of order around midnight.
 - **Does shutting a shut door mean that it had been open?** We take it that it wasn't, and likewise for a cold stove. So a log that leaves out an `opens` or a `lights` may get an extra kitchen.
-- **When does a sinking smell pass a stair door?** As its two-minute move ends, though the door is at the top of the flight. So a smell that reaches a landing at 19:01 can't go down if that door is shut at 19:03. It could pass as the move begins.
 
 ## Rules that always hold
 1. Every event in my log is on the poster once, and I can read all of it.
-2. Smell never passes a door while it's shut.
+2. Smell never passes a door while it's shut, going up or down.
 3. Nobody smells a dish before it's cooking.
 4. An extra kitchen appears if some whiff can't have come from a known one, and never otherwise. It never appears because of how I punctuated a dish's words.
 5. The caption's time is right: if the extra door opened then, every whiff is explained, and a minute later would be too late. With several extra kitchens, that goes for each, given the others' places and times.

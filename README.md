@@ -27,7 +27,8 @@ Dishes match whatever their case, spaces and punctuation, so "Stir-fry!" is "sti
 
 ## How smell moves
 - The flats' doors start shut, the stair doors open and the stoves off. A door is open from the minute it's opened up to, but not including, the minute it's shut, and always for at least a minute. The same goes for a stove.
-- Smell takes a minute to get from the pan to the landing. It climbs half a flight in a minute, and sinks as far in two. A door has to be open in the minute that such a move ends.
+- Smell takes a minute to get from the pan to the landing. It climbs half a flight in a minute, and sinks as far in two.
+- A door need only be open in the minute that smell passes it. Coming out of a flat or climbing, that's the minute it reaches the landing. Sinking, it's the minute it leaves the landing, which may be the one it arrived in, and it reaches the turn two minutes later.
 - Smell can wait anywhere, but it can only be noticed for 30 minutes after it leaves the pan.
 - An extra kitchen opens onto the turn of the stair above a floor. There are as few as will explain the log. Of the places that would do, each takes the one where its door can stay shut longest, given the others.
 
@@ -35,6 +36,7 @@ Dishes match whatever their case, spaces and punctuation, so "Stir-fry!" is "sti
 Proved, for every log, of the trails and kitchens that the poster is drawn from. The claims are on `explain` in src/explain.stet, and their terms in src/rules.stet read the log's events themselves.
 - Each whiff in the log has a trail. It starts at a pan of that dish while the log has it cooking, or at an extra kitchen once its door is open. It passes doors only while the log has them open, stays inside the house, moves no faster than smell does, and arrives in time and before it fades.
 - So nobody smells a flat's dish before it's lit or before that flat's door has been opened, and no smell gets past a door that was shut all the while (src/harm.stet).
+- Smell from above a stair door passed it, open, in time to sink the rest of the way at four minutes a floor. And if a flat's smell is on its landing while the stair door there is open, a whiff of it one floor down needs no extra kitchen, from four minutes later until it fades (src/harm.stet).
 - There's an extra kitchen exactly when some whiff can't be explained by any trail at all from a flat, and only such a whiff is blamed on one. Each is above a floor that the house has, and no fewer would do.
 - The extra doors open in time to explain every such whiff. If any one of them opened later, where it is or anywhere else, and the others stayed as they are, some whiff would be unexplained.
 - Working this out always ends, and never crashes unless memory runs out.

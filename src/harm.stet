@@ -85,18 +85,19 @@ pub proof fn is_not_shut_in(
   whiff: Whiff,
   flat: Flat,
   cooked: Minute,
+  escapes: Minute,
   leaves: Minute,
 ) {
   require flat.floor <= evening.floors, whiff.floor == flat.floor - 1
   require rules.was_cooking(evening.events, flat, whiff.dish, cooked)
-  require rules.was_open(evening.events, :flat(flat), cooked + 1)
-  require cooked < leaves, rules.was_open(evening.events, :stairs(flat.floor), leaves)
-  require leaves + 4 <= whiff.minute <= cooked + 30
+  require rules.was_open(evening.events, :flat(flat), escapes)
+  require rules.was_open(evening.events, :stairs(flat.floor), leaves)
+  require cooked < escapes <= leaves, leaves + 4 <= whiff.minute <= cooked + 30
   claim not rules.fits_no_flat(evening, whiff)
 
   landing = 2 * flat.floor - 2
   stops: List<Stop> = [
-    Stop { level: landing, minute: cooked + 1 },
+    Stop { level: landing, minute: escapes },
     Stop { level: landing - 1, minute: leaves + 2 },
     Stop { level: landing - 2, minute: leaves + 4 },
   ]

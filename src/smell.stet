@@ -56,17 +56,27 @@ fn minutes_between(from: Level, to: Level) -> Int {
   if to > from { 1 } else { 2 }
 }
 
-// Says whether smell can finish a move between two neighboring levels in this minute.
-fn can_pass(timeline: Timeline, from: Level, to: Level, minute: Int) -> Bool {
-  claim result == is_passable(timeline, from, to, minute)
-
-  upper = max(from, to)
-  upper % 2 == 1 or timeline.is_open(:stairs(floor_of(upper)), minute)
+// Returns when a move that ends in the minute `arrival` is at its upper end, where a door would be.
+fn minute_at_top(from: Level, to: Level, arrival: Int) -> Int {
+  if to > from { arrival } else { arrival - minutes_between(from, to) }
 }
 
-spec fn is_passable(timeline: Timeline, from: Level, to: Level, minute: Int) -> Bool {
+// Says whether smell can finish a move between two neighboring levels in the minute `arrival`.
+fn can_pass(timeline: Timeline, from: Level, to: Level, arrival: Int) -> Bool {
+  claim result == is_passable(timeline, from, to, arrival)
+
   upper = max(from, to)
-  upper % 2 == 1 or rules.was_open(timeline.evening.events, :stairs(upper / 2 + 1), minute)
+  upper % 2 == 1 or timeline.is_open(:stairs(floor_of(upper)), minute_at_top(from, to, arrival))
+}
+
+spec fn is_passable(timeline: Timeline, from: Level, to: Level, arrival: Int) -> Bool {
+  upper = max(from, to)
+  upper % 2 == 1
+    or rules.was_open(
+      timeline.evening.events,
+      :stairs(upper / 2 + 1),
+      minute_at_top(from, to, arrival),
+    )
 }
 
 fn Whiff.level(self) -> Level { landing_of(@floor) }
