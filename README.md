@@ -7,7 +7,7 @@ A command that turns an apartment house's log of doors, pans and smells into a t
     ./upstairs --seed 1 -o invented.svg                   # invent an evening, and draw it
     ./upstairs --seed 1 --print-log                       # show that evening's log
 
-With no log or seed it reads standard input, and with no `-o` it prints. It exits with 1 for a mistake in the log, 2 for a wrong option or a file that it can't read, and 3 if it can't write.
+With no log or seed it reads standard input, and with no `-o` it prints. It exits with 1 for a mistake in the log, 2 for a wrong option or a file that it can't read, and 3 if it can't write. `-o` won't change the log that's being read, but it replaces any other file, even another log.
 
 ## The log
 ```
@@ -27,6 +27,7 @@ Dishes match whatever their case, spaces and punctuation, so "Stir-fry!" is "sti
 
 ## How smell moves
 - The flats' doors start shut, the stair doors open and the stoves off. A door is open from the minute it's opened up to, but not including, the minute it's shut, and always for at least a minute. The same goes for a stove.
+- `shuts` never implies an earlier `opens`, nor `turns off` an earlier `lights`. So a log that leaves one out may get an extra kitchen.
 - Smell takes a minute to get from the pan to the landing. It climbs half a flight in a minute, and sinks as far in two.
 - A door need only be open in the minute that smell passes it. Coming out of a flat or climbing, that's the minute it reaches the landing. Sinking, it's the minute it leaves the landing, which may be the one it arrived in, and it reaches the turn two minutes later.
 - Smell can wait anywhere, but it can only be noticed for 30 minutes after it leaves the pan.
@@ -54,7 +55,7 @@ Only tested, mostly on generated evenings and against a slow model in which smel
   - Each door is drawn open or shut as the trails and the log say.
   - Each whiff's tile names the right kitchen, and its footprints lead from there to its landing.
   - The caption gives each extra kitchen's floor and time.
-  - Each event appears once, with its lettering inside a tile of its own. That goes by estimated widths, since the font is the viewer's.
+  - Each event appears once, with its lettering inside a tile of its own. That goes by estimated widths, since the font is the viewer's. Runs of a few very wide characters, such as Ǆ and ‱, can overflow a tile.
 - That footprints are numbered in order and keep apart.
 - That invented evenings are valid logs, and need one extra kitchen at most.
-- That `--out` leaves the log alone.
+- That `--out` leaves alone the log that's being read.
