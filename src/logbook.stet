@@ -11,6 +11,7 @@ pub table Problem | message: Str {
   late_heading    | "`house` and `floors` each come once, before the events"
   bad_time        | "expected a time from 00:00 to 23:59"
   out_of_order    | "this time is earlier than the one before it"
+  too_far_ahead   | "this time is earlier than the one before it, or more than twelve hours after it"
   too_long        | "a log has to cover less than 24 hours"
   no_name         | "expected a name and a colon after the time"
   bad_action      | "expected `lights 2A for DISH`, `turns off 2A`, `opens 2A`, `shuts stairs 3` or `smells DISH on 4`"
@@ -85,15 +86,14 @@ fn parse_time(word: Str) -> Int? {
   if hour < 24 and minute < 60 { Int(hour) * 60 + Int(minute) } else { none }
 }
 
-// A step back of more than twelve hours is midnight passing, and a smaller one is a mistake.
+// A step back of more than twelve hours is midnight passing, and a smaller one is a mistake. So is
+// a step forward of more than twelve, which may really be a step back across midnight.
 fn next_minute(earlier: [Event], time_of_day: Int) -> Minute {
   previous = earlier.last()?.minute else return Minute(time_of_day)
   var step = time_of_day - previous % minutes_per_day
   if step < -minutes_per_day / 2 { step += minutes_per_day }
-  if step < 0 or (previous >= minutes_per_day and step > minutes_per_day / 2) {
-    fail Problem.out_of_order
-  }
-
+  if step < 0 { fail Problem.out_of_order }
+  if step > minutes_per_day / 2 { fail Problem.too_far_ahead }
   if previous + step >= earlier[0].minute + minutes_per_day { fail Problem.too_long }
   Minute(previous + step)
 }

@@ -47,12 +47,33 @@ test "an evening may run past midnight, but not round the clock" {
     == [1439, 1440, 1500]
   expect minutes("23:50 Ann: opens 1A\n00:05 Ann: shuts 1A\n23:40 Ann: opens 1A") fails BadLine {
     number: 4,
-    problem: :out_of_order,
+    problem: :too_far_ahead,
   }
 
-  expect minutes("06:00 Ann: opens 1A\n23:00 Ann: shuts 1A\n06:00 Ann: opens 1A") fails BadLine {
-    number: 4,
-    problem: :too_long,
+  expect minutes(
+    "06:00 A: opens 1A\n15:00 A: shuts 1A\n23:00 A: opens 1A\n06:00 A: shuts 1A"
+  ) fails BadLine { number: 5, problem: :too_long }
+}
+
+test "a time may be twelve hours ahead of the one before it, but no more" {
+  expect minutes("07:00 Ann: opens 1A\n19:00 Ann: shuts 1A") == [420, 1140]
+  (first, second) = each(("07:00", "19:01"), ("00:05", "23:58"))
+  log = "floors 4\n{first} Bo: smells onions on 3\n{second} Ann: lights 3A for onions\n"
+  expect parse(log) fails BadLine { number: 3, problem: :too_far_ahead }
+}
+
+test "every gap is read as it was, or else refused at its line" {
+  start = each(0, 5, 719, 720, 721, 1140, 1439)
+  for gap in 0..minutes_per_day {
+    lines =
+      [start, start + gap].map(minute => "{house.clock_time(minute)} Ann: opens 1A\n").join("")
+
+    // Across midnight, exactly twelve hours looks like a step back.
+    if gap < 720 or (gap == 720 and start + gap < minutes_per_day) {
+      expect minutes(lines) == [start, start + gap]
+    } else {
+      expect minutes(lines) fails BadLine { number: 3, .. }
+    }
   }
 }
 
