@@ -31,7 +31,7 @@ Dishes match whatever their case, spaces and punctuation, so "Stir-fry!" is "sti
 - Smell takes a minute to get from the pan to the landing. It climbs half a flight in a minute, and sinks as far in two.
 - A door need only be open in the minute that smell passes it. Coming out of a flat or climbing, that's the minute it reaches the landing. Sinking, it's the minute it leaves the landing, which may be the one it arrived in, and it reaches the turn two minutes later.
 - Smell can wait anywhere, but it can only be noticed for 30 minutes after it leaves the pan.
-- An extra kitchen opens onto the turn of the stair above a floor. There are as few as will explain the log. Of the places that would do, each takes the one where its door can stay shut longest, given the others.
+- An extra kitchen opens onto the turn of the stair above a floor. There are as few as will explain the log. Of the places that would do, each takes the one where its door can stay shut longest, given the others. With several, another arrangement may explain the log too, and the caption says so.
 
 ## What's proved, and what's tested
 Proved, for every log, of the trails and kitchens that the poster is drawn from. The claims are on `explain` in src/explain.stet, and their terms in src/rules.stet read the log's events themselves.
@@ -48,13 +48,13 @@ The proofs begin with the events as they were parsed, and end before anything is
 
 Only tested, mostly on generated evenings and against a slow model in which smell spreads forward:
 - That the log's text is read as the right events, with none left out and each on the right side of midnight, and that a bad line is refused.
-- Which names count as the same dish.
+- Which names count as the same dish, tried with every character in Unicode.
 - Which flat is blamed when several fit.
 - The picture, which the tests read back from the finished SVG, finding its rooms by the walls that are drawn:
   - The glaze, after clipping, only shows in kitchens with a pan and along the trails, and only crosses doors that are drawn open. Each pool is looked at in five places.
   - Each door is drawn open or shut as the trails and the log say.
   - Each whiff's tile names the right kitchen, and its footprints lead from there to its landing.
-  - The caption gives each extra kitchen's floor and time.
+  - The caption gives each extra kitchen's floor and time. If there are several, it sets them apart, and says that this is one way it could have been.
   - Each event appears once, with its lettering inside a tile of its own. That goes by estimated widths, since the font is the viewer's. Runs of a few very wide characters, such as Ǆ and ‱, can overflow a tile.
 - That footprints are numbered in order and keep apart.
 - That invented evenings are valid logs, and need one extra kitchen at most.

@@ -13,6 +13,7 @@ pub data Style {
   color: Text = enamel.ink,
   is_italic: Bool = false,
   is_centered: Bool = false,
+  space_above: Int = 0,
 }
 
 pub fn Style.line_height(self) -> Int { @size * 13 / 10 }
@@ -60,7 +61,9 @@ pub fn Paragraph.new(text: Str, style: Style, width: Int) -> Paragraph {
 }
 
 pub fn height_of(paragraphs: [Paragraph]) -> Int {
-  paragraphs.sum(paragraph => paragraph.lines.size * paragraph.style.line_height())
+  paragraphs.sum(paragraph => {
+    paragraph.style.space_above + paragraph.lines.size * paragraph.style.line_height()
+  })
 }
 
 // Stacks the paragraphs downward from `top`.
@@ -70,6 +73,7 @@ pub fn draw(paragraphs: [Paragraph], x: Int, top: Int) -> Html {
     style = paragraph.style
     slant = if style.is_italic { "italic" } else { "normal" }
     anchor = if style.is_centered { "middle" } else { "start" }
+    y += style.space_above
     for line in paragraph.lines {
       svg.add("""
         <text x="{x}" y="{y + style.size}" font-size="{style.size}" font-style="{slant}" text-anchor="{anchor}" fill="{style.color}">{line}</text>

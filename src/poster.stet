@@ -19,6 +19,7 @@ const title = "Someone Is Cooking Upstairs"
 const plaque_margin = 100
 const plaque_padding = 30
 const plaque_text_width = poster_width - 2 * plaque_margin - 2 * plaque_padding
+const remark_spacing = 32
 
 // No clock, file or fresh random number can get in, so the same evening gives the same poster.
 pub fn draw(evening: Evening) -> Text uses nothing {
@@ -80,8 +81,13 @@ fn caption_of(evening: Evening, explanation: Explanation) -> List<Paragraph> {
   }
 
   var paragraphs = List<Paragraph>()
+  if explanation.extras.size > 1 {
+    paragraphs.push(centered(wording.one_way, Style { size: 28, is_italic: true }))
+  }
+
   for (first, second) in remarks {
-    paragraphs.push(centered(first, Style { size: 28 }))
+    space_above = if paragraphs.is_empty() { 0 } else { remark_spacing }
+    paragraphs.push(centered(first, Style { size: 28, space_above }))
     paragraphs.push(centered(second, Style { size: 34, color: enamel.rose, is_italic: true }))
   }
 

@@ -44,6 +44,7 @@ test "each of several kitchens has its own floor and time, even across midnight"
       .lettering("caption")
     == [
       [
+        "Here is one way it could have been. Each time depends on the others.",
         "There is another kitchen, between the first floor and the second.",
         "Its door must have opened by 23:59.",
         "There is another kitchen, between the third floor and the fourth.",
@@ -84,6 +85,7 @@ test "the caption's kitchens are the ones drawn, and its times are the latest th
   kitchens = kitchens_in_caption(drawn, evening.floors)
   expect kitchens.map(kitchen => kitchen.above).is_sorted()
   expect kitchens.map(kitchen => "{kitchen.above}½").sorted() == drawn.rooms_with("pulled_chair")
+  expect drawn.lettering("caption")[0].starts_with("Here is one way") == (kitchens.size > 1)
 
   // A tile only blames a kitchen whose smell gets there in time, by the caption's own account.
   notes = drawn.notes()
@@ -245,6 +247,33 @@ fn expect_legible(card: Str) {
     for earlier in extents[..index] {
       expect earlier.right < extent.left or earlier.bottom < extent.top
     }
+  }
+}
+
+test "a caption for several kitchens says that it's one way, and sets each kitchen apart" {
+  svg = draw(logbook.parse("""
+    floors 4
+    18:00 Bo: smells toast on 3
+    18:10 Ann: shuts stairs 3
+    20:00 Cy: smells toast on 1
+    20:00 Di: smells toast on 4
+    """))
+  caption = groups(svg, "caption")[0]
+  expect words_in(caption)
+    == [
+      "Here is one way it could have been. Each time depends on the others.",
+      "There is another kitchen, between the second floor and the third.",
+      "Its door must have opened by 17:59.",
+      "There is another kitchen, between the third floor and the fourth.",
+      "Its door must have opened by 19:59.",
+    ].join(" ")
+  expect_legible(caption)
+
+  // There's room for a whole line above each kitchen, and nowhere else.
+  lines = caption.split_text("<text").list()[1..]
+  for index in 1..lines.size {
+    gap = extent_of(lines[index]).top - extent_of(lines[index - 1]).bottom
+    expect (gap >= 34) == lines[index].contains("There is another kitchen")
   }
 }
 

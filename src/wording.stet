@@ -28,6 +28,9 @@ pub fn kitchen_name(source: Source) -> Text {
   }
 }
 
+// Begins the caption if there are several extra kitchens, since others might explain the log too.
+pub const one_way = "Here is one way it could have been. Each time depends on the others."
+
 // Returns the caption's two lines about an extra kitchen: where it is, and when its door opened.
 pub fn discovery(kitchen: ExtraKitchen, floors: Floor) -> (Text, Text) {
   upper = if kitchen.above == floors { "roof" } else { ordinal(kitchen.above + 1) }
