@@ -113,8 +113,6 @@ proof fn sinks_past(evening: Evening, stops: [Stop], floor: Floor, index: Int) {
       and minute + 2 * (2 * floor - 2 - stops[index].level) <= stops[index].minute
   }
 
-  prove rules.is_move(evening, stops[index - 1], stops[index])
-
   walks_forward(evening, stops, index - 1)
   if stops[index - 1].level < 2 * floor - 2 { sinks_past(evening, stops, floor, index - 1) }
 }
@@ -130,7 +128,6 @@ proof fn never_crosses(evening: Evening, stops: [Stop], floor: Floor, index: Int
   if index > 0 {
     never_crosses(evening, stops, floor, index - 1)
     walks_forward(evening, stops, index - 1)
-    walks_forward(evening, stops, index)
   }
 }
 
