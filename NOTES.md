@@ -1,7 +1,7 @@
 # Notes
 
 ## Open questions
-- **Should exactly twelve hours be allowed across midnight too?** 07:00 followed by 19:00 is allowed. But only a step back of more than twelve hours means midnight, so 19:00 followed by 07:00 is refused as out of order. Allowing it would let those two lines be read in either order.
+- **Does `no flat cooks this dish` count as one of a tile's three reasons and hints?** It does now, so such a tile shows at most two hints before `and 2 more`.
 
 ## Rules that always hold
 1. Every event in my log is on the poster once, and I can read all of it.
@@ -10,16 +10,22 @@
 4. An extra kitchen appears if some whiff can't have come from a known one, and never otherwise. It never appears because of how I punctuated a dish's words.
 5. The caption's time is right: if the extra door opened then, every whiff is explained, and a minute later would be too late. With several extra kitchens, that goes for each, given the others' places and times.
 6. The same log, or the same seed, always gives the same poster.
+7. Every time and reason is true of my log. A smell that keeps to those times leaves a cooking pan, passes only open doors and arrives in time, unfaded. A flat that's ruled out fails for the reason given.
+8. The text of `--why` and the poster always agree.
 
 ## Other rules that a user would notice
 - A line ends with LF or CR LF. Any other line break in the middle of one is refused, even in a comment.
 - Events within one minute count as simultaneous, except that a door or a stove ends the minute as its last line leaves it.
-- A time more than twelve hours before the previous one means that midnight has passed. A time more than twelve hours ahead is always refused. A log covers less than 24 hours.
+- A time more than twelve hours before the previous one means that midnight has passed, so 19:00 followed by 07:00 is refused. A time more than twelve hours ahead is always refused. A log covers less than 24 hours.
 - Opening an open door, shutting a shut one or turning off a cold stove is listed, and changes nothing. It never implies an earlier `opens` or `lights`. But any door that's logged as opened counts as open for that minute, even if it's also shut then. Lighting a lit stove adds a pan, and turning it off stops them all.
 - Dishes match whatever invisible characters they hold. Turkish ı and İ count as i. Accents tell dishes apart, even those that Greek drops in capitals.
 - Punctuation is Unicode's category P. So & / % * and ‼ are ignored, even where ‼ is drawn as an emoji, and "soup 1.5" is "soup 15". Symbols such as + and ´ count, and so does the letter ʼ.
 - A dish that's nothing but punctuation is compared with its marks and the gaps between them: "??" isn't "?" or "? ?".
-- If several flats fit a whiff, the freshest smell wins, then the lowest floor, then flat A. If several extra kitchens do, the lowest is named.
+- If several flats fit a whiff, the freshest smell wins, then the lowest floor, then flat A. If several extra kitchens do, the freshest wins, then the lowest.
+- A whiff's times list a stair door that's shut anywhere in the log, even after the whiff. Its reasons and hints likewise cover dishes that are lit after it.
+- Only a whiff from an extra kitchen gets hints. One name may be anywhere in the other, even across words, so "tea" and "steak" hint at each other, as do "?" and "??". A name with nothing visible in it neither gives nor gets a hint.
+- Wherever the poster's lettering wraps, a number stays with the word before it. That goes for floors, flats, times, runs of footprints and numbers in names. If the two are wider than a line, the word is cut.
+- The ledge at a turn of the stair only reaches the wall where an extra kitchen opens onto it.
 - A log only fixes the latest time at which an extra door can have opened, so the caption says "must have opened by".
 - With several extra kitchens, the poster gives one arrangement in which no door can open later by itself, and there may be others. Its caption begins "Here is one way it could have been. Each time depends on the others.", and has clear space between one kitchen's lines and the next's.
 - If an extra door could open equally late in several places, the kitchen goes where its smell reaches its whiffs soonest in all, and then in the lowest.
