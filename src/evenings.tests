@@ -185,11 +185,23 @@ fn freshest_from(
 
 // Says whether a kitchen at the turn above this floor, whose door opens then, reaches a landing.
 pub fn extra_reaches(evening: Evening, above: Int, opens: Int, floor: Floor, now: Int) -> Bool {
+  freshest_from_extra(evening, above, opens, floor, now) is not none
+}
+
+// Returns when the freshest smell on a landing left such a kitchen's pan, unless it has faded.
+pub fn freshest_from_extra(
+  evening: Evening,
+  above: Int,
+  opens: Int,
+  floor: Floor,
+  now: Int,
+) -> Int? {
   freshest = spread(evening, now, (minute, level) => {
     if level == 2 * above - 1 and minute >= opens { minute - 1 } else { none }
   })
 
-  freshest.get((now, 2 * (floor - 1))) is some(cooked) and now - cooked <= 30
+  cooked = try freshest.get((now, 2 * (floor - 1)))
+  if now - cooked <= 30 { cooked } else { none }
 }
 
 // Returns the floor and the minute of each whiff that no flat's smell reaches.

@@ -65,7 +65,8 @@ pub fn explain(evening: Evening) -> Explanation {
   Explanation { whiffs, trails, extras }
 }
 
-// A flat gets the blame whenever one fits.
+// A flat gets the blame whenever one fits. Otherwise the freshest smell wins, and then the first of
+// the extra kitchens, which is the lowest.
 fn find_trail(timeline: Timeline, extras: [ExtraKitchen], whiff: Whiff) -> Trail {
   proved require whiff.floor <= timeline.floors
   proved require every kitchen in extras { kitchen.above <= timeline.floors }
@@ -81,9 +82,12 @@ fn find_trail(timeline: Timeline, extras: [ExtraKitchen], whiff: Whiff) -> Trail
 
   if smell.trace_to_flat(timeline, whiff) is some(trail) { return trail }
   search = Search(timeline, whiff)
+  var best: Trail? = none
   for kitchen in extras {
-    if search.trail_from(timeline, :extra(kitchen)) is some(trail) { return trail }
+    trail = search.trail_from(timeline, :extra(kitchen)) else continue
+    if best is some(other) and other.cooked >= trail.cooked { continue }
+    best = trail
   }
 
-  never
+  best else never
 }

@@ -50,6 +50,22 @@ test "the door may have opened on the day before" {
   expect extras_in("00:00 A: smells jam on 1") == [(1, "23:58")]
 }
 
+test "of extra kitchens that fit a whiff, the freshest wins, and then the lowest" {
+  (landing, above) = each((3, 1), (4, 1), (5, 5))
+  evening = logbook.parse("""
+    floors 6
+    18:00 A: shuts stairs 4
+    19:00 A: smells jam on 2
+    19:00 B: smells jam on 6
+    19:05 A: opens stairs 4
+    20:00 A: shuts stairs 4
+    20:00 C: smells jam on {landing}
+    """)
+
+  // On landing 4, both smells left their pans at 19:53.
+  expect explain(evening).trails[2].source.floor() == above
+}
+
 // The rest is checked against evenings.tests, where smell spreads forward.
 test "the extra kitchens explain every stray whiff, and no door could open later" (seed: Int) {
   evening = evenings.of_each_kind(seed)
@@ -84,5 +100,22 @@ test "no smaller set of extra kitchens would do" (seed: Int) {
   count = explain(evening).extras.size
   for turns in 0..(1 << evening.floors) {
     if u32(turns).count_ones() < count { expect reaches.any(reach => (reach & turns) == 0) }
+  }
+}
+
+test "a stray whiff is blamed on the freshest of the extra kitchens, then the lowest" (seed: Int) {
+  evening = evenings.of_each_kind(seed)
+  explanation = explain(evening)
+  for index, whiff in explanation.whiffs {
+    trail = explanation.trails[index]
+    :extra(blamed) = trail.source else continue
+    ranks = explanation.extras.filter_map(kitchen => {
+      cooked = try evenings.freshest_from_extra(
+        evening, kitchen.above, kitchen.opens, whiff.floor, whiff.minute,
+      )
+      (whiff.minute - cooked, kitchen.above)
+    })
+
+    expect ranks.min() == (whiff.minute - trail.cooked, blamed.above)
   }
 }
