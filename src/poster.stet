@@ -1,6 +1,7 @@
 // Puts the poster together, from the top: the title, the house, the caption and the log.
 import markup
 import ./building
+import ./caption
 import ./enamel { poster_width }
 import ./explain { Explanation }
 import ./extra_room
@@ -28,7 +29,7 @@ pub fn draw(evening: Evening) -> Text uses nothing {
   (heading, heading_end) = plaque(heading_of(evening), 56)
   plan = Plan(evening.floors, heading_end, explanation.extras.map(kitchen => kitchen.above))
   footprints = Footprints(plan, scene.legs)
-  (caption, caption_end) = plaque(caption_of(evening, explanation), plan.street() + 100)
+  (sign, caption_end) = plaque(caption_of(evening, explanation), plan.street() + 100)
   wall_end = (caption_end + 24).round_up(tile)
   wall = tiles.draw(plan, wall_end)
   backdrops = plan.gaps_above.map(above => extra_room.backdrop(plan, above))
@@ -51,7 +52,7 @@ pub fn draw(evening: Evening) -> Text uses nothing {
     {footprints.draw()}
     <rect x="-8" y="{wall_end}" width="{poster_width + 16}" height="{height - wall_end}" fill="{enamel.cream}" stroke="{enamel.ink}" stroke-width="8"/>
     <g class="heading">{heading}</g>
-    <g class="caption">{caption}</g>
+    <g class="caption">{sign}</g>
     {log}
     <rect width="{poster_width}" height="{height}" fill="none" stroke="{enamel.ink}" stroke-width="28"/>
     </svg>
@@ -75,20 +76,16 @@ fn heading_of(evening: Evening) -> List<Paragraph> {
 }
 
 fn caption_of(evening: Evening, explanation: Explanation) -> List<Paragraph> {
-  var remarks = explanation.extras.map(kitchen => wording.discovery(kitchen, evening.floors))
-  if remarks.is_empty() {
-    remarks.push(wording.all_clear(not explanation.trails.is_empty()))
-  }
-
   var paragraphs = List<Paragraph>()
-  if explanation.extras.size > 1 {
-    paragraphs.push(centered(wording.one_way, Style { size: 28, is_italic: true }))
-  }
+  for index, line in caption.lines(evening, explanation) {
+    style = match line.role {
+      :opening => Style { size: 28, is_italic: true }
+      :headline => Style { size: 28, space_above: if index == 0 { 0 } else { remark_spacing } }
+      :conclusion => Style { size: 34, color: enamel.rose, is_italic: true }
+      :menu => Style { size: 24, color: enamel.cocoa, space_above: 4 }
+    }
 
-  for (first, second) in remarks {
-    space_above = if paragraphs.is_empty() { 0 } else { remark_spacing }
-    paragraphs.push(centered(first, Style { size: 28, space_above }))
-    paragraphs.push(centered(second, Style { size: 34, color: enamel.rose, is_italic: true }))
+    paragraphs.push(centered(line.text, style))
   }
 
   paragraphs

@@ -28,7 +28,7 @@ const soup = "19:00 Ann: lights 1A for soup\n19:01 Ann: opens 1A\n19:05 Bo: smel
 
 test "the caption says where the extra kitchen is, and when its door opened" {
   expect groups(poster_of(plums), "caption").map(group => words_in(group)) == [
-    "There is another kitchen, between the fourth floor and the fifth. Its door must have opened by 19:41.",
+    "There is another kitchen, between the fourth floor and the fifth. Its door must have opened by 19:41. On its stove: plums",
   ]
 }
 
@@ -47,10 +47,13 @@ test "each of several kitchens has its own floor and time, even across midnight"
         "Here is one way it could have been. Each time depends on the others.",
         "There is another kitchen, between the first floor and the second.",
         "Its door must have opened by 23:59.",
+        "On its stove: jam",
         "There is another kitchen, between the third floor and the fourth.",
         "Its door must have opened by 00:19.",
+        "On its stove: jam",
         "There is another kitchen, between the sixth floor and the roof.",
         "Its door must have opened by 23:28.",
+        "On its stove: jam",
       ].join(" "),
     ]
 }
@@ -69,7 +72,7 @@ fn kitchens_in_caption(drawn: Picture, floors: Int) -> List<ExtraKitchen> {
     time = remark.trim().strip_prefix(
       "{names[index]} floor and the {names[index + 1]}. Its door must have opened by "
     )
-    [hour, minute] = (time else "").trim_suffix(".")
+    [hour, minute] = (time else "").cut_text(". On its stove: ").0
         .split(':')
         .filter_map(digits => digits.to_int())
       else panic("can't read: {remark}")
@@ -264,8 +267,10 @@ test "a caption for several kitchens says that it's one way, and sets each kitch
       "Here is one way it could have been. Each time depends on the others.",
       "There is another kitchen, between the second floor and the third.",
       "Its door must have opened by 17:59.",
+      "On its stove: toast",
       "There is another kitchen, between the third floor and the fourth.",
       "Its door must have opened by 19:59.",
+      "On its stove: toast",
     ].join(" ")
   expect_legible(caption)
 

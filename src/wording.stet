@@ -31,7 +31,7 @@ pub fn kitchen_name(source: Source) -> Text {
 // Begins the caption if there are several extra kitchens, since others might explain the log too.
 pub const one_way = "Here is one way it could have been. Each time depends on the others."
 
-// Returns the caption's two lines about an extra kitchen: where it is, and when its door opened.
+// Returns the caption's first lines about an extra kitchen: where it is, and when its door opened.
 pub fn discovery(kitchen: ExtraKitchen, floors: Floor) -> (Text, Text) {
   upper = if kitchen.above == floors { "roof" } else { ordinal(kitchen.above + 1) }
   (
@@ -39,6 +39,8 @@ pub fn discovery(kitchen: ExtraKitchen, floors: Floor) -> (Text, Text) {
     "Its door must have opened by {house.clock_time(kitchen.opens)}.",
   )
 }
+
+pub fn menu(dishes: [Text]) -> Text { "On its stove: {dishes.join(", ")}" }
 
 // Returns the caption's two lines for a house with no extra kitchen.
 pub fn all_clear(has_whiffs: Bool) -> (Text, Text) {

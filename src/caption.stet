@@ -1,0 +1,45 @@
+// What the caption says, apart from how it's lettered.
+import ./explain { Explanation }
+import ./house { Evening }
+import ./smell { ExtraKitchen }
+import ./timeline { Dish }
+import ./wording
+
+// Each remark is a headline and a conclusion, and for an extra kitchen, a menu.
+pub type Role = opening | headline | conclusion | menu
+
+pub data Line { role: Role, text: Text }
+
+pub fn lines(evening: Evening, explanation: Explanation) -> List<Line> {
+  if explanation.extras.is_empty() {
+    return remark(wording.all_clear(not explanation.trails.is_empty()))
+  }
+
+  var caption = List<Line>()
+  if explanation.extras.size > 1 { caption.push(Line { role: :opening, text: wording.one_way }) }
+
+  menus = menus_of(evening, explanation)
+  for kitchen in explanation.extras {
+    menu = menus.get(kitchen) else panic("each kitchen has a whiff that no other explains")
+    caption.append(remark(wording.discovery(kitchen, evening.floors)))
+    caption.push(Line { role: :menu, text: wording.menu(menu.values()) })
+  }
+
+  caption
+}
+
+fn remark(sentences: (Text, Text)) -> List<Line> {
+  [Line { role: :headline, text: sentences.0 }, Line { role: :conclusion, text: sentences.1 }]
+}
+
+// Returns the dishes blamed on each kitchen, in the order and spelling of their first whiffs.
+fn menus_of(evening: Evening, explanation: Explanation) -> Map<ExtraKitchen, Map<Dish, Text>> {
+  var menus = Map<ExtraKitchen, Map<Dish, Text>>()
+  for index, sniff in evening.sniffs() {
+    if explanation.trails[index].source is :extra(kitchen) and sniff.action is :smells(_, name) {
+      _ = menus.get_or_insert(kitchen, Map()).get_or_insert(explanation.whiffs[index].dish, name)
+    }
+  }
+
+  menus
+}
