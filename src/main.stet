@@ -1,7 +1,8 @@
-// The command: reads or invents an evening's log, and prints or saves its poster.
+// The command: reads or invents an evening's log, and prints or saves its poster or its findings.
 import cli
 import io
 import system
+import ./findings
 import ./house { Evening }
 import ./invent
 import ./logbook
@@ -12,8 +13,11 @@ data Options {
   file: cli.File?,  // the log, which is otherwise read from standard input
   seed: Int?,       // invent an evening from this number, in place of reading a log
   print_log: Bool,  // write the evening's log in place of its poster
+  why: Bool,        // write each smell's times and reasons in place of the poster
   out: cli.File?,   // save to FILE in place of printing
-} where file is none or seed is none, "give a log or --seed, but not both"
+}
+  where not (why and print_log), "give --why or --print-log, but not both",
+    file is none or seed is none, "give a log or --seed, but not both"
 
 Options is cli.Cli { file as "LOG", out as "-o --out FILE" }
 
@@ -58,7 +62,8 @@ fn refuse_to_overwrite_log(options: Options, log: [u8]) {
 }
 
 fn render(options: Options, evening: Evening) -> Text {
-  if options.print_log { logbook.write(evening) } else { poster.draw(evening) }
+  if options.print_log { return logbook.write(evening) }
+  if options.why { findings.write(evening) } else { poster.draw(evening) }
 }
 
 fn make_output(options: Options) -> Text {

@@ -43,6 +43,32 @@ test "--out doesn't overwrite a log that came by standard input" with scenarios 
   })
 }
 
+test "--why writes the findings in place of the poster, from a log or a seed" with scenarios {
+  with_tool(() => {
+    text = "Nobody smelled a thing.\nTonight the house has no more kitchens than it should.\n"
+    expect run_command("--why", input: supper) == CommandResult { stdout: text }
+    expect run_command("supper.log --why -o supper.txt") == CommandResult {}
+    expect read_file("supper.txt") == text
+
+    log = run_command("--seed 3 --print-log").stdout
+    expect run_command("--seed 3 --why")
+      == CommandResult { stdout: findings.write(logbook.parse(log)) }
+  })
+}
+
+test "--why fails as the poster does, and doesn't go with --print-log" with scenarios {
+  with_tool(() => {
+    for arguments in ["supper.log -o supper.log", "supper.log -o nowhere/supper.txt", "x"] {
+      expect run_command("--why {arguments}") == run_command(arguments)
+    }
+
+    expect run_command("--why", input: "floors 0") == run_command("", input: "floors 0")
+    refusal = run_command("--seed 1 --why --print-log")
+    expect refusal.exit_code == 2 and refusal.stdout == ""
+    expect refusal.stderr.contains("give --why or --print-log, but not both")
+  })
+}
+
 test "a comment after a dish is refused" with scenarios {
   with_tool(() => {
     expect run_command("", input: "floors 4\n19:00 Ann: lights 3A for onions # again\n")

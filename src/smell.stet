@@ -1,5 +1,5 @@
 // How smell moves through the house, and how a whiff is traced back to a pan.
-import ./house { Flat, Floor, Minute, Side, max_floors, minutes_per_day }
+import ./house { Door, Flat, Floor, Minute, Side, max_floors, minutes_per_day }
 import ./rules
 import ./timeline { Dish, Timeline }
 
@@ -59,6 +59,23 @@ fn minutes_between(from: Level, to: Level) -> Int {
 // Returns when a move that ends in the minute `arrival` is at its upper end, where a door would be.
 fn minute_at_top(from: Level, to: Level, arrival: Int) -> Int {
   if to > from { arrival } else { arrival - minutes_between(from, to) }
+}
+
+// The smell goes through `door` in this minute.
+pub data Passing { door: Door, minute: Int }
+
+// Returns the stair doors that a trail passes, in order.
+pub fn Trail.stair_doors(self) -> List<Passing> {
+  var passings = List<Passing>()
+  for index in 1..@stops.size {
+    (from, to) = (@stops[index - 1], @stops[index])
+    upper = max(from.level, to.level)
+    if upper % 2 == 1 { continue }
+    minute = minute_at_top(from.level, to.level, to.minute)
+    passings.push(Passing { door: :stairs(floor_of(upper)), minute })
+  }
+
+  passings
 }
 
 // Says whether smell can finish a move between two neighboring levels in the minute `arrival`.

@@ -1,6 +1,6 @@
-// The poster's sentences.
+// The sentences of the poster and of --why.
 import ./house { Door, Event, Floor }
-import ./smell { ExtraKitchen, Source }
+import ./smell { ExtraKitchen, Passing, Source, Trail }
 
 pub fn sentence(event: Event) -> Text {
   deed = match event.action {
@@ -26,6 +26,18 @@ pub fn kitchen_name(source: Source) -> Text {
     :flat(flat) => flat.name()
     :extra(kitchen) => "{kitchen.above}½"
   }
+}
+
+// Returns the two lines that say when a smell left its pan, and then its kitchen.
+pub fn departure(trail: Trail) -> List<Text> {
+  [
+    "left the pan at {house.clock_time(trail.cooked)}",
+    "passed the door of {kitchen_name(trail.source)} at {house.clock_time(trail.stops[0].minute)}",
+  ]
+}
+
+pub fn passing(passed: Passing) -> Text {
+  "passed {door_name(passed.door)} at {house.clock_time(passed.minute)}"
 }
 
 // Begins the caption if there are several extra kitchens, since others might explain the log too.

@@ -32,7 +32,7 @@ expect_text out usage
 printf '# Tuesday\nfloors 2\n' > original
 for feed in '"$@" log' '"$@" soft' '"$@" < log' '"$@" <> log' 'cat log | "$@"' 'cat log | "$@" /dev/stdin'; do
   for name in log ./log soft hard; do
-    for option in '' --print-log; do
+    for option in '' --print-log --why; do
       rm -f log soft hard
       cp original log
       ln -s log soft
