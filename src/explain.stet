@@ -83,7 +83,11 @@ fn find_trail(timeline: Timeline, extras: [ExtraKitchen], whiff: Whiff) -> Trail
   if smell.trace_to_flat(timeline, whiff) is some(trail) { return trail }
   search = Search(timeline, whiff)
   var best: Trail? = none
-  for kitchen in extras {
+  for at, kitchen in extras {
+    invariant if best is none {
+      every tried in extras[..at] { not rules.can_cause(timeline.evening, tried, whiff) }
+    }
+
     trail = search.trail_from(timeline, :extra(kitchen)) else continue
     if best is some(other) and other.cooked >= trail.cooked { continue }
     best = trail
