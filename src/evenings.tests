@@ -156,7 +156,7 @@ pub fn culprit(evening: Evening, floor: Floor, dish: Str, now: Int) -> Flat? {
   panic("the smell came from nowhere")
 }
 
-fn freshest_from(
+pub fn freshest_from(
   evening: Evening,
   floor: Floor,
   dish: Str,

@@ -2,10 +2,12 @@
 import ./caption
 import ./explain { Explanation }
 import ./house { Door, Evening }
-import ./smell { Trail }
+import ./reasons
+import ./smell { Trail, Whiff }
+import ./timeline { Timeline }
 import ./wording
 
-pub type Findings { explanation: read Explanation, ever_shut: Set<Door> }
+pub type Findings { explanation: read Explanation, timeline: Timeline, ever_shut: Set<Door> }
 
 pub fn Findings.new(evening: Evening, explanation: Explanation) -> Findings {
   var ever_shut = Set<Door>()
@@ -13,11 +15,15 @@ pub fn Findings.new(evening: Evening, explanation: Explanation) -> Findings {
     if event.action is :shuts(door) { _ = ever_shut.add(door) }
   }
 
-  Findings { explanation, ever_shut }
+  Findings { explanation, timeline: Timeline(evening), ever_shut }
 }
 
 // Returns the lines about a whiff, given its place among the log's whiffs.
-pub fn Findings.about(self, index: Int) -> List<Text> { @times(@explanation.trails[index]) }
+pub fn Findings.about(self, index: Int) -> List<Text> {
+  trail = @explanation.trails[index]
+  if trail.source is :flat(_) { return @times(trail) }
+  @times(trail) + @doubts(@explanation.whiffs[index])
+}
 
 fn Findings.times(self, trail: Trail) -> List<Text> {
   var lines = wording.departure(trail)
@@ -26,6 +32,12 @@ fn Findings.times(self, trail: Trail) -> List<Text> {
   }
 
   lines
+}
+
+// Says why no known pan will do.
+fn Findings.doubts(self, whiff: Whiff) -> List<Text> {
+  alibis = reasons.alibis(@timeline, whiff)
+  if alibis.is_empty() { [wording.no_cook] } else { alibis.map(wording.alibi) }
 }
 
 // Returns the text of --why: a block for each whiff, and then the caption.

@@ -42,6 +42,144 @@ test "the times follow the freshest smell, past each stair door that's ever shut
       """
 }
 
+test "a whiff from an extra kitchen has a reason for each flat, the nearest first" {
+  expect why("""
+    floors 5
+    18:00 Ed: lights 4B for onions
+    18:00 Ed: opens 4B
+    18:30 Cy: shuts stairs 2
+    18:40 Ed: turns off 4B
+    18:45 Ann: lights 1A for onions
+    18:45 Ann: opens 1A
+    18:50 Flo: lights 4A for onions
+    19:08 Gus: lights 2B for onions
+    19:08 Gus: opens 2B
+    19:10 Bo: smells onions on 3
+    19:11 Di: smells onions on 3
+    19:30 Hal: lights 3B for onions
+    """)
+    == """
+      19:10 Bo smells onions on landing 3, from 2½
+        left the pan at 19:08
+        passed the door of 2½ at 19:09
+        not from 3B: it was lit too late
+        not from 2B: it was lit too late
+        not from 4A: held back by the door of 4A
+        not from 4B: its smell had faded
+        not from 1A: held back by the stair door to 2
+
+      19:11 Di smells onions on landing 3, from 2B
+        left the pan at 19:08
+        passed the door of 2B at 19:09
+
+      There is another kitchen, between the second floor and the third.
+      Its door must have opened by 19:09.
+      On its stove: onions
+
+      """
+}
+
+test "the first door that rules a flat out is named" {
+  expect why("""
+    floors 4
+    18:00 Cy: shuts stairs 2
+    18:00 Cy: shuts stairs 4
+    19:00 Ann: lights 1A for soup
+    19:00 Ann: opens 1A
+    19:00 Ed: lights 1B for soup
+    19:10 Cy: shuts stairs 3
+    19:12 Cy: opens stairs 2
+    19:15 Ed: opens 1B
+    19:20 Bo: smells soup on 4
+    """)
+    == """
+      19:20 Bo smells soup on landing 4, from 4½
+        left the pan at 19:17
+        passed the door of 4½ at 19:18
+        not from 1A: held back by the stair door to 3
+        not from 1B: held back by the door of 1B
+
+      There is another kitchen, between the fourth floor and the roof.
+      Its door must have opened by 19:18.
+      On its stove: soup
+
+      """
+}
+
+test "a flat may be too far away, and a dish may be lit again" {
+  expect why("""
+    floors 9
+    17:00 Ed: lights 2A for fish
+    17:00 Ed: opens 2A
+    17:00 Flo: lights 2B for fish
+    17:10 Ed: turns off 2A
+    17:10 Flo: turns off 2B
+    18:00 Ann: lights 9A for fish
+    18:00 Ann: opens 9A
+    18:00 Gus: lights 8B for fish
+    18:58 Ed: lights 2A for fish
+    19:00 Bo: smells fish on 1
+    19:01 Flo: lights 2B for fish
+    """)
+    == """
+      19:00 Bo smells fish on landing 1, from 1½
+        left the pan at 18:57
+        passed the door of 1½ at 18:58
+        not from 2A: it was lit too late
+        not from 2B: its smell had faded
+        not from 8B: held back by the door of 8B
+        not from 9A: it is too far away
+
+      There is another kitchen, between the first floor and the second.
+      Its door must have opened by 18:58.
+      On its stove: fish
+
+      """
+}
+
+test "each of several extra kitchens has its own whiffs and its own stove" {
+  expect why("""
+    floors 4
+    18:00 Bo: smells toast on 3
+    18:10 Ann: shuts stairs 3
+    20:00 Cy: smells toast on 1
+    20:00 Di: smells toast on 4
+    20:05 Ann: opens stairs 3
+    20:20 Di: smells jam on 4
+    """)
+    == """
+      18:00 Bo smells toast on landing 3, from 2½
+        left the pan at 17:58
+        passed the door of 2½ at 17:59
+        passed the stair door to 3 at 18:00
+        no flat cooks this dish
+
+      20:00 Cy smells toast on landing 1, from 2½
+        left the pan at 19:53
+        passed the door of 2½ at 19:54
+        no flat cooks this dish
+
+      20:00 Di smells toast on landing 4, from 3½
+        left the pan at 19:58
+        passed the door of 3½ at 19:59
+        no flat cooks this dish
+
+      20:20 Di smells jam on landing 4, from 3½
+        left the pan at 20:18
+        passed the door of 3½ at 20:19
+        no flat cooks this dish
+
+      Here is one way it could have been. Each time depends on the others.
+      There is another kitchen, between the second floor and the third.
+      Its door must have opened by 17:59.
+      On its stove: toast
+      There is another kitchen, between the third floor and the fourth.
+      Its door must have opened by 19:59.
+      On its stove: toast, jam
+
+      """
+}
+
 test "with no whiffs, there's only the caption" {
   expect why("floors 1\n19:00 Ann: lights 1A for toast\n")
     == "Nobody smelled a thing.\nTonight the house has no more kitchens than it should.\n"
@@ -53,11 +191,11 @@ test "a smell may have left its pan on the day before the log" {
 }
 
 // A door on a smell's way, and the minutes that it takes to get there from the pan without waiting.
-pub data Gate { door: Door, distance: Int }
+data Gate { door: Door, distance: Int }
 
 // Returns the stair doors from a kitchen, such as "2A" or "4½", to a landing, and how many minutes
 // the whole way takes.
-pub fn way_from(kitchen: Str, landing: Floor) -> (List<Gate>, Int) {
+fn way_from(kitchen: Str, landing: Floor) -> (List<Gate>, Int) {
   var level = 2 * picture.floor_of(kitchen) + if kitchen.ends_with("½") { 1 } else { 0 }
   var gates = List<Gate>(), distance = 1
   while level < 2 * landing {
@@ -77,7 +215,7 @@ pub fn way_from(kitchen: Str, landing: Floor) -> (List<Gate>, Int) {
 
 // Says whether a smell that sets out then, and waits at each of these doors while it's shut, loses
 // so little time that it might as well have set out by `last_start`.
-pub fn gets_through(evening: Evening, gates: [Gate], start: Int, last_start: Int) -> Bool {
+fn gets_through(evening: Evening, gates: [Gate], start: Int, last_start: Int) -> Bool {
   var delayed = start
   for gate in gates {
     while delayed <= last_start

@@ -52,7 +52,7 @@ fn Source.is_cooking(self, timeline: Timeline, dish: Dish, minute: Int) -> Bool 
 }
 
 // Warm air climbs half a flight in a minute, and takes two to sink as far.
-fn minutes_between(from: Level, to: Level) -> Int {
+pub fn minutes_between(from: Level, to: Level) -> Int {
   if to > from { 1 } else { 2 }
 }
 
@@ -79,7 +79,7 @@ pub fn Trail.stair_doors(self) -> List<Passing> {
 }
 
 // Says whether smell can finish a move between two neighboring levels in the minute `arrival`.
-fn can_pass(timeline: Timeline, from: Level, to: Level, arrival: Int) -> Bool {
+pub fn can_pass(timeline: Timeline, from: Level, to: Level, arrival: Int) -> Bool {
   claim result == is_passable(timeline, from, to, arrival)
 
   upper = max(from, to)
@@ -96,10 +96,10 @@ spec fn is_passable(timeline: Timeline, from: Level, to: Level, arrival: Int) ->
     )
 }
 
-fn Whiff.level(self) -> Level { landing_of(@floor) }
+pub fn Whiff.level(self) -> Level { landing_of(@floor) }
 
 // Whatever left its pan before this minute has faded by the time of the whiff.
-fn Whiff.horizon(self) -> Int { @minute - lifetime }
+pub fn Whiff.horizon(self) -> Int { @minute - lifetime }
 
 // Returns the last minute from `low` to `high` that fits, or else some minute before `low`.
 fn last_minute(low: Int, high: Int, fits: fn(Int) -> Bool) -> Int {

@@ -227,3 +227,9 @@ pub fn Timeline.is_cooking(self, flat: Flat, dish: Dish, minute: Int) -> Bool {
   by_flat = @pans.get(dish) else return false
   by_flat.get(flat)?.state_at(minute) else false
 }
+
+// Returns the minute in which the flat first lights this dish, if it ever does.
+pub fn Timeline.first_lit(self, flat: Flat, dish: Dish) -> Minute? {
+  history = try (try @pans.get(dish)).get(flat)
+  history.changes.first_where(change => change.is_on_during)?.minute
+}

@@ -1,5 +1,6 @@
 // The sentences of the poster and of --why.
 import ./house { Door, Event, Floor }
+import ./reasons { Alibi }
 import ./smell { ExtraKitchen, Passing, Source, Trail }
 
 pub fn sentence(event: Event) -> Text {
@@ -39,6 +40,19 @@ pub fn departure(trail: Trail) -> List<Text> {
 pub fn passing(passed: Passing) -> Text {
   "passed {door_name(passed.door)} at {house.clock_time(passed.minute)}"
 }
+
+pub fn alibi(ruled_out: Alibi) -> Text {
+  reason: Text = match ruled_out.reason {
+    :too_far => "it is too far away"
+    :held_back(door) => "held back by {door_name(door)}"
+    :faded => "its smell had faded"
+    :lit_too_late => "it was lit too late"
+  }
+
+  "not from {ruled_out.flat.name()}: {reason}"
+}
+
+pub const no_cook = "no flat cooks this dish"
 
 // Begins the caption if there are several extra kitchens, since others might explain the log too.
 pub const one_way = "Here is one way it could have been. Each time depends on the others."
