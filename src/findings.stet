@@ -1,21 +1,31 @@
 // What's been found out about each whiff, in words.
 import ./caption
 import ./explain { Explanation }
-import ./house { Door, Evening }
+import ./house { Door, Evening, Flat }
 import ./reasons
 import ./smell { Trail, Whiff }
-import ./timeline { Timeline }
+import ./timeline { Dish, Timeline }
 import ./wording
 
-pub type Findings { explanation: read Explanation, timeline: Timeline, ever_shut: Set<Door> }
+data Pan { flat: Flat, dish: Dish }
+
+pub type Findings {
+  explanation: read Explanation,
+  timeline: Timeline,
+  ever_shut: Set<Door>,
+  pan_names: Map<Pan, Text>,  // as first written, and in the order lit
+}
 
 pub fn Findings.new(evening: Evening, explanation: Explanation) -> Findings {
-  var ever_shut = Set<Door>()
+  var ever_shut = Set<Door>(), pan_names = Map<Pan, Text>()
   for event in evening.events {
     if event.action is :shuts(door) { _ = ever_shut.add(door) }
+    if event.action is :lights(flat, name) {
+      _ = pan_names.get_or_insert(Pan { flat, dish: Dish(name) }, name)
+    }
   }
 
-  Findings { explanation, timeline: Timeline(evening), ever_shut }
+  Findings { explanation, timeline: Timeline(evening), ever_shut, pan_names }
 }
 
 // Returns the lines about a whiff, given its place among the log's whiffs.
@@ -34,10 +44,20 @@ fn Findings.times(self, trail: Trail) -> List<Text> {
   lines
 }
 
-// Says why no known pan will do.
+// Says why no known pan will do: the reasons, and then the hints.
 fn Findings.doubts(self, whiff: Whiff) -> List<Text> {
   alibis = reasons.alibis(@timeline, whiff)
-  if alibis.is_empty() { [wording.no_cook] } else { alibis.map(wording.alibi) }
+  var lines: List<Text> = if alibis.is_empty() {
+    [wording.no_cook]
+  } else {
+    alibis.map(wording.alibi)
+  }
+
+  for pan, name in @pan_names {
+    if pan.dish.resembles(whiff.dish) { lines.push(wording.hint(pan.flat, name)) }
+  }
+
+  lines
 }
 
 // Returns the text of --why: a block for each whiff, and then the caption.

@@ -180,6 +180,64 @@ test "each of several extra kitchens has its own whiffs and its own stove" {
       """
 }
 
+test "hints name the dishes that are nearly the whiff's, once each and in the order lit" {
+  expect why("""
+    floors 3
+    19:00 Ann: lights 2A for fried onions
+    19:00 Ann: opens 2A
+    19:01 Ed: lights 1B for Onion
+    19:02 Ann: lights 2A for Fried-Onions
+    19:10 Bo: smells plum jam on 2
+    19:11 Bo: smells onions on 2
+    19:12 Di: smells Plum-Jam on 2
+    19:13 Di: smells fried onions on 2
+    """)
+    == """
+      19:10 Bo smells plum jam on landing 2, from 1½
+        left the pan at 19:08
+        passed the door of 1½ at 19:09
+        no flat cooks this dish
+
+      19:11 Bo smells onions on landing 2, from 1½
+        left the pan at 19:09
+        passed the door of 1½ at 19:10
+        no flat cooks this dish
+        2A cooks fried onions, which counts as another dish
+        1B cooks Onion, which counts as another dish
+
+      19:12 Di smells Plum-Jam on landing 2, from 1½
+        left the pan at 19:10
+        passed the door of 1½ at 19:11
+        no flat cooks this dish
+
+      19:13 Di smells fried onions on landing 2, from 2A
+        left the pan at 19:12
+        passed the door of 2A at 19:13
+
+      There is another kitchen, between the first floor and the second.
+      Its door must have opened by 19:09.
+      On its stove: plum jam, onions
+
+      """
+}
+
+test "hints follow the reasons, and each flat has its own spelling, even if it's lit later" {
+  expect blocks_in(why("""
+    floors 3
+    19:00 Ann: lights 3B for Pea Soup
+    19:00 Cy: lights 1A for soup
+    19:10 Bo: smells soup on 2
+    19:20 Cy: lights 1A for pea-soup
+    19:21 Ann: lights 3B for soups
+    """))[0][3..]
+    == [
+      "not from 1A: held back by the door of 1A",
+      "3B cooks Pea Soup, which counts as another dish",
+      "1A cooks pea-soup, which counts as another dish",
+      "3B cooks soups, which counts as another dish",
+    ]
+}
+
 test "with no whiffs, there's only the caption" {
   expect why("floors 1\n19:00 Ann: lights 1A for toast\n")
     == "Nobody smelled a thing.\nTonight the house has no more kitchens than it should.\n"

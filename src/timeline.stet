@@ -20,6 +20,16 @@ fn plain_spelling(name: Str) -> Text {
 
 fn is_punctuation(c: Char) -> Bool { unicode.category(c).label.starts_with("P") }
 
+// Says whether these are different dishes, and one's name is part of the other's. A name with
+// nothing visible in it is like no other.
+pub fn Dish.resembles(self, other: Dish) -> Bool {
+  is_part_of(@key, other.key) or is_part_of(other.key, @key)
+}
+
+fn is_part_of(piece: Str, whole: Str) -> Bool {
+  0 < piece.size < whole.size and whole.contains(piece)
+}
+
 pub spec fn Dish.is_named(self, name: Str) -> Bool { key_of(name) == @key }
 
 // The result is optional only so that a proof needn't show that the call returns.

@@ -129,3 +129,21 @@ test "the timeline agrees with a slow reading of the log" (seed: Int) {
     }
   }
 }
+
+test "a dish resembles one whose name holds its own, ignoring just what matching ignores" {
+  for (piece, whole, is_alike) in [
+    ("ONIONS!", "fried on\u{200b}ions", true),
+    ("stir fry", "pork stir-fry", true),
+    ("tea", "steak", true),
+    ("cafe\u{301}", "café noir", true),
+    ("?", "??", true),
+    ("stir fry", "Stir-fry", false),
+    ("cafe", "cafe\u{301}", false),
+    ("fried onions", "onions, fried", false),
+    ("?", "soup?", false),
+    ("\u{200b}", "soup", false),
+  ] {
+    expect Dish(piece).resembles(Dish(whole)) == is_alike
+    expect Dish(whole).resembles(Dish(piece)) == is_alike
+  }
+}

@@ -1,5 +1,5 @@
 // The sentences of the poster and of --why.
-import ./house { Door, Event, Floor }
+import ./house { Door, Event, Flat, Floor }
 import ./reasons { Alibi }
 import ./smell { ExtraKitchen, Passing, Source, Trail }
 
@@ -53,6 +53,10 @@ pub fn alibi(ruled_out: Alibi) -> Text {
 }
 
 pub const no_cook = "no flat cooks this dish"
+
+pub fn hint(flat: Flat, dish: Str) -> Text {
+  "{flat.name()} cooks {dish}, which counts as another dish"
+}
 
 // Begins the caption if there are several extra kitchens, since others might explain the log too.
 pub const one_way = "Here is one way it could have been. Each time depends on the others."
