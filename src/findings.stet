@@ -7,6 +7,9 @@ import ./smell { Trail, Whiff }
 import ./timeline { Dish, Timeline }
 import ./wording
 
+// How many reasons and hints there's room for.
+type Limit = Int where it >= 1
+
 data Pan { flat: Flat, dish: Dish }
 
 pub type Findings {
@@ -29,10 +32,10 @@ pub fn Findings.new(evening: Evening, explanation: Explanation) -> Findings {
 }
 
 // Returns the lines about a whiff, given its place among the log's whiffs.
-pub fn Findings.about(self, index: Int) -> List<Text> {
+pub fn Findings.about(self, index: Int, limit: Limit = Int.max_value()) -> List<Text> {
   trail = @explanation.trails[index]
   if trail.source is :flat(_) { return @times(trail) }
-  @times(trail) + @doubts(@explanation.whiffs[index])
+  @times(trail) + @doubts(@explanation.whiffs[index], limit)
 }
 
 fn Findings.times(self, trail: Trail) -> List<Text> {
@@ -44,19 +47,20 @@ fn Findings.times(self, trail: Trail) -> List<Text> {
   lines
 }
 
-// Says why no known pan will do: the reasons, and then the hints.
-fn Findings.doubts(self, whiff: Whiff) -> List<Text> {
+// Says why no known pan will do: the reasons, and then the hints. Any past the limit are only
+// counted, since a long log may have thousands for each whiff.
+fn Findings.doubts(self, whiff: Whiff, limit: Limit) -> List<Text> {
   alibis = reasons.alibis(@timeline, whiff)
-  var lines: List<Text> = if alibis.is_empty() {
-    [wording.no_cook]
-  } else {
-    alibis.map(wording.alibi)
-  }
+  var lines = alibis.first_items(limit).map(wording.alibi)
+  if alibis.is_empty() { lines.push(wording.no_cook) }
 
+  var left_out = max(alibis.size - limit, 0)
   for pan, name in @pan_names {
-    if pan.dish.resembles(whiff.dish) { lines.push(wording.hint(pan.flat, name)) }
+    if not pan.dish.resembles(whiff.dish) { continue }
+    if lines.size < limit { lines.push(wording.hint(pan.flat, name)) } else { left_out += 1 }
   }
 
+  if left_out > 0 { lines.push(wording.more(left_out)) }
   lines
 }
 

@@ -12,8 +12,8 @@ const text_indent = 88
 const text_width = column_width - text_indent - 16
 const padding = 13
 
-// A whiff has a note that says where it came from.
-pub data Entry { event: Event, note: Text? }
+// A whiff has a note that says where it came from, and findings that say when and why.
+pub data Entry { event: Event, note: Text? = none, findings: List<Text> = [] }
 
 fn color_of(action: Action) -> Str {
   match action {
@@ -30,6 +30,11 @@ fn Entry.paragraphs(self) -> List<Paragraph> {
   if @note is some(note) {
     style = Style { size: 16, color: enamel.cocoa, is_italic: true }
     paragraphs.push(Paragraph(note, style, text_width))
+  }
+
+  // The space above each finding tells it from the wrapped end of the one before.
+  for finding in @findings {
+    paragraphs.push(Paragraph(finding, Style { size: 16, space_above: 5 }, text_width))
   }
 
   paragraphs

@@ -1,4 +1,7 @@
 import ./evenings
+import ./findings
+import ./house { Evening }
+import ./logbook
 import ./picture { Picture }
 import ./plan { Point }
 
@@ -19,9 +22,13 @@ test "each kind of event has its own sentence, and each whiff its own note" {
     "23:50 Ann lights the stove in 1B for soup",
     "23:50 Ann opens the door of 1B",
     "23:51 Bo shuts the stair door to 3",
-    "23:55 Cy smells soup on landing 2 from 1B, footprints 1–14",
-    "23:56 Di smells soup on landing 3 from 3½, footprints 15–21",
-    "23:57 Ann smells soup on landing 1 from 1B, footprints 1–6",
+    "23:55 Cy smells soup on landing 2 from 1B, footprints 1–14"
+      + " left the pan at 23:52 passed the door of 1B at 23:53",
+    "23:56 Di smells soup on landing 3 from 3½, footprints 15–21"
+      + " left the pan at 23:53 passed the door of 3½ at 23:54"
+      + " not from 1B: held back by the stair door to 3",
+    "23:57 Ann smells soup on landing 1 from 1B, footprints 1–6"
+      + " left the pan at 23:56 passed the door of 1B at 23:57",
     "23:58 Ann turns off the stove in 1B",
     "23:59 Ann shuts the door of 1B",
     "00:01 Bo opens the stair door to 3",
@@ -52,6 +59,42 @@ test "each whiff's tile names the flat that's to blame, or else an extra kitchen
       expect notes[index].kitchen.ends_with("½")
     }
   }
+}
+
+// Expects the poster to say what --why does, up to three reasons and hints for each whiff.
+fn expect_agreement(evening: Evening) {
+  drawn = Picture(evening)
+  parts = findings.write(evening).split_text("\n\n").list()
+  expect drawn.lettering("caption") == [parts[parts.size - 1].trim().replace("\n", " ")]
+
+  notes = drawn.notes()
+  expect notes.size == parts.size - 1
+  for index, note in notes {
+    lines = parts[index].lines().map(line => copy line.trim())
+    expect lines[0].ends_with(" on landing {note.landing}, from {note.kitchen}")
+
+    room = 3 + lines.count(line => line.starts_with("left ") or line.starts_with("passed "))
+    var shown = copy lines[1..].first_items(room)
+    if lines.size - 1 > room { shown.push("and {lines.size - 1 - room} more") }
+    expect note.findings == shown.join(" ")
+  }
+}
+
+test "the tiles and the caption say what --why does" (seed: Int) {
+  expect_agreement(evenings.of_each_kind(seed))
+}
+
+test "a tile shows three reasons and hints, and counts the rest" {
+  (cooks, lookalikes) = (each(0..6), each(0..6))
+  var log = "floors 5\n"
+  for floor in 1..=cooks { log.add("19:00 Ann: lights {floor}A for soup\n") }
+  for floor in 1..=lookalikes { log.add("19:00 Cy: lights {floor}B for pea soup\n") }
+  evening = logbook.parse("{log}19:10 Bo: smells soup on 1")
+  expect_agreement(evening)
+
+  // Having no cook is itself a reason.
+  left_out = max(cooks, 1) + lookalikes - 3
+  expect Picture(evening).notes()[0].findings.ends_with(" and {left_out} more") == (left_out > 0)
 }
 
 // No stride is as long as a flight of stairs, and no stretch would be shorter the other way round.

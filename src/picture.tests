@@ -224,16 +224,19 @@ pub fn Picture.lettering(self, class: Str) -> List<Text> {
 }
 
 // What a whiff's tile says.
-pub data Note { landing: Int, kitchen: Text, footprints: List<Int> }
+pub data Note { landing: Int, kitchen: Text, footprints: List<Int>, findings: Text }
 
 pub fn Picture.notes(self) -> List<Note> {
   @lettering("event").filter_map(tile => {
-    words = (try tile.cut_text(" on landing ").1).replace(",", "").words().map(word => copy word)
+    rest = try tile.cut_text(" on landing ").1
+    times_at = rest.find_bytes("left the pan") else panic("a whiff's tile has no times")
+    words = rest[..times_at].replace(",", "").words().map(word => copy word)
     [landing, "from", kitchen, "footprints", _, ..] = words else panic("a whiff's tile has no note")
     Note {
       landing: number(landing),
       kitchen,
       footprints: words[4..].flat_map(run => numbers_of_run(run)),
+      findings: rest[times_at..],
     }
   })
 }

@@ -5,6 +5,7 @@ import ./caption
 import ./enamel { poster_width }
 import ./explain { Explanation }
 import ./extra_room
+import ./findings { Findings }
 import ./footprints { Footprints }
 import ./glaze
 import ./house { Evening }
@@ -21,6 +22,7 @@ const plaque_margin = 100
 const plaque_padding = 30
 const plaque_text_width = poster_width - 2 * plaque_margin - 2 * plaque_padding
 const remark_spacing = 32
+const doubts_per_tile = 3
 
 // No clock, file or fresh random number can get in, so the same evening gives the same poster.
 pub fn draw(evening: Evening) -> Text uses nothing {
@@ -92,17 +94,19 @@ fn caption_of(evening: Evening, explanation: Explanation) -> List<Paragraph> {
 }
 
 fn entries_of(evening: Evening, explanation: Explanation, footprints: Footprints) -> List<Entry> {
+  findings = Findings(evening, explanation)
   var entries = List<Entry>(), whiff = 0
   for event in evening.events {
-    var note: Text? = none
+    var entry = Entry { event }
     if event.action is :smells(_, _) {
       trail = explanation.trails[whiff]
-      note =
+      entry.note =
         "from {wording.kitchen_name(trail.source)}, footprints {footprints.numbers_along(trail)}"
+      entry.findings = findings.about(whiff, limit: doubts_per_tile)
       whiff += 1
     }
 
-    entries.push(Entry { event, note })
+    entries.push(entry)
   }
 
   entries

@@ -186,7 +186,8 @@ test "each event has its time and its sentence, and a whiff says where it came f
   expect groups(poster_of(soup), "event").map(group => words_in(group)) == [
     "19:00 Ann lights the stove in 1A for soup",
     "19:01 Ann opens the door of 1A",
-    "19:05 Bo smells soup on landing 2 from 1A, footprints 1–11",
+    "19:05 Bo smells soup on landing 2 from 1A, footprints 1–11"
+      + " left the pan at 19:02 passed the door of 1A at 19:03",
   ]
 }
 
@@ -286,6 +287,13 @@ test "long names, dishes and addresses stay inside their tiles and plaques" {
   long = each("W".repeat(200), "mm ".repeat(70), "王".repeat(90))
   svg = draw(logbook.parse("house {long}\nfloors 2\n19:00 {long}: smells {long} on 2"))
   for class in ["heading", "caption", "event"] { expect_legible(groups(svg, class)[0]) }
+}
+
+test "a long dish stays inside the tile that hints at it" {
+  long = each("W".repeat(200), "mm ".repeat(70), "王".repeat(90))
+  svg = poster_of("19:00 Ann: lights 1A for {long}jam\n19:01 Bo: smells jam on 2")
+  expect words_in(groups(svg, "event")[1]).ends_with("counts as another dish")
+  expect_legible(groups(svg, "event")[1])
 }
 
 test "every event is on the poster once, inside a tile that overlaps no other" (seed: Int) {

@@ -58,6 +58,8 @@ pub fn hint(flat: Flat, dish: Str) -> Text {
   "{flat.name()} cooks {dish}, which counts as another dish"
 }
 
+pub fn more(count: Int) -> Text { "and {count} more" }
+
 // Begins the caption if there are several extra kitchens, since others might explain the log too.
 pub const one_way = "Here is one way it could have been. Each time depends on the others."
 
