@@ -320,3 +320,30 @@ test "every event is on the poster once, inside a tile that overlaps no other" (
     }
   }
 }
+
+// Returns the lines on the tiles that begin with a number, apart from the events' own times.
+fn numbered_lines(svg: Str) -> List<Text> {
+  groups(svg, "event")
+    .flat_map(card => card.split_text("<text ").list()[2..].map(line => words_in("<text {line}")))
+    .filter(line => line[0].is_digit())
+}
+
+test "a tile keeps each floor, flat and time with the word before it" (seed: Int) {
+  var evening = evenings.of_each_kind(seed)
+  for index, edit event in evening.events { event.who = "An{"n".repeat(index % 23)}" }
+  expect numbered_lines(draw(evening)).all(line => line.cut(' ').0.contains("–") and line.has(' '))
+}
+
+test "a list of footprints that's wider than a tile leaves no run alone on a line" {
+  // Each floor's stairs are numbered before those below, so the last trail has a run for each.
+  floors = each(8..16)
+  var log = "floors {floors}\n19:00 Ann: lights 1A for jam\n19:00 Ann: opens 1A\n"
+  for floor in reverse 2..floors {
+    log.add("19:00 Cy: lights {floor}A for soup {floor}\n19:00 Cy: opens {floor}A\n")
+  }
+
+  for floor in reverse 2..floors { log.add("19:30 Bo: smells soup {floor} on {floor + 1}\n") }
+
+  lines = numbered_lines(draw(logbook.parse("{log}19:30 Bo: smells jam on {floors}")))
+  expect not lines.is_empty() and lines.all(line => line.has(' '))
+}
