@@ -79,3 +79,12 @@ test "the pans and the neighbors are in the rooms where the log puts them" (seed
   expect drawn.rooms_with("pan") == kitchens.keys().sorted()
   expect drawn.rooms_with("neighbor") == landings.keys().sorted()
 }
+
+test "a ledge leads into an extra kitchen, or else stops well short of the wall" (seed: Int) {
+  evening = evenings.of_each_kind(seed)
+  drawn = Picture(evening)
+  extras = drawn.rooms_with("pulled_chair")
+  expect drawn.rooms_off_ledges() == List.filled_by(evening.floors, below => {
+    if extras.has("{below + 1}½") { "{below + 1}½" } else { "landing {below + 1}" }
+  })
+}

@@ -18,6 +18,7 @@ pub type Picture {
   plates: List<Mark> = [],
   walls: List<F64> = [],
   slabs: List<List<Point>> = [],
+  ledge_ends: List<Point> = [],
   paint: List<Paint> = [],
   clip_outlines: Map<Text, List<Point>> = Map(),
 }
@@ -91,6 +92,9 @@ fn Picture.add_path(edit self, tag: Str, around: [Str]) {
     @paint.push(Paint { circles: outline.split('M').filter_map(circle_in), clips })
   } else if attribute(tag, "stroke-width")?.to_float() == masonry_width {
     @add_masonry(outline)
+  } else if attribute(tag, "class") == "ledge" {
+    [_, y, x, ..] = numbers_in(outline) else panic("not a ledge")
+    @ledge_ends.push(Point { x, y })
   }
 }
 
@@ -164,6 +168,11 @@ pub fn Picture.rooms_with(self, prop: Str) -> List<Text> {
       @room_at(mark.at.moved(outward, -40)) else panic("{prop} is inside a wall")
     })
     .sorted()
+}
+
+// Returns the rooms that a stride off the end of a ledge would lead into, from the bottom up.
+pub fn Picture.rooms_off_ledges(self) -> List<Text> {
+  @ledge_ends.map(end => @room_at(end.moved(30, -20)) else panic("a ledge ends near a wall"))
 }
 
 // Returns where the neighbor stands on this landing.

@@ -1,4 +1,4 @@
-// The stairs, which climb to the right from each landing and turn back at the B flats' wall.
+// The stairs, which climb to the right from each landing and turn back near the B flats' wall.
 import markup
 import ./enamel
 import ./house { Floor }
@@ -7,6 +7,7 @@ import ./smell { Level, floor_of }
 
 pub const foot_x = 600
 const turn_x = 812
+const ledge_width = 20
 const steps_per_flight = 8
 
 pub fn foot(plan: Plan, floor: Int) -> Point { plan.on_floor(floor, foot_x) }
@@ -25,9 +26,12 @@ pub fn at_level(plan: Plan, level: Level) -> Point {
 // Draws the two flights above a floor.
 pub fn draw(plan: Plan, floor: Floor) -> Html {
   middle = turn(plan, floor)
+
+  // A ledge that reached the wall anywhere else would seem to lead into the B flat's door.
+  ledge_end = if plan.gaps_above.has(floor) { stairs_right } else { turn_x + ledge_width }
   """
     {flight(foot(plan, floor), middle)}{flight(middle, foot(plan, floor + 1))}
-    <path d="M{middle.moved(-4, 0)}H{stairs_right}v14H{turn_x - 4}z" fill="{enamel.pink}"/>
+    <path class="ledge" d="M{middle.moved(-4, 0)}H{ledge_end}v14H{turn_x - 4}z" fill="{enamel.pink}"/>
 
     """
 }
