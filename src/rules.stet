@@ -1,7 +1,8 @@
 // What a log says of doors and pans, and what it means for a trail to explain a whiff. The claims
 // are stated in these terms, which follow README.md. They read the events themselves, and
-// deliberately share no helper or constant with the search in smell.stet.
+// deliberately share no helper or constant with the search in smell.stet or reasons.stet.
 import ./house { Door, Evening, Event, Flat }
+import ./reasons { Reason }
 import ./smell { ExtraKitchen, Stop, Trail, Whiff }
 import ./timeline { Dish }
 
@@ -127,4 +128,87 @@ pub spec fn are_whiffs_of(events: [Event], whiffs: [Whiff]) -> Bool {
       and whiffs[i].minute == sniffs[i].minute
       and whiffs[i].dish.is_named(name)
   }
+}
+
+// How long smell takes from a level to the nose if every door is open.
+pub spec fn least_minutes(level: Int, whiff: Whiff) -> Int {
+  nose = 2 * whiff.floor - 2
+  if level <= nose { nose - level } else { 2 * (level - nose) }
+}
+
+// Whatever leaves this flat's pan any later can't arrive in time.
+pub spec fn last_start(whiff: Whiff, flat: Flat) -> Int {
+  whiff.minute - least_minutes(2 * flat.floor - 2, whiff) - 1
+}
+
+pub spec fn fits_with_doors_open(evening: Evening, whiff: Whiff, flat: Flat) -> Bool {
+  any minute in whiff.minute - 30..last_start(whiff, flat) + 1 {
+    was_cooking(evening.events, flat, whiff.dish, minute)
+  }
+}
+
+// The trail comes from this flat through the doors as they're logged, and is fresh enough for the
+// whiff. It may end anywhere.
+pub spec fn sets_out(evening: Evening, whiff: Whiff, flat: Flat, trail: Trail) -> Bool {
+  trail.source == :flat(flat)
+    and trail.stops.size > 0
+    and leaves_kitchen(evening, whiff, trail, trail.stops[0])
+    and is_walk(evening, trail.stops)
+    and whiff.minute - trail.cooked <= 30
+}
+
+// The flat would fit, taking the doors as logged as far as this level, and as open from there on.
+pub spec fn fits_as_far_as(evening: Evening, whiff: Whiff, flat: Flat, level: Int) -> Bool {
+  any trail: Trail {
+    sets_out(evening, whiff, flat, trail)
+      and trail.stops[trail.stops.size - 1].level == level
+      and trail.stops[trail.stops.size - 1].minute + least_minutes(level, whiff) <= whiff.minute
+  }
+}
+
+// The door is on the way from the flat to the nose, and is the first that rules the flat out.
+pub spec fn holds_back(evening: Evening, whiff: Whiff, flat: Flat, door: Door) -> Bool {
+  match door {
+    :flat(own) => own == flat and not fits_as_far_as(evening, whiff, flat, 2 * flat.floor - 2)
+    :stairs(floor) => if flat.floor < floor {
+      floor <= whiff.floor
+        and fits_as_far_as(evening, whiff, flat, 2 * floor - 3)
+        and not fits_as_far_as(evening, whiff, flat, 2 * floor - 2)
+    } else {
+      whiff.floor < floor
+        and fits_as_far_as(evening, whiff, flat, 2 * floor - 2)
+        and not fits_as_far_as(evening, whiff, flat, 2 * floor - 3)
+    }
+  }
+}
+
+// As of the whiff's minute, the dish was last cooking there over 30 minutes ago.
+pub spec fn has_faded(evening: Evening, whiff: Whiff, flat: Flat) -> Bool {
+  (any minute: Int {
+    minute < whiff.minute - 30 and was_cooking(evening.events, flat, whiff.dish, minute)
+  })
+    and every minute in whiff.minute - 30..whiff.minute + 1 {
+      not was_cooking(evening.events, flat, whiff.dish, minute)
+    }
+}
+
+// The reason is true of the flat, and no earlier one is.
+pub spec fn is_first_reason(evening: Evening, whiff: Whiff, flat: Flat, reason: Reason) -> Bool {
+  is_near = whiff.minute - last_start(whiff, flat) <= 30
+  match reason {
+    :too_far => not is_near
+    :held_back(door) =>
+      fits_with_doors_open(evening, whiff, flat) and holds_back(evening, whiff, flat, door)
+    :faded => is_near and has_faded(evening, whiff, flat)
+    :lit_too_late => is_near
+      and not fits_with_doors_open(evening, whiff, flat)
+      and not has_faded(evening, whiff, flat)
+      and any minute: Int {
+        minute > last_start(whiff, flat) and was_cooking(evening.events, flat, whiff.dish, minute)
+      }
+  }
+}
+
+pub spec fn ever_lights(evening: Evening, flat: Flat, dish: Dish) -> Bool {
+  any event in evening.events { lights(event, flat, dish) }
 }

@@ -1,5 +1,5 @@
 // How smell moves through the house, and how a whiff is traced back to a pan.
-import ./house { Door, Flat, Floor, Minute, Side, max_floors, minutes_per_day }
+import ./house { Door, Evening, Flat, Floor, Minute, Side, max_floors, minutes_per_day }
 import ./rules
 import ./timeline { Dish, Timeline }
 
@@ -66,6 +66,13 @@ pub data Passing { door: Door, minute: Int }
 
 // Returns the stair doors that a trail passes, in order.
 pub fn Trail.stair_doors(self) -> List<Passing> {
+  // If the log allows the trail, it has each of these doors open in the minute that's given.
+  claim every evening: Evening {
+    if rules.is_walk(evening, @stops) {
+      every passing in result { rules.was_open(evening.events, passing.door, passing.minute) }
+    }
+  }
+
   var passings = List<Passing>()
   for index in 1..@stops.size {
     (from, to) = (@stops[index - 1], @stops[index])
@@ -86,7 +93,7 @@ pub fn can_pass(timeline: Timeline, from: Level, to: Level, arrival: Int) -> Boo
   upper % 2 == 1 or timeline.is_open(:stairs(floor_of(upper)), minute_at_top(from, to, arrival))
 }
 
-spec fn is_passable(timeline: Timeline, from: Level, to: Level, arrival: Int) -> Bool {
+pub spec fn is_passable(timeline: Timeline, from: Level, to: Level, arrival: Int) -> Bool {
   upper = max(from, to)
   upper % 2 == 1
     or rules.was_open(

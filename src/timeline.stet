@@ -240,6 +240,40 @@ pub fn Timeline.is_cooking(self, flat: Flat, dish: Dish, minute: Int) -> Bool {
 
 // Returns the minute in which the flat first lights this dish, if it ever does.
 pub fn Timeline.first_lit(self, flat: Flat, dish: Dish) -> Minute? {
+  claim (result is not none) == rules.ever_lights(@evening, flat, dish)
+  claim if result is some(lit) {
+    rules.was_cooking(@evening.events, flat, dish, lit) and every earlier: Int {
+      if earlier < lit { not rules.was_cooking(@evening.events, flat, dish, earlier) }
+    }
+  }
+
+  spec known = pan_history(@pans, flat, dish)
+  prove every minute: Int {
+    known.is_turned_on_in(minute) == rules.is_lit_in(@evening.events, flat, dish, minute)
+  }
+
+  prove every event in @evening.events {
+    if rules.lights(event, flat, dish) { known.is_turned_on_in(event.minute) }
+  }
+
+  prove every minute: Int {
+    if rules.was_cooking(@evening.events, flat, dish, minute) {
+      any change in known.changes { change.is_on_during and change.minute <= minute }
+    }
+  } by {
+    was_lit_by(@evening.events, flat, dish, minute)
+  }
+
   history = try (try @pans.get(dish)).get(flat)
-  history.changes.first_where(change => change.is_on_during)?.minute
+  lit = (try history.changes.first_where(change => change.is_on_during)).minute
+  prove known.is_turned_on_in(lit) and rules.is_lit_in(@evening.events, flat, dish, lit)
+  lit
+}
+
+proof fn was_lit_by(events: [Event], flat: Flat, dish: Dish, minute: Int) {
+  claim if rules.is_left_cooking(events, flat, dish, minute) {
+    any event in events { rules.lights(event, flat, dish) and event.minute <= minute }
+  }
+
+  if events.size > 0 { was_lit_by(events[..events.size - 1], flat, dish, minute) }
 }
