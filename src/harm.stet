@@ -1,6 +1,7 @@
 // What must never happen, said of the log's own lines. These follow from rules.stet, so a slip in
 // its terms can't quietly let smell through a shut door, or hold it back at an open one.
 import ./house { Door, Evening, Event, Flat, Floor, Minute }
+import ./reasons { Reason }
 import ./rules
 import ./smell { Stop, Trail, Whiff }
 import ./timeline { Dish }
@@ -102,6 +103,56 @@ pub proof fn is_not_shut_in(
     Stop { level: landing - 2, minute: leaves + 4 },
   ]
   prove rules.explains(evening, Trail { source: :flat(flat), cooked, stops }, whiff)
+}
+
+// Whatever the reason, a flat that's ruled out is one that the smell can't have come from.
+pub proof fn is_innocent(evening: Evening, trail: Trail, whiff: Whiff, flat: Flat, reason: Reason) {
+  require rules.is_first_reason(evening, whiff, flat, reason), rules.explains(evening, trail, whiff)
+  claim trail.source != :flat(flat)
+
+  if trail.source == :flat(flat) {
+    keeps_time(evening, trail.stops, whiff, 0)
+    prove rules.fits_with_doors_open(evening, whiff, flat)
+    match reason {
+      :held_back(:flat(_)) => fits_on_the_way(evening, trail, whiff, flat, 2 * flat.floor - 2)
+      :held_back(:stairs(floor)) => {
+        fits_on_the_way(evening, trail, whiff, flat, 2 * floor - 2)
+        fits_on_the_way(evening, trail, whiff, flat, 2 * floor - 3)
+      }
+      :too_far | :faded | :lit_too_late => {}
+    }
+  }
+}
+
+proof fn fits_on_the_way(evening: Evening, trail: Trail, whiff: Whiff, flat: Flat, level: Int) {
+  require rules.explains(evening, trail, whiff), trail.source == :flat(flat)
+  require 2 * min(flat.floor, whiff.floor) - 2 <= level <= 2 * max(flat.floor, whiff.floor) - 2
+  claim rules.fits_as_far_as(evening, whiff, flat, level)
+
+  visits(evening, trail.stops, level, trail.stops.size - 1)
+  index = trail.stops.find_where(stop => stop.level == level) else never
+  keeps_time(evening, trail.stops, whiff, index)
+  prove rules.sets_out(evening, whiff, flat, Trail { ..trail, stops: trail.stops[..index + 1] })
+}
+
+proof fn visits(evening: Evening, stops: [Stop], level: Int, index: Int) {
+  require rules.is_walk(evening, stops), 0 <= index < stops.size
+  require min(stops[0].level, stops[index].level)
+    <= level
+    <= max(stops[0].level, stops[index].level)
+  claim any stop in stops { stop.level == level }
+
+  if stops[index].level != level { visits(evening, stops, level, index - 1) }
+}
+
+proof fn keeps_time(evening: Evening, stops: [Stop], whiff: Whiff, index: Int) {
+  require rules.is_walk(evening, stops), 0 <= index < stops.size
+  require stops[stops.size - 1].level == 2 * whiff.floor - 2
+  claim stops[index].minute + rules.least_minutes(stops[index].level, whiff)
+    <= stops[stops.size - 1].minute
+  decreases stops.size - index
+
+  if index + 1 < stops.size { keeps_time(evening, stops, whiff, index + 1) }
 }
 
 proof fn sinks_past(evening: Evening, stops: [Stop], floor: Floor, index: Int) {
