@@ -1,5 +1,5 @@
 #!/usr/bin/env python3
-# Reads the built program's posters with a real XML parser: invented ones, and a very large one.
+# Reads the built program's posters with a real XML parser: invented ones, and very large ones.
 import os
 import re
 import subprocess
@@ -13,6 +13,10 @@ def run(*arguments, log=""):
     return subprocess.run(command, input=log.encode(), stdout=subprocess.PIPE, check=True).stdout
 
 
+def squeezed(text):
+    return "".join(text.split())
+
+
 def check_poster(log):
     """Checks that each event is on the poster once, in order, and returns the caption."""
     poster = xml.fromstring(run(log=log))
@@ -21,12 +25,25 @@ def check_poster(log):
     assert len(tiles) == len(events), (len(tiles), len(events))
     for event, tile in zip(events, tiles):
         time_and_name = event.rsplit(":", 1)[0].replace(" ", "")
-        lettering = "".join("".join(tile.itertext()).split())
+        lettering = squeezed("".join(tile.itertext()))
         assert lettering.startswith(time_and_name), (event, lettering)
 
     ids = {element.get("id") for element in poster.iter()}
     assert all(use.get("href")[1:] in ids for use in poster.iter(f"{SVG}use"))
-    return "".join(poster.find(f"{SVG}g[@class='caption']").itertext())
+    caption = "".join(poster.find(f"{SVG}g[@class='caption']").itertext())
+
+    # The text of --why agrees with the poster, apart from how it's wrapped and what a tile leaves out.
+    *blocks, last = run("--why", log=log).decode().split("\n\n")
+    assert squeezed(caption) == squeezed(last)
+    whiffs = [tile for event, tile in zip(events, tiles) if ": smells " in event]
+    assert len(blocks) == len(whiffs)
+    for block, tile in zip(blocks, whiffs):
+        lines = block.splitlines()[1:]
+        room = 3 + sum(line.startswith(("  left ", "  passed ")) for line in lines)
+        shown = lines[:room] + [f"and {len(lines) - room} more"] * (len(lines) > room)
+        assert squeezed("".join(tile.itertext())).endswith(squeezed("".join(shown))), block
+
+    return caption
 
 
 for seed in map(str, range(-2, 10)):
@@ -39,6 +56,11 @@ check_poster("floors 1\n19:00 <Zoë> & \"王\" " + "w" * 500 + ": smells ]]> on 
 lines = ["floors 99"] + [f"18:00 Ann: shuts stairs {floor}" for floor in range(2, 100)]
 lines += [f"19:00 Guest {number}: smells jam on {number % 99 + 1}" for number in range(20_000)]
 assert check_poster("\n".join(lines)).count("There is another kitchen") == 99
+
+# Every flat cooks the dish and one like it behind a shut door, so each whiff has 396 reasons and hints.
+flats = [f"{floor}{side}" for floor in range(1, 100) for side in "AB"]
+cooking = [f"18:00 Ann: lights {flat} for {dish}" for flat in flats for dish in ["jam", "plum jam"]]
+check_poster("\n".join(["floors 99"] + cooking + lines[99:2099]))
 
 
 def clock(minute):
