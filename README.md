@@ -1,11 +1,12 @@
 # Someone Is Cooking Upstairs
 
-A command that turns an apartment house's log of doors, pans and smells into a tiled SVG poster. It traces each whiff back through open doors to a pan. If some whiffs fit no known kitchen, the tiles bend apart to make room for another, and the caption says when its door must have opened.
+A command that turns an apartment house's log of doors, pans and smells into a tiled SVG poster. It traces each whiff back through open doors to a pan. If some whiffs fit no known kitchen, the tiles bend apart to make room for another, and the caption says when its door must have opened and what's on its stove.
 
     stet build -o upstairs
     ./upstairs examples/quince-street.log -o quince.svg   # draw a log
     ./upstairs --seed 1 -o invented.svg                   # invent an evening, and draw it
     ./upstairs --seed 1 --print-log                       # show that evening's log
+    ./upstairs examples/quince-street.log --why           # say when each smell got through, and why no flat will do
 
 With no log or seed it reads standard input, and with no `-o` it prints. It exits with 1 for a mistake in the log, 2 for a wrong option or a file that it can't read, and 3 if it can't write. `-o` won't change the log that's being read, but it replaces any other file, even another log.
 
@@ -33,6 +34,26 @@ Dishes match whatever their case, spaces and punctuation, so "Stir-fry!" is "sti
 - Smell can wait anywhere, but it can only be noticed for 30 minutes after it leaves the pan.
 - An extra kitchen opens onto the turn of the stair above a floor. There are as few as will explain the log. Of the places that would do, each takes the one where its door can stay shut longest, given the others. With several, another arrangement may explain the log too, and the caption says so.
 
+## Saying why
+`--why` writes text in place of the poster, and can't be given with `--print-log`. Each whiff gets a block, and the caption's lines come last.
+
+    19:42 Madame Zhu smells onions on landing 5, from 4½
+      left the pan at 19:40
+      passed the door of 4½ at 19:41
+      not from 1A: its smell had faded
+
+The times follow the freshest smell that fits, passing each door as late as it can. A stair door on its way is listed if the log ever shuts it.
+
+A whiff from an extra kitchen then has a reason for each flat that ever lights its dish, the nearest first, or else `no flat cooks this dish`. It's the first of these that applies:
+1. `it is too far away`: it would take over 30 minutes, even with every door open.
+2. `held back by` a door: the flat would fit with every door open. Going from the pan, this is the first that rules it out, taking earlier doors as logged and later ones as open.
+3. `its smell had faded`: as of the whiff, the dish was last cooking there over 30 minutes ago.
+4. `it was lit too late`.
+
+Hints follow, for a dish whose name contains the whiff's or is contained in it: `2A cooks fried onions, which counts as another dish`. They never change who's blamed.
+
+Each whiff's tile on the poster has the same lines, but shows only three reasons and hints, and counts the rest.
+
 ## What's proved, and what's tested
 Proved, for every log, of the trails and kitchens that the poster is drawn from. The claims are on `explain` in src/explain.stet, and their terms in src/rules.stet read the log's events themselves.
 - Each whiff in the log has a trail. It starts at a pan of that dish while the log has it cooking, or at an extra kitchen once its door is open. It passes doors only while the log has them open, stays inside the house, moves no faster than smell does, and arrives in time and before it fades.
@@ -42,6 +63,11 @@ Proved, for every log, of the trails and kitchens that the poster is drawn from.
 - The extra doors open in time to explain every such whiff. If any one of them opened later, where it is or anywhere else, and the others stayed as they are, some whiff would be unexplained.
 - Working this out always ends, and never crashes unless memory runs out.
 
+Proved of the times and reasons, before they're worded:
+- The times at the pan and at the kitchen's door are the trail's own. Each stair door that's read off a trail is open in the minute that's given (`Trail.stair_doors` in src/smell.stet).
+- For a whiff that fits no flat, every flat that ever lights its dish has a reason, and no other flat does. It's the first of the four that's true of the log, and a door that's named is the first to rule the flat out (`alibis` in src/reasons.stet).
+- A flat that has a reason can't have caused the whiff by any trail (src/harm.stet).
+
 It's also proved that the parsed events are in order of time, and none is above the top floor. For an invented evening, that's checked on every run. The compiler checks that parsing, inventing and drawing use no clock, file or fresh random number, so the same log or seed gives the same poster.
 
 The proofs begin with the events as they were parsed, and end before anything is drawn or worded. They say nothing of which names count as the same dish.
@@ -49,12 +75,17 @@ The proofs begin with the events as they were parsed, and end before anything is
 Only tested, mostly on generated evenings and against a slow model in which smell spreads forward:
 - That the log's text is read as the right events, with none left out and each on the right side of midnight, and that a bad line is refused.
 - Which names count as the same dish, tried with every character in Unicode.
-- Which flat is blamed when several fit.
+- Which flat or extra kitchen is blamed when several fit.
+- That the times are the latest that work, and that the right stair doors are listed.
+- The order of the reasons, with one for each flat, and all of the hints.
+- The words of `--why`, that the poster says the same, and what's on each extra kitchen's stove.
 - The picture, which the tests read back from the finished SVG, finding its rooms by the walls that are drawn:
   - The glaze, after clipping, only shows in kitchens with a pan and along the trails, and only crosses doors that are drawn open. Each pool is looked at in five places.
   - Each door is drawn open or shut as the trails and the log say.
   - Each whiff's tile names the right kitchen, and its footprints lead from there to its landing.
   - The caption gives each extra kitchen's floor and time. If there are several, it sets them apart, and says that this is one way it could have been.
+  - Only an extra kitchen has a ledge that leads to it.
+  - A floor, a flat or a time stays on the line of the word before it.
   - Each event appears once, with its lettering inside a tile of its own. That goes by estimated widths, since the font is the viewer's. Runs of a few very wide characters, such as Ǆ and ‱, can overflow a tile.
 - That footprints are numbered in order and keep apart.
 - That invented evenings are valid logs, and need one extra kitchen at most.
