@@ -112,7 +112,6 @@ pub proof fn is_innocent(evening: Evening, trail: Trail, whiff: Whiff, flat: Fla
 
   if trail.source == :flat(flat) {
     keeps_time(evening, trail.stops, whiff, 0)
-    prove rules.fits_with_doors_open(evening, whiff, flat)
     match reason {
       :held_back(:flat(_)) => fits_on_the_way(evening, trail, whiff, flat, 2 * flat.floor - 2)
       :held_back(:stairs(floor)) => {
@@ -129,20 +128,9 @@ proof fn fits_on_the_way(evening: Evening, trail: Trail, whiff: Whiff, flat: Fla
   require 2 * min(flat.floor, whiff.floor) - 2 <= level <= 2 * max(flat.floor, whiff.floor) - 2
   claim rules.fits_as_far_as(evening, whiff, flat, level)
 
-  visits(evening, trail.stops, level, trail.stops.size - 1)
   index = trail.stops.find_where(stop => stop.level == level) else never
   keeps_time(evening, trail.stops, whiff, index)
   prove rules.sets_out(evening, whiff, flat, Trail { ..trail, stops: trail.stops[..index + 1] })
-}
-
-proof fn visits(evening: Evening, stops: [Stop], level: Int, index: Int) {
-  require rules.is_walk(evening, stops), 0 <= index < stops.size
-  require min(stops[0].level, stops[index].level)
-    <= level
-    <= max(stops[0].level, stops[index].level)
-  claim any stop in stops { stop.level == level }
-
-  if stops[index].level != level { visits(evening, stops, level, index - 1) }
 }
 
 proof fn keeps_time(evening: Evening, stops: [Stop], whiff: Whiff, index: Int) {

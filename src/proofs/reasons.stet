@@ -39,21 +39,7 @@ proof fn waits_indoors(evening: Evening, whiff: Whiff, flat: Flat, cooked: Int, 
     if rules.sets_out(evening, whiff, flat, trail) {
       every stop in trail.stops { stop.minute >= until }
     }
-  } by {
-    if rules.sets_out(evening, whiff, flat, trail) {
-      prove trail.stops[0].minute >= until
-      prove every index in 0..trail.stops.size { trail.stops[index].minute >= until } by {
-        starts_first(evening, trail.stops, index)
-      }
-    }
   }
-}
-
-proof fn starts_first(evening: Evening, stops: [Stop], index: Int) {
-  require rules.is_walk(evening, stops), 0 <= index < stops.size
-  claim stops[0].minute <= stops[index].minute
-
-  if index > 0 { starts_first(evening, stops, index - 1) }
 }
 
 // A smell that can't be at `from` before `reached` can't be at the next level out while the way is
@@ -105,8 +91,6 @@ proof fn crosses(timeline: Timeline, stops: [Stop], from: Level, to: Level, inde
         <= stops[index].minute
       and smell.is_passable(timeline, from, to, stops[at].minute)
   }
-
-  prove rules.is_move(timeline.evening, stops[index - 1], stops[index])
 
   if (stops[index - 1].level - from) * (to - from) > 0 {
     crosses(timeline, stops, from, to, index - 1)
