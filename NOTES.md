@@ -24,7 +24,7 @@
 - If several flats fit a whiff, the freshest smell wins, then the lowest floor, then flat A. If several extra kitchens do, the freshest wins, then the lowest.
 - A whiff's times list a stair door that's shut anywhere in the log, even after the whiff. Its reasons and hints likewise cover dishes that are lit after it.
 - Only a whiff from an extra kitchen gets hints. One name may be anywhere in the other, even across words, so "tea" and "steak" hint at each other, as do "?" and "??". A name with nothing visible in it neither gives nor gets a hint.
-- Wherever the poster's lettering wraps, a number stays with the word before it. That goes for floors, flats, times, runs of footprints and numbers in names. They only part if the two are wider than a line. A list of footprints that's wider than a line breaks between runs, and leaves none alone.
+- Wherever the poster's lettering wraps, a number stays with the word before it. That goes for floors, flats, times, runs of footprints and numbers in names. They only part if the word and its numbers are wider than a line. A list of footprints that's wider than a line breaks between runs, and leaves none alone.
 - The ledge at a turn of the stair only reaches the wall where an extra kitchen opens onto it.
 - A log only fixes the latest time at which an extra door can have opened, so the caption says "must have opened by".
 - With several extra kitchens, the poster gives one arrangement in which no door can open later by itself, and there may be others. Its caption begins "Here is one way it could have been. Each time depends on the others.", and has clear space between one kitchen's lines and the next's.

@@ -64,7 +64,7 @@ Proved, for every log, of the trails and kitchens that the poster is drawn from.
 - Working this out always ends, and never crashes unless memory runs out.
 
 Proved of the times and reasons, before they're worded:
-- The times at the pan and at the kitchen's door are the trail's own. Each stair door that's read off a trail is open in the minute that's given (`Trail.stair_doors` in src/smell.stet).
+- The times come from those trails. Each stair door that's read off a trail is open in the minute that's given (`Trail.stair_doors` in src/smell.stet).
 - For a whiff that fits no flat, every flat that ever lights its dish has a reason, and no other flat does. It's the first of the four that's true of the log, and a door that's named is the first to rule the flat out (`alibis` in src/reasons.stet).
 - A flat that has a reason can't have caused the whiff by any trail (src/harm.stet).
 
