@@ -1,7 +1,7 @@
 # Notes
 
 ## Open questions
-- **Does `no flat cooks this dish` count as one of a tile's three reasons and hints?** It does now, so such a tile shows at most two hints before `and 2 more`.
+- **With `--dish`, should an extra kitchen that only other dishes need still be there?** It is now, since rules 4 and 5 are about the whole log. It's drawn without glaze, and the caption gives its place and time, with no `On its stove` line. So a caption's time may also be set by a whiff that's left untraced.
 
 ## Rules that always hold
 1. Every event in my log is on the poster once, and I can read all of it.
@@ -12,6 +12,7 @@
 6. The same log, or the same seed, always gives the same poster.
 7. Every time and reason is true of my log. A smell that keeps to those times leaves a cooking pan, passes only open doors and arrives in time, unfaded. A flat that's ruled out fails for the reason given.
 8. The text of `--why` and the poster always agree.
+9. With `--dish`, all the glaze and every footprint belong to that dish.
 
 ## Other rules that a user would notice
 - A line ends with LF or CR LF. Any other line break in the middle of one is refused, even in a comment.
@@ -24,14 +25,16 @@
 - If several flats fit a whiff, the freshest smell wins, then the lowest floor, then flat A. If several extra kitchens do, the freshest wins, then the lowest.
 - A whiff's times list a stair door that's shut anywhere in the log, even after the whiff. Its reasons and hints likewise cover dishes that are lit after it.
 - Only a whiff from an extra kitchen gets hints. One name may be anywhere in the other, even across words, so "tea" and "steak" hint at each other, as do "?" and "??". A name with nothing visible in it neither gives nor gets a hint.
+- `no flat cooks this dish` counts as one of a tile's three reasons and hints.
 - Wherever the poster's lettering wraps, a number stays with the word before it. That goes for floors, flats, times, runs of footprints and numbers in names. They only part if the word and its numbers are wider than a line. A list of footprints that's wider than a line breaks between runs, and leaves none alone.
 - The ledge at a turn of the stair only reaches the wall where an extra kitchen opens onto it.
 - A log only fixes the latest time at which an extra door can have opened, so the caption says "must have opened by".
 - With several extra kitchens, the poster gives one arrangement in which no door can open later by itself, and there may be others. Its caption begins "Here is one way it could have been. Each time depends on the others.", and has clear space between one kitchen's lines and the next's.
 - If an extra door could open equally late in several places, the kitchen goes where its smell reaches its whiffs soonest in all, and then in the lowest.
 - One extra kitchen can cook any number of dishes, and its door stays open. The highest possible one is under the roof.
-- The house is one picture of the whole evening. A stove that was ever lit has a pan on it. A door that a trail passes is drawn open, and any other as the log leaves it.
-- The glaze shows the traced trails, and not everywhere that a smell could have got to.
+- The house is one picture of the whole evening. A stove that was ever lit has a pan on it. A door that a trail passes is drawn open, and any other as the log leaves it. With `--dish`, only that dish's trails count.
+- The glaze shows the traced trails, and not everywhere that a smell could have got to. With `--dish`, each stove that ever cooks that dish also has a little, even if nobody smelled it from there.
 - Trails that share a stretch of stairs share its footprints, and each whiff's tile lists its own in the order they're walked.
+- The log's tiles run from left to right, row by row. An untraced whiff's tile has the same color as any other whiff's.
 - The poster grows downward to fit the log, and its lettering never shrinks.
 - `--out` won't change the log that's being read, or an exact copy of it, even if the log comes by standard input. It replaces any other file, even another log.
