@@ -53,21 +53,17 @@ fn Entry.draw(self, x: Int, y: Int, height: Int) -> Html {
     """
 }
 
-// Sets the entries down each column in turn. Returns the drawing, and where it ends.
+// Sets the entries from left to right, row by row. Returns the drawing, and where it ends.
 pub fn draw(entries: [Entry], top: Int) -> (Html, Int) {
-  rows = entries.size.ceil_div(columns)
-  var heights = List.filled(rows, 0)
-  for index, entry in entries {
-    heights[index % rows] = max(heights[index % rows], entry.height())
-  }
-
   var svg: Html = "", y = top
-  for index, entry in entries {
-    row = index % rows
-    if row == 0 { y = top }
-    svg.add(entry.draw(margin + index / rows * column_width, y, heights[row]))
-    y += heights[row]
+  for row in entries.chunks(columns) {
+    height = row.map(entry => entry.height()).max() else panic("a row is never empty")
+    for column, entry in row {
+      svg.add(entry.draw(margin + column * column_width, y, height))
+    }
+
+    y += height
   }
 
-  (svg, top + heights.sum())
+  (svg, y)
 }

@@ -321,6 +321,30 @@ test "every event is on the poster once, inside a tile that overlaps no other" (
   }
 }
 
+// Returns the log's tiles as someone reads them: in rows from the top, and each from the left.
+fn rows_of(svg: Str) -> List<List<Text>> {
+  groups(svg, "event")
+    .sorted_by(card => (number_in(card, "y"), number_in(card, "x")))
+    .group_by(card => number_in(card, "y"))
+    .values()
+}
+
+test "the example's tiles read across in order of time" {
+  rows = rows_of(draw(logbook.parse(quince_street.utf8_lossy())))
+  expect rows[..2].map(row => row.map(card => copy words_in(card)[..5]))
+    == [["18:40", "18:52", "18:53"], ["18:55", "18:58", "19:01"]]
+}
+
+test "the tiles run from left to right, and fill each row before the next" (seed: Int) {
+  svg = draw(evenings.of_each_kind(seed))
+  cards = groups(svg, "event")
+  expect rows_of(svg) == cards.chunks(3).map(row => copy row)
+  for index, card in cards {
+    expect number_in(card, "x") == number_in(cards[index % 3], "x")
+    expect number_in(card, "height") == number_in(cards[index - index % 3], "height")
+  }
+}
+
 // Returns the lines on the tiles that begin with a number, apart from the events' own times.
 fn numbered_lines(svg: Str) -> List<Text> {
   groups(svg, "event")
