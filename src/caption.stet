@@ -1,16 +1,18 @@
 // What the caption says, apart from how it's lettered.
 import ./explain { Explanation }
+import ./focus { Focus }
 import ./house { Evening }
 import ./smell { ExtraKitchen }
 import ./timeline { Dish }
 import ./wording
 
-// Each remark is a headline and a conclusion, and for an extra kitchen, a menu.
+// Each remark is a headline and a conclusion, and for an extra kitchen, a menu of the dishes that
+// are followed, if it has any.
 pub type Role = opening | headline | conclusion | menu
 
 pub data Line { role: Role, text: Text }
 
-pub fn lines(evening: Evening, explanation: Explanation) -> List<Line> {
+pub fn lines(evening: Evening, explanation: Explanation, focus: Focus) -> List<Line> {
   if explanation.extras.is_empty() {
     return remark(wording.all_clear(not explanation.trails.is_empty()))
   }
@@ -22,7 +24,10 @@ pub fn lines(evening: Evening, explanation: Explanation) -> List<Line> {
   for kitchen in explanation.extras {
     menu = menus.get(kitchen) else panic("each kitchen has a whiff that no other explains")
     caption.append(remark(wording.discovery(kitchen, evening.floors)))
-    caption.push(Line { role: :menu, text: wording.menu(menu.values()) })
+    names = menu.filter((dish, _) => focus.follows(dish)).values()
+    if not names.is_empty() {
+      caption.push(Line { role: :menu, text: wording.menu(names) })
+    }
   }
 
   caption

@@ -14,7 +14,7 @@ test "a stove lists each dish that's blamed on it once, as it was first smelled 
     19:04 Di: smells plum jam on 4
     19:05 Di: smells Toast on 4
     """)
-  caption = lines(evening, explain.explain(evening))
+  caption = lines(evening, explain.explain(evening), :every_dish)
   expect caption.filter(line => line.role == :menu).map(line => line.text)
     == ["On its stove: Plum-Jam", "On its stove: toast, SOUP!, plum jam"]
 }

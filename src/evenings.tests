@@ -1,5 +1,6 @@
 // Small, busy evenings for generated tests, and a slow reading of them that README.md describes.
 import random
+import ./focus { Focus }
 import ./house { Action, Door, Evening, Event, Flat, Floor, Side }
 import ./smell { ExtraKitchen }
 
@@ -83,6 +84,25 @@ fn crowded_evening(seed: Int) -> Evening {
 // A test that calls this runs on every kind of evening.
 pub fn of_each_kind(seed: Int) -> Evening {
   each(busy_evening(seed), haunted_evening(seed), crowded_evening(seed))
+}
+
+// Returns an evening of each kind, the name of a dish that's smelled in it and the focus on that
+// dish, or none if nobody smells a thing. Some whiffs are made toast, so that even a haunted
+// evening has two dishes.
+pub fn following_a_dish(seed: Int) -> (Evening, Text, Focus)? {
+  var rng = random.new(seed), names = List<Text>()
+  plain = of_each_kind(seed)
+  var events = copy plain.events
+  for edit event in events {
+    :smells(floor, dish) = copy event.action else continue
+    name: Text = if rng.chance(0.3) { "toast" } else { dish }
+    event.action = :smells(floor, name)
+    names.push(name)
+  }
+
+  evening = Evening { ..plain, events }
+  name = try rng.choice(names)
+  (evening, name, Focus.on(evening, name) else panic("{name} is smelled"))
 }
 
 pub fn was_open(evening: Evening, door: Door, minute: Int) -> Bool {

@@ -1,6 +1,7 @@
 // What's been found out about each whiff, in words.
 import ./caption
 import ./explain { Explanation }
+import ./focus { Focus }
 import ./house { Door, Evening, Flat }
 import ./reasons
 import ./smell { Trail, Whiff }
@@ -64,18 +65,19 @@ fn Findings.doubts(self, whiff: Whiff, limit: Limit) -> List<Text> {
   lines
 }
 
-// Returns the text of --why: a block for each whiff, and then the caption.
-pub fn write(evening: Evening) -> Text uses nothing {
+// Returns the text of --why: a block for each whiff that's followed, and then the caption.
+pub fn write(evening: Evening, focus: Focus = :every_dish) -> Text uses nothing {
   explanation = explain.explain(evening)
   findings = Findings(evening, explanation)
   var text = ""
   for index, sniff in evening.sniffs() {
+    if not focus.follows(explanation.whiffs[index].dish) { continue }
     kitchen = wording.kitchen_name(explanation.trails[index].source)
     text.add("{house.clock_time(sniff.minute)} {wording.sentence(sniff)}, from {kitchen}\n")
     for line in findings.about(index) { text.add("  {line}\n") }
     text.add("\n")
   }
 
-  for line in caption.lines(evening, explanation) { text.add("{line.text}\n") }
+  for line in caption.lines(evening, explanation, focus) { text.add("{line.text}\n") }
   text
 }

@@ -248,6 +248,156 @@ test "a smell may have left its pan on the day before the log" {
     == ["left the pan at 23:57", "passed the door of 1½ at 23:58"]
 }
 
+fn why_of(dish: Str, log: Str) -> Text {
+  evening = logbook.parse(log)
+  write(evening, Focus.on(evening, dish) else panic("nobody smells {dish}"))
+}
+
+test "following a dish leaves out the blocks of the others" {
+  expect why_of(
+    "onions",
+    """
+      floors 4
+      19:00 Ann: lights 1A for onions
+      19:00 Ann: opens 1A
+      19:02 Ed: lights 3B for toast
+      19:02 Ed: opens 3B
+      19:05 Bo: smells toast on 4
+      19:06 Cy: smells onions on 2
+      19:07 Ed: shuts stairs 3
+      19:08 Di: smells toast on 3
+      19:12 Di: smells onions on 3
+      """,
+  ) == """
+    19:06 Cy smells onions on landing 2, from 1A
+      left the pan at 19:03
+      passed the door of 1A at 19:04
+
+    19:12 Di smells onions on landing 3, from 1A
+      left the pan at 19:01
+      passed the door of 1A at 19:02
+      passed the stair door to 3 at 19:06
+
+    Every whiff leads back to a known pan.
+    Tonight the house has no more kitchens than it should.
+
+    """
+}
+
+test "a dish is followed however it's spelled, but not into a longer name" {
+  expect why_of(
+    "Stirfry!",
+    """
+      floors 2
+      23:55 Ann: lights 1A for stir fry
+      23:55 Ann: opens 1A
+      23:56 Ed: lights 2B for stir fry noodles
+      23:56 Ed: opens 2B
+      23:59 Bo: smells stir-fry on 1
+      00:01 Bo: smells stir fry noodles on 2
+      00:02 Cy: smells STIR FRY on 2
+      """,
+  ) == """
+    23:59 Bo smells stir-fry on landing 1, from 1A
+      left the pan at 23:58
+      passed the door of 1A at 23:59
+
+    00:02 Cy smells STIR FRY on landing 2, from 1A
+      left the pan at 23:59
+      passed the door of 1A at 00:00
+
+    Every whiff leads back to a known pan.
+    Tonight the house has no more kitchens than it should.
+
+    """
+}
+
+test "a dish that's followed keeps its reasons, and its hints at other dishes" {
+  expect why_of(
+    "onions",
+    """
+      floors 3
+      19:00 Ann: lights 2A for fried onions
+      19:00 Ann: opens 2A
+      19:01 Ed: lights 1B for onions
+      19:08 Di: smells fried onions on 3
+      19:11 Bo: smells onions on 2
+      """,
+  ) == """
+    19:11 Bo smells onions on landing 2, from 1½
+      left the pan at 19:09
+      passed the door of 1½ at 19:10
+      not from 1B: held back by the door of 1B
+      2A cooks fried onions, which counts as another dish
+
+    There is another kitchen, between the first floor and the second.
+    Its door must have opened by 19:10.
+    On its stove: onions
+
+    """
+}
+
+const two_strays = "floors 5\n19:42 Zhu: smells onions on 5\n19:50 Zhu: smells plum jam on 5\n"
+
+test "an extra kitchen's stove names only the dish that's followed" {
+  expect why_of("onions", two_strays) == """
+    19:42 Zhu smells onions on landing 5, from 4½
+      left the pan at 19:40
+      passed the door of 4½ at 19:41
+      no flat cooks this dish
+
+    There is another kitchen, between the fourth floor and the fifth.
+    Its door must have opened by 19:41.
+    On its stove: onions
+
+    """
+}
+
+test "an extra door still opens in time for a whiff that's left untraced" {
+  expect why_of("plum jam", two_strays)
+    .ends_with("Its door must have opened by 19:41.\nOn its stove: plum jam\n")
+}
+
+test "a kitchen that only another dish needs is still there, with no word about its stove" {
+  expect why_of(
+    "soup",
+    """
+      floors 5
+      19:00 Ann: lights 1A for soup
+      19:00 Ann: opens 1A
+      19:05 Bo: smells soup on 1
+      19:42 Zhu: smells onions on 5
+      """,
+  ) == """
+    19:05 Bo smells soup on landing 1, from 1A
+      left the pan at 19:04
+      passed the door of 1A at 19:05
+
+    There is another kitchen, between the fourth floor and the fifth.
+    Its door must have opened by 19:41.
+
+    """
+}
+
+test "following a dish only takes out the others' blocks, and their names on a stove" (seed: Int) {
+  (evening, dish, focus) = evenings.following_a_dish(seed) else return
+  parts = write(evening).split_text("\n\n").map(part => copy part)
+  var expected = ""
+  for block in parts[..parts.size - 1] {
+    if block.contains(" smells {dish} on ") { expected.add("{block}\n\n") }
+  }
+
+  for line in parts[parts.size - 1].lines() {
+    if line.strip_prefix("On its stove: ") is some(names) {
+      if names.split_text(", ").has(dish) { expected.add("On its stove: {dish}\n") }
+    } else {
+      expected.add("{line}\n")
+    }
+  }
+
+  expect write(evening, focus) == expected
+}
+
 // A door on a smell's way, and the minutes that it takes to get there from the pan without waiting.
 data Gate { door: Door, distance: Int }
 

@@ -79,7 +79,7 @@ fn heading_of(evening: Evening) -> List<Paragraph> {
 
 fn caption_of(evening: Evening, explanation: Explanation) -> List<Paragraph> {
   var paragraphs = List<Paragraph>()
-  for index, line in caption.lines(evening, explanation) {
+  for index, line in caption.lines(evening, explanation, :every_dish) {
     style = match line.role {
       :opening => Style { size: 28, is_italic: true }
       :headline => Style { size: 28, space_above: if index == 0 { 0 } else { remark_spacing } }

@@ -1,0 +1,25 @@
+// Which dishes are followed. That only decides what's shown: the trails and the extra kitchens are
+// always worked out from the whole log.
+import ./house { Evening }
+import ./timeline { Dish }
+
+pub type Focus = every_dish | one_dish(Dish, spelling: Text)
+
+// Follows the dish of this name, as its first whiff spells it. Returns none if nobody smells it.
+pub fn Focus.on(evening: Evening, name: Str) -> Focus? {
+  dish = Dish(name)
+  for event in evening.events {
+    if event.action is :smells(_, spelling) and Dish(spelling) == dish {
+      return :one_dish(dish, spelling)
+    }
+  }
+
+  none
+}
+
+pub fn Focus.follows(self, dish: Dish) -> Bool {
+  match self {
+    :every_dish => true
+    :one_dish(followed, _) => dish == followed
+  }
+}
