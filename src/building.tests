@@ -80,6 +80,35 @@ test "the pans and the neighbors are in the rooms where the log puts them" (seed
   expect drawn.rooms_with("neighbor") == landings.keys().sorted()
 }
 
+test "when a dish is followed, every pan stays, and only its whiffs have neighbors" (seed: Int) {
+  (evening, dish, focus) = evenings.following_a_dish(seed) else return
+  (drawn, whole) = (Picture(evening, focus), Picture(evening))
+  for prop in ["pan", "pulled_chair"] { expect drawn.rooms_with(prop) == whole.rooms_with(prop) }
+
+  var landings = Set<Text>()
+  for event in evening.events {
+    if event.action is :smells(floor, name) and name == dish { _ = landings.add("landing {floor}") }
+  }
+
+  expect drawn.rooms_with("neighbor") == landings.keys().sorted()
+}
+
+test "a door that only an untraced smell passed is drawn as the log leaves it" {
+  (dish, open_door) = each(("soup", "1A"), ("toast", "1B"))
+  drawn = picture.of_dish(dish, """
+    floors 1
+    19:00 Ann: lights 1A for soup
+    19:00 Ann: opens 1A
+    19:00 Cy: lights 1B for toast
+    19:00 Cy: opens 1B
+    19:05 Bo: smells soup on 1
+    19:05 Bo: smells toast on 1
+    19:06 Ann: shuts 1A
+    19:06 Cy: shuts 1B
+    """)
+  expect drawn.rooms_with("open_door") == [open_door]
+}
+
 test "a ledge leads into an extra kitchen, or else stops well short of the wall" (seed: Int) {
   evening = evenings.of_each_kind(seed)
   drawn = Picture(evening)

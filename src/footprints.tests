@@ -2,11 +2,12 @@ import ./evenings
 import ./explain
 import ./house { Evening }
 import ./logbook
+import ./scene { Scene }
 
 fn walk(evening: Evening) -> (Footprints, List<Trail>) {
   explanation = explain.explain(evening)
   plan = Plan(evening.floors, 0, explanation.extras.map(kitchen => kitchen.above))
-  (Footprints(plan, route.all_legs(explanation.trails)), explanation.trails)
+  (Footprints(plan, Scene(evening, explanation, :every_dish).legs), explanation.trails)
 }
 
 test "a later trail reuses the footprints of an earlier one" {

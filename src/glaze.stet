@@ -40,8 +40,8 @@ pub fn draw(plan: Plan, scene: Scene) -> Html {
 fn pools_by_room(plan: Plan, scene: Scene) -> Map<Room, List<Pool>> {
   var rng = random.new(scene.legs.size), by_room = Map<Room, List<Pool>>()
 
-  // Every pan has a little glaze over it, whether or not anyone smelled it.
-  for flat in scene.lit_stoves {
+  // Each pan of a dish that's followed has a little glaze over it, even if nobody smelled it.
+  for flat in scene.glazed_stoves {
     pan = over_pan(plan, flat)
     by_room[:flat(flat)] = pour([pan, pan.moved(0, -44)], radius_at_pan, edit rng)
   }

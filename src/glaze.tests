@@ -4,7 +4,7 @@ import ./house { Door, Evening }
 import ./logbook
 import ./picture { Picture }
 
-fn scene_of(evening: Evening) -> Scene { Scene(evening, explain.explain(evening).trails) }
+fn scene_of(evening: Evening) -> Scene { Scene(evening, explain.explain(evening), :every_dish) }
 
 fn glazed_rooms(lines: Str) -> List<Room> {
   pools_by_room(Plan(4, 0, []), scene_of(logbook.parse("floors 4\n{lines}"))).keys()
@@ -78,12 +78,10 @@ fn share_an_open_door(drawn: Picture, rooms: Set<Text>) -> Bool {
       .any(upper => rooms == Set.of([upper, "landing {picture.floor_of(upper) - 1}"]))
 }
 
-test "yellow only shows over pans and along trails, and only crosses open doors" (seed: Int) {
-  evening = evenings.of_each_kind(seed)
-  drawn = Picture(evening)
+fn expect_yellow_only_for(drawn: Picture, evening: Evening, is_followed: fn(Str) -> Bool) {
   var expected = Set<Text>()
   for event in evening.events {
-    if event.action is :lights(flat, _) { _ = expected.add(flat.name()) }
+    if event.action is :lights(flat, dish) and is_followed(dish) { _ = expected.add(flat.name()) }
   }
 
   for note in drawn.notes() { expected.extend(note.rooms()) }
@@ -96,4 +94,34 @@ test "yellow only shows over pans and along trails, and only crosses open doors"
   }
 
   for rooms in crossings { expect share_an_open_door(drawn, rooms) }
+}
+
+test "yellow only shows over pans and along trails, and only crosses open doors" (seed: Int) {
+  evening = evenings.of_each_kind(seed)
+  expect_yellow_only_for(Picture(evening), evening, _ => true)
+}
+
+test "when a dish is followed, yellow only shows over its pans and along its trails" (seed: Int) {
+  (evening, followed, focus) = evenings.following_a_dish(seed) else return
+  expect_yellow_only_for(Picture(evening, focus), evening, dish => dish == followed)
+}
+
+test "other dishes' pans have no glaze, in a flat or in an extra kitchen" {
+  drawn = picture.of_dish(
+    "Onions!",
+    """
+      floors 4
+      19:00 Ann: lights 1B for toast
+      19:00 Ann: lights 1B for onions
+      19:00 Ann: opens 1B
+      19:00 Cy: lights 2A for fried onions
+      19:00 Cy: opens 2A
+      19:00 Di: lights 4A for ONIONS
+      19:09 Bo: smells fried onions on 3
+      19:10 Bo: smells onions on 2
+      19:20 Bo: smells jam on 4
+      """,
+  )
+  expect drawn.rooms_with("pan") == ["1B", "2A", "3½", "4A"]
+  expect yellow_rooms(drawn.rooms_of_pools()) == ["1B", "4A", "landing 1", "landing 2"]
 }

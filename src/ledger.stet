@@ -12,7 +12,7 @@ const text_indent = 88
 const text_width = column_width - text_indent - 16
 const padding = 13
 
-// A whiff has a note that says where it came from, and findings that say when and why.
+// A traced whiff has a note that says where it came from, and findings that say when and why.
 pub data Entry { event: Event, note: Text? = none, findings: List<Text> = [] }
 
 fn color_of(action: Action) -> Str {

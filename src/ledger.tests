@@ -1,5 +1,6 @@
 import ./evenings
 import ./findings
+import ./focus { Focus }
 import ./house { Evening }
 import ./logbook
 import ./picture { Picture }
@@ -62,9 +63,9 @@ test "each whiff's tile names the flat that's to blame, or else an extra kitchen
 }
 
 // Expects the poster to say what --why does, up to three reasons and hints for each whiff.
-fn expect_agreement(evening: Evening) {
-  drawn = Picture(evening)
-  parts = findings.write(evening).split_text("\n\n").list()
+fn expect_agreement(evening: Evening, focus: Focus = :every_dish) {
+  drawn = Picture(evening, focus)
+  parts = findings.write(evening, focus).split_text("\n\n").list()
   expect drawn.lettering("caption") == [parts[parts.size - 1].trim().replace("\n", " ")]
 
   notes = drawn.notes()
@@ -82,6 +83,25 @@ fn expect_agreement(evening: Evening) {
 
 test "the tiles and the caption say what --why does" (seed: Int) {
   expect_agreement(evenings.of_each_kind(seed))
+}
+
+test "they agree when one dish is followed, too" (seed: Int) {
+  (evening, _, focus) = evenings.following_a_dish(seed) else return
+  expect_agreement(evening, focus)
+}
+
+test "an untraced whiff's tile has just its time and its sentence" (seed: Int) {
+  (evening, dish, focus) = evenings.following_a_dish(seed) else return
+  tiles = Picture(evening, focus).lettering("event")
+  expect tiles.size == evening.events.size
+  for index, event in evening.events {
+    bare = "{house.clock_time(event.minute)} {wording.sentence(event)}"
+    if event.action is :smells(_, name) and name == dish {
+      expect tiles[index].starts_with("{bare} from ")
+    } else {
+      expect tiles[index] == bare
+    }
+  }
 }
 
 test "a tile shows three reasons and hints, and counts the rest" {
@@ -108,8 +128,7 @@ fn is_in_walking_order(walk: [Point]) -> Bool {
   }
 }
 
-test "a tile's footprints lead from its kitchen to its landing, and none is left over" (seed: Int) {
-  drawn = Picture(evenings.of_each_kind(seed))
+fn expect_footprints_as_noted(drawn: Picture) {
   var cited = Set<Int>()
   for note in drawn.notes() {
     cited.extend(note.footprints)
@@ -134,4 +153,16 @@ test "a tile's footprints lead from its kitchen to its landing, and none is left
   }
 
   expect cited == Set.of(drawn.footprints.keys())
+}
+
+test "a tile's footprints lead from its kitchen to its landing, and none is left over" (seed: Int) {
+  expect_footprints_as_noted(Picture(evenings.of_each_kind(seed)))
+}
+
+test "only the dish that's followed has footprints, and they're numbered from 1" (seed: Int) {
+  (evening, _, focus) = evenings.following_a_dish(seed) else return
+  drawn = Picture(evening, focus)
+  expect_footprints_as_noted(drawn)
+  expect drawn.notes()[0].footprints[0] == 1
+  expect drawn.footprints.keys() == List.filled_by(drawn.footprints.size, before => before + 1)
 }

@@ -1,5 +1,6 @@
 // Reads a finished poster as someone looking at it would. Rooms are found from the walls and the
 // floors that are drawn, and named by their plates, so nothing here asks the plan or the scene.
+import ./focus { Focus }
 import ./house { Evening }
 import ./logbook
 import ./plan { Point }
@@ -26,8 +27,8 @@ pub type Picture {
 const masonry_width = 11.0
 const hatch_width = 100
 
-pub fn Picture.new(evening: Evening) -> Picture {
-  svg = poster.draw(evening)
+pub fn Picture.new(evening: Evening, focus: Focus = :every_dish) -> Picture {
+  svg = poster.draw(evening, focus)
   var picture = Picture { svg }
 
   // The groups that are open at this point, outermost first.
@@ -51,6 +52,11 @@ pub fn Picture.new(evening: Evening) -> Picture {
 }
 
 pub fn of_log(log: Str) -> Picture { Picture(logbook.parse(log)) }
+
+pub fn of_dish(dish: Str, log: Str) -> Picture {
+  evening = logbook.parse(log)
+  Picture(evening, Focus.on(evening, dish) else panic("nobody smells {dish}"))
+}
 
 fn attribute(tag: Str, name: Str) -> Str? {
   rest = try tag.cut_text(" {name}=").1
@@ -235,9 +241,11 @@ pub fn Picture.lettering(self, class: Str) -> List<Text> {
 // What a whiff's tile says.
 pub data Note { landing: Int, kitchen: Text, footprints: List<Int>, findings: Text }
 
+// Returns the note of each whiff that's traced. The tile of any other ends with its landing.
 pub fn Picture.notes(self) -> List<Note> {
   @lettering("event").filter_map(tile => {
     rest = try tile.cut_text(" on landing ").1
+    if rest.to_int() is not none { return none }
     times_at = rest.find_bytes("left the pan") else panic("a whiff's tile has no times")
     words = rest[..times_at].replace(",", "").words().map(word => copy word)
     [landing, "from", kitchen, "footprints", _, ..] = words else panic("a whiff's tile has no note")

@@ -6,6 +6,7 @@ import ./enamel { poster_width }
 import ./explain { Explanation }
 import ./extra_room
 import ./findings { Findings }
+import ./focus { Focus }
 import ./footprints { Footprints }
 import ./glaze
 import ./house { Evening }
@@ -25,18 +26,18 @@ const remark_spacing = 32
 const doubts_per_tile = 3
 
 // No clock, file or fresh random number can get in, so the same evening gives the same poster.
-pub fn draw(evening: Evening) -> Text uses nothing {
+pub fn draw(evening: Evening, focus: Focus = :every_dish) -> Text uses nothing {
   explanation = explain.explain(evening)
-  scene = Scene(evening, explanation.trails)
-  (heading, heading_end) = plaque(heading_of(evening), 56)
+  scene = Scene(evening, explanation, focus)
+  (heading, heading_end) = plaque(heading_of(evening, focus), 56)
   plan = Plan(evening.floors, heading_end, explanation.extras.map(kitchen => kitchen.above))
   footprints = Footprints(plan, scene.legs)
-  (sign, caption_end) = plaque(caption_of(evening, explanation), plan.street() + 100)
+  (sign, caption_end) = plaque(caption_of(evening, explanation, focus), plan.street() + 100)
   wall_end = (caption_end + 24).round_up(tile)
   wall = tiles.draw(plan, wall_end)
   backdrops = plan.gaps_above.map(above => extra_room.backdrop(plan, above))
   extra_rooms = explanation.extras.map(kitchen => extra_room.furnish(plan, kitchen))
-  (log, log_end) = ledger.draw(entries_of(evening, explanation, footprints), wall_end + 28)
+  (log, log_end) = ledger.draw(entries_of(evening, explanation, focus, footprints), wall_end + 28)
   height = log_end + 40
   svg: Html = """
     <svg xmlns="http://www.w3.org/2000/svg" width="{poster_width}" height="{height}" viewBox="0 0 {poster_width} {height}" font-family="{lettering.fonts}">
@@ -67,19 +68,24 @@ fn centered(text: Str, take style: Style) -> Paragraph {
   Paragraph(text, Style { ..style, is_centered: true }, plaque_text_width)
 }
 
-fn heading_of(evening: Evening) -> List<Paragraph> {
+fn heading_of(evening: Evening, focus: Focus) -> List<Paragraph> {
   var paragraphs: List<Paragraph> = [centered(title, Style { size: 66 })]
   if evening.address is some(address) {
     style = Style { size: 28, color: enamel.rose, is_italic: true }
     paragraphs.push(centered("An evening at {address}", style))
   }
 
+  if focus is :one_dish(_, spelling) {
+    style = Style { size: 28, color: enamel.cocoa, space_above: 4 }
+    paragraphs.push(centered(wording.on_the_trail(spelling), style))
+  }
+
   paragraphs
 }
 
-fn caption_of(evening: Evening, explanation: Explanation) -> List<Paragraph> {
+fn caption_of(evening: Evening, explanation: Explanation, focus: Focus) -> List<Paragraph> {
   var paragraphs = List<Paragraph>()
-  for index, line in caption.lines(evening, explanation, :every_dish) {
+  for index, line in caption.lines(evening, explanation, focus) {
     style = match line.role {
       :opening => Style { size: 28, is_italic: true }
       :headline => Style { size: 28, space_above: if index == 0 { 0 } else { remark_spacing } }
@@ -93,16 +99,24 @@ fn caption_of(evening: Evening, explanation: Explanation) -> List<Paragraph> {
   paragraphs
 }
 
-fn entries_of(evening: Evening, explanation: Explanation, footprints: Footprints) -> List<Entry> {
+fn entries_of(
+  evening: Evening,
+  explanation: Explanation,
+  focus: Focus,
+  footprints: Footprints,
+) -> List<Entry> {
   findings = Findings(evening, explanation)
   var entries = List<Entry>(), whiff = 0
   for event in evening.events {
     var entry = Entry { event }
     if event.action is :smells(_, _) {
-      trail = explanation.trails[whiff]
-      entry.note =
-        "from {wording.kitchen_name(trail.source)}, footprints {footprints.numbers_along(trail)}"
-      entry.findings = findings.about(whiff, limit: doubts_per_tile)
+      if focus.follows(explanation.whiffs[whiff].dish) {
+        trail = explanation.trails[whiff]
+        entry.note =
+          "from {wording.kitchen_name(trail.source)}, footprints {footprints.numbers_along(trail)}"
+        entry.findings = findings.about(whiff, limit: doubts_per_tile)
+      }
+
       whiff += 1
     }
 

@@ -226,6 +226,26 @@ test "the example has its kitchen between the fourth floor and the fifth" {
   expect groups(svg, "event").size == 18 and count_of(svg, :pulled_chair) == 1
 }
 
+test "the heading ends with the dish that's followed, as its first whiff spells it" {
+  log = """
+    house 3 Pigeon Court
+    floors 2
+    19:00 Ann: lights 1A for Stir Fry
+    19:05 Bo: smells stir-fry on 1
+    19:06 Bo: smells STIR FRY on 1
+    """
+  heading = "Someone Is Cooking Upstairs An evening at 3 Pigeon Court"
+  expect picture.of_log(log).lettering("heading") == [heading]
+  expect picture.of_dish("Stirfry!", log).lettering("heading")
+    == ["{heading} On the trail of stir-fry"]
+}
+
+test "a long dish stays inside the heading" {
+  long = each("W".repeat(200), "mm ".repeat(70), "王".repeat(90))
+  svg = picture.of_dish(long, "floors 2\n19:00 Bo: smells {long} on 2").svg
+  expect_legible(groups(svg, "heading")[0])
+}
+
 test "a name can't become markup" {
   expect poster_of("19:00 <b>&: opens 1A").contains("&lt;b&gt;&amp; opens")
 }

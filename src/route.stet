@@ -19,13 +19,6 @@ pub fn legs_of(trail: Trail) -> List<Leg> {
   legs
 }
 
-// Returns each leg once, in the order in which the trails first take them.
-pub fn all_legs(trails: [Trail]) -> Set<Leg> {
-  var legs = Set<Leg>()
-  for trail in trails { legs.extend(legs_of(trail)) }
-  legs
-}
-
 pub fn Leg.rooms(self) -> Set<Room> {
   Set.of(match self {
     :out_of(:flat(flat)) => [Room.flat(flat), :stairwell(flat.floor)]

@@ -3,6 +3,8 @@ import ./house { Door, Event, Flat, Floor }
 import ./reasons { Alibi }
 import ./smell { ExtraKitchen, Passing, Source, Trail }
 
+pub fn on_the_trail(dish: Str) -> Text { "On the trail of {dish}" }
+
 pub fn sentence(event: Event) -> Text {
   deed = match event.action {
     :lights(flat, dish) => "lights the stove in {flat.name()} for {dish}"
