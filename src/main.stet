@@ -3,6 +3,7 @@ import cli
 import io
 import system
 import ./findings
+import ./focus { Focus }
 import ./house { Evening }
 import ./invent
 import ./logbook
@@ -14,12 +15,14 @@ data Options {
   seed: Int?,       // invent an evening from this number, in place of reading a log
   print_log: Bool,  // write the evening's log in place of its poster
   why: Bool,        // write each smell's times and reasons in place of the poster
+  dish: Text?,      // follow this dish, and leave the whiffs of others untraced
   out: cli.File?,   // save to FILE in place of printing
 }
-  where not (why and print_log), "give --why or --print-log, but not both",
+  where dish is none or not print_log, "give --print-log without --dish or --why",
+    not (why and print_log), "give --why or --print-log, but not both",
     file is none or seed is none, "give a log or --seed, but not both"
 
-Options is cli.Cli { file as "LOG", out as "-o --out FILE" }
+Options is cli.Cli { file as "LOG", dish as "--dish NAME", out as "-o --out FILE" }
 
 table Trouble | exit_code: u8 {
   bad_log     | 1
@@ -61,9 +64,16 @@ fn refuse_to_overwrite_log(options: Options, log: [u8]) {
   }
 }
 
+fn focus_of(options: Options, evening: Evening) -> Focus {
+  name = options.dish else return :every_dish
+  Focus.on(evening, name)
+    else fail Failure { trouble: :cant_start, message: "nobody in the log smells \"{name}\"" }
+}
+
 fn render(options: Options, evening: Evening) -> Text {
   if options.print_log { return logbook.write(evening) }
-  if options.why { findings.write(evening) } else { poster.draw(evening) }
+  focus = focus_of(options, evening)
+  if options.why { findings.write(evening, focus) } else { poster.draw(evening, focus) }
 }
 
 fn make_output(options: Options) -> Text {

@@ -69,6 +69,87 @@ test "--why fails as the poster does, and doesn't go with --print-log" with scen
   })
 }
 
+const two_dishes = """
+  floors 4
+  19:00 Ann: lights 1A for onions
+  19:00 Ann: opens 1A
+  19:02 Ed: lights 3B for toast
+  19:02 Ed: opens 3B
+  19:05 Bo: smells toast on 4
+  19:06 Cy: smells onions on 2
+  19:07 Ed: shuts stairs 3
+  19:08 Di: smells toast on 3
+  19:12 Di: smells onions on 3
+  """
+
+test "--dish follows one dish, on the poster or in --why" with scenarios {
+  with_tool(() => {
+    evening = logbook.parse(two_dishes)
+    toast = Focus.on(evening, "toast") else panic("toast is smelled")
+    expect run_command("--dish toast -o poster.svg", input: two_dishes) == CommandResult {}
+    expect read_file("poster.svg") == poster.draw(evening, toast)
+    expect run_command("--why --dish Toast!", input: two_dishes)
+      == CommandResult { stdout: findings.write(evening, toast) }
+  })
+}
+
+test "--dish follows a seed's dish as it does in the log that the seed invents" with scenarios {
+  with_tool(() => {
+    log = run_command("--seed 3 --print-log").stdout
+    :smells(_, name) = logbook.parse(log).sniffs()[0].action else never
+    options = "--dish {name.replace(" ", "")}{each("", " --why")}"
+    followed = run_command("--seed 3 {options}")
+    expect followed.exit_code == 0 and followed == run_command(options, input: log)
+  })
+}
+
+test "a dish that nobody smells is refused, and nothing is written" with scenarios {
+  with_tool(() => {
+    log = """
+      floors 2
+      19:00 Ann: lights 1A for onions
+      19:00 Ann: opens 1A
+      19:01 Ed: lights 2B for cabbage
+      19:05 Bo: smells onions on 1
+      """
+    refusal = CommandResult {
+      exit_code: 2,
+      stderr: "upstairs: nobody in the log smells \"cabbage\"\n",
+    }
+
+    for options in ["", "--why", "-o new.svg", "-o supper.log"] {
+      expect run_command("--dish cabbage {options}", input: log) == refusal
+    }
+
+    expect read_file("new.svg") is none and read_file("supper.log") == supper
+    expect run_command("--seed 1 --dish gravel")
+      == CommandResult { exit_code: 2, stderr: "upstairs: nobody in the log smells \"gravel\"\n" }
+  })
+}
+
+test "--dish doesn't go with --print-log" with scenarios {
+  with_tool(() => {
+    expect run_command("--seed 1 --dish onions --print-log{each("", " --why")}") == CommandResult {
+      exit_code: 2,
+      stderr: "upstairs: give --print-log without --dish or --why (see --help)\n",
+    }
+  })
+}
+
+test "a mistake in the log is refused, whichever dish is followed" with scenarios {
+  with_tool(() => {
+    log = """
+      floors 2
+      19:00 Ann: lights 1A for onions
+      19:00 Ann: opens 1A
+      19:05 Bo: smells onions on 1
+      19:06 Cy: smells toast on 3
+      """
+    expect run_command("--why --dish {each("onions", "cabbage")}", input: log)
+      == CommandResult { exit_code: 1, stderr: "upstairs: line 5: the house has no such floor\n" }
+  })
+}
+
 test "a comment after a dish is refused" with scenarios {
   with_tool(() => {
     expect run_command("", input: "floors 4\n19:00 Ann: lights 3A for onions # again\n")
