@@ -17,9 +17,10 @@ def squeezed(text):
     return "".join(text.split())
 
 
-def check_poster(log):
+def check_poster(log, dish=None):
     """Checks that each event is on the poster once, in order, and returns the caption."""
-    poster = xml.fromstring(run(log=log))
+    options = ["--dish", dish] if dish else []
+    poster = xml.fromstring(run(*options, log=log))
     events = [line for line in log.splitlines() if line[0].isdigit()]
     tiles = poster.findall(f"{SVG}g[@class='event']")
     assert len(tiles) == len(events), (len(tiles), len(events))
@@ -33,9 +34,10 @@ def check_poster(log):
     caption = "".join(poster.find(f"{SVG}g[@class='caption']").itertext())
 
     # The text of --why agrees with the poster, apart from how it's wrapped and what a tile leaves out.
-    *blocks, last = run("--why", log=log).decode().split("\n\n")
+    *blocks, last = run("--why", *options, log=log).decode().split("\n\n")
     assert squeezed(caption) == squeezed(last)
-    whiffs = [tile for event, tile in zip(events, tiles) if ": smells " in event]
+    traced = f": smells {dish} on " if dish else ": smells "
+    whiffs = [tile for event, tile in zip(events, tiles) if traced in event]
     assert len(blocks) == len(whiffs)
     for block, tile in zip(blocks, whiffs):
         lines = block.splitlines()[1:]
@@ -48,7 +50,10 @@ def check_poster(log):
 
 for seed in map(str, range(-2, 10)):
     assert run("--seed", seed) == run("--seed", seed)
-    check_poster(run("--seed", seed, "--print-log").decode())
+    log = run("--seed", seed, "--print-log").decode()
+    check_poster(log)
+    for dish in sorted(set(re.findall(r"smells (.+) on", log))):
+        check_poster(log, dish)
 
 check_poster("floors 1\n19:00 <Zoë> & \"王\" " + "w" * 500 + ": smells ]]> on 1\n")
 
@@ -56,6 +61,11 @@ check_poster("floors 1\n19:00 <Zoë> & \"王\" " + "w" * 500 + ": smells ]]> on 
 lines = ["floors 99"] + [f"18:00 Ann: shuts stairs {floor}" for floor in range(2, 100)]
 lines += [f"19:00 Guest {number}: smells jam on {number % 99 + 1}" for number in range(20_000)]
 assert check_poster("\n".join(lines)).count("There is another kitchen") == 99
+
+# They're all still there when a dish from just one of them is followed.
+caption = check_poster("\n".join(lines + ["19:00 Bo: smells plum jam on 50"]), "plum jam")
+assert caption.count("There is another kitchen") == 99
+assert caption.count("On its stove") == caption.count("On its stove: plum jam") == 1
 
 # Every flat cooks the dish and one like it behind a shut door, so each whiff has 396 reasons and hints.
 flats = [f"{floor}{side}" for floor in range(1, 100) for side in "AB"]
