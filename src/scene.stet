@@ -3,6 +3,7 @@ import ./explain { Explanation }
 import ./focus { Focus }
 import ./house { Door, Evening, Flat, Floor }
 import ./route { Leg }
+import ./rules
 import ./timeline { Dish }
 
 pub data Scene {
@@ -14,6 +15,31 @@ pub data Scene {
 }
 
 pub fn Scene.new(evening: Evening, explanation: Explanation, focus: Focus) -> Scene {
+  require explanation.trails.size == explanation.whiffs.size
+
+  // When one dish is followed, the legs and the neighbors are those of its whiffs, and no others.
+  claim if focus is :one_dish(dish, _) {
+    every leg: Leg {
+      result.legs.has(leg) == any i, whiff in explanation.whiffs {
+        whiff.dish == dish and route.legs_of(explanation.trails[i]).has(leg)
+      }
+    }
+  }
+
+  claim if focus is :one_dish(dish, _) {
+    every floor: Floor {
+      result.sniffed_landings.has(floor)
+        == any whiff in explanation.whiffs { whiff.dish == dish and whiff.floor == floor }
+    }
+  }
+
+  // A stove then has glaze just if the log lights it for that dish.
+  claim if focus is :one_dish(dish, _) {
+    every flat: Flat {
+      result.glazed_stoves.has(flat) == rules.ever_lights(evening, flat, dish)
+    }
+  }
+
   var scene = Scene {}
 
   // Each leg is listed once, in the order in which the trails first take them.
@@ -23,7 +49,14 @@ pub fn Scene.new(evening: Evening, explanation: Explanation, focus: Focus) -> Sc
     _ = scene.sniffed_landings.add(whiff.floor)
   }
 
-  for event in evening.events {
+  for at, event in evening.events {
+    invariant if focus is :one_dish(dish, _) {
+      every flat: Flat {
+        scene.glazed_stoves.has(flat)
+          == any earlier in evening.events[..at] { rules.lights(earlier, flat, dish) }
+      }
+    }
+
     match event.action {
       :lights(flat, name) => {
         _ = scene.lit_stoves.add(flat)
