@@ -7,8 +7,9 @@ A command that turns an apartment house's log of doors, pans and smells into a t
     ./upstairs --seed 1 -o invented.svg                   # invent an evening, and draw it
     ./upstairs --seed 1 --print-log                       # show that evening's log
     ./upstairs examples/quince-street.log --why           # say when each smell got through, and why no flat will do
+    ./upstairs examples/quince-street.log --dish onions   # draw only where the onions went
 
-With no log or seed it reads standard input, and with no `-o` it prints. It exits with 1 for a mistake in the log, 2 for a wrong option or a file that it can't read, and 3 if it can't write. `-o` won't change the log that's being read, but it replaces any other file, even another log.
+With no log or seed it reads standard input, and with no `-o` it prints. It exits with 1 for a mistake in the log, 2 for a wrong option, a file that it can't read or a `--dish` that nobody smells, and 3 if it can't write. `-o` won't change the log that's being read, but it replaces any other file, even another log.
 
 ## The log
 ```
@@ -54,6 +55,13 @@ Hints follow, for a dish whose name contains the whiff's or is contained in it: 
 
 Each whiff's tile on the poster has the same lines, but shows only three reasons and hints, and counts the rest.
 
+## Following one dish
+`--dish NAME` follows one dish, on the poster or in `--why`, and can't be given with `--print-log`. The name matches as dishes do in a log, and somebody in the log has to smell it.
+- `--why` gives only the blocks of that dish's whiffs, and then the caption.
+- On the poster, only that dish has glaze and footprints, which are numbered from 1. Other pans stay on their stoves, and a neighbor stands only where that dish was smelled. Any other whiff's tile has just its time and its sentence.
+- The heading ends with `On the trail of stir-fry`, spelled as in the dish's first whiff.
+- The extra kitchens and their times are still those of the whole log. `On its stove` names only that dish, and is left out for a kitchen that isn't blamed for it.
+
 ## What's proved, and what's tested
 Proved, for every log, of the trails and kitchens that the poster is drawn from. The claims are on `explain` in src/explain.stet, and their terms in src/rules.stet read the log's events themselves.
 - Each whiff in the log has a trail. It starts at a pan of that dish while the log has it cooking, or at an extra kitchen once its door is open. It passes doors only while the log has them open, stays inside the house, moves no faster than smell does, and arrives in time and before it fades.
@@ -68,6 +76,10 @@ Proved of the times and reasons, before they're worded:
 - For a whiff that fits no flat, every flat that ever lights its dish has a reason, and no other flat does. It's the first of the four that's true of the log, and a door that's named is the first to rule the flat out (`alibis` in src/reasons.stet).
 - A flat that has a reason can't have caused the whiff by any trail (src/harm.stet).
 
+Proved of `--dish`, before anything is drawn:
+- A name is found exactly when some whiff in the log is of that dish (`Focus.on` in src/focus.stet).
+- The stretches that are picked for glaze and footprints are those of that dish's trails, the landings picked for neighbors are those of its whiffs, and the stoves picked for glaze are those that ever light it. There are no others (`Scene.new` in src/scene.stet). Cutting a trail into stretches is only tested.
+
 It's also proved that the parsed events are in order of time, and none is above the top floor. For an invented evening, that's checked on every run. The compiler checks that parsing, inventing and drawing use no clock, file or fresh random number, so the same log or seed gives the same poster.
 
 The proofs begin with the events as they were parsed, and end before anything is drawn or worded. They say nothing of which names count as the same dish.
@@ -79,13 +91,16 @@ Only tested, mostly on generated evenings and against a slow model in which smel
 - That the times are the latest that work, and that the right stair doors are listed.
 - The order of the reasons, with one for each flat, and all of the hints.
 - The words of `--why`, that the poster says the same, and what's on each extra kitchen's stove.
+- That `--dish` keeps the right blocks and tiles' notes, leaves the extra kitchens as they are, and is named in the heading.
 - The picture, which the tests read back from the finished SVG, finding its rooms by the walls that are drawn:
   - The glaze, after clipping, only shows in kitchens with a pan and along the trails, and only crosses doors that are drawn open. Each pool is looked at in five places.
+  - With `--dish`, only that dish has glaze, footprints and neighbors, and every pan stays.
   - Each door is drawn open or shut as the trails and the log say.
   - Each whiff's tile names the right kitchen, and its footprints lead from there to its landing.
   - The caption gives each extra kitchen's floor and time. If there are several, it sets them apart, and says that this is one way it could have been.
   - Only an extra kitchen has a ledge that leads to it.
   - A floor, a flat or a time stays on the line of the word before it.
+  - The log's tiles run from left to right, row by row.
   - Each event appears once, with its lettering inside a tile of its own. That goes by estimated widths, since the font is the viewer's. Runs of a few very wide characters, such as Ǆ and ‱, can overflow a tile.
 - That footprints are numbered in order and keep apart.
 - That invented evenings are valid logs, and need one extra kitchen at most.
