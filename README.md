@@ -63,37 +63,39 @@ Each whiff's tile on the poster has the same lines, but shows only three reasons
 - The extra kitchens and their times are still those of the whole log. `On its stove` names only that dish, and is left out for a kitchen that isn't blamed for it.
 
 ## What's proved, and what's tested
-Proved, for every log, of the trails and kitchens that the poster is drawn from. The claims are on `explain` in src/explain.stet, and their terms in src/rules.stet read the log's events themselves.
-- Each whiff in the log has a trail. It starts at a pan of that dish while the log has it cooking, or at an extra kitchen once its door is open. It passes doors only while the log has them open, stays inside the house, moves no faster than smell does, and arrives in time and before it fades.
-- So nobody smells a flat's dish before it's lit or before that flat's door has been opened, and no smell gets past a door that was shut all the while (src/harm.stet).
-- Smell from above a stair door passed it, open, in time to sink the rest of the way at four minutes a floor. And if a flat's smell is on its landing while the stair door there is open, a whiff of it one floor down needs no extra kitchen, from four minutes later until it fades (src/harm.stet).
-- There's an extra kitchen exactly when some whiff can't be explained by any trail at all from a flat, and only such a whiff is blamed on one. Each is above a floor that the house has, and no fewer would do.
-- The extra doors open in time to explain every such whiff. If any one of them opened later, where it is or anywhere else, and the others stayed as they are, some whiff would be unexplained.
-- Working this out always ends, and never crashes unless memory runs out.
+The proofs hold for every log. They begin with its events, once those have been read, and end before anything is drawn or worded. They say nothing of which names count as the same dish. A *trail* is a smell's way from a pan to a nose, with its times.
 
-Proved of the times and reasons, before they're worded:
-- The times come from those trails. Each stair door that's read off a trail is open in the minute that's given (`Trail.stair_doors` in src/smell.stet).
-- For a whiff that fits no flat, every flat that ever lights its dish has a reason, and no other flat does. It's the first of the four that's true of the log, and a door that's named is the first to rule the flat out (`alibis` in src/reasons.stet).
-- A flat that has a reason can't have caused the whiff by any trail (src/harm.stet).
+Proved of the trails and the extra kitchens (`explain` in src/explain.stet, and src/harm.stet):
+- Each whiff has a trail. It starts at a pan of that dish while it's cooking, or at an extra kitchen once its door is open. It passes only open doors, stays inside the house, moves no faster than smell does, and arrives in time and before it fades.
+- So nobody smells a flat's dish before it's lit or before that flat's door has been opened, and no smell gets past a door that was shut all the while.
+- Smell that comes down through a stair door passes it while it's open, and then takes at least four minutes a floor.
+- If a flat's smell is on its landing while the stair door there is open, a whiff of it one floor down needs no extra kitchen, from four minutes later until it fades.
+- There's an extra kitchen exactly when some whiff can't have come from any flat, and only such a whiff is blamed on one. Each is above a floor that the house has, and no fewer would do.
+- The extra doors open in time to explain every such whiff. If any one opened later, even in another place, and the others stayed as they are, some whiff would be unexplained. Which place is chosen, if a door could open equally late in several, isn't proved, and can be wrong (see REVIEWS.md).
+- Finding the trails and the extra kitchens always ends, and never crashes unless memory runs out.
 
-Proved of `--dish`, before anything is drawn:
-- A name is found exactly when some whiff in the log is of that dish (`Focus.on` in src/focus.stet).
-- The stretches that are picked for glaze and footprints are those of that dish's trails, the landings picked for neighbors are those of its whiffs, and the stoves picked for glaze are those that ever light it. There are no others (`Scene.new` in src/scene.stet). Cutting a trail into stretches is only tested.
+Proved of the times and reasons (`Trail.stair_doors` in src/smell.stet, `alibis` in src/reasons.stet, and src/harm.stet):
+- When a trail is said to pass a stair door, that door is open in that minute.
+- For a whiff that fits no flat, every flat that ever lights its dish has a reason, and no other flat does. It's the first of the four that's true of the log, and a door that's named is the first to rule the flat out.
+- A flat that has a reason can't have caused the whiff.
 
-It's also proved that the parsed events are in order of time, and none is above the top floor. For an invented evening, that's checked on every run. The compiler checks that parsing, inventing and drawing use no clock, file or fresh random number, so the same log or seed gives the same poster.
+Proved of `--dish` (`Focus.on` in src/focus.stet, and `Scene.new` in src/scene.stet):
+- A name is accepted exactly when somebody in the log smells that dish.
+- Glaze and footprints are planned along all of that dish's trails, and no others. Working out which doorways and flights a trail covers is only tested.
+- A flat's stove is chosen for glaze exactly when it's ever lit for that dish, and a landing for a neighbor exactly when that dish is smelled there.
 
-The proofs begin with the events as they were parsed, and end before anything is drawn or worded. They say nothing of which names count as the same dish.
+It's also proved that the events that are read are in order of time, and none is above the top floor. For an invented evening, that's checked on every run. The compiler checks that reading the log's text, inventing and drawing use no clock, file or fresh random number, so the same log or seed gives the same poster.
 
 Only tested, mostly on generated evenings and against a slow model in which smell spreads forward:
 - That the log's text is read as the right events, with none left out and each on the right side of midnight, and that a bad line is refused.
 - Which names count as the same dish, tried with every character in Unicode.
 - Which flat or extra kitchen is blamed when several fit.
-- That the times are the latest that work, and that the right stair doors are listed.
+- That each whiff is shown with its own trail's times, that they're the latest that work, and that the right stair doors are listed.
 - The order of the reasons, with one for each flat, and all of the hints.
 - The words of `--why`, that the poster says the same, and what's on each extra kitchen's stove.
 - That `--dish` keeps the right blocks and tiles' notes, leaves the extra kitchens as they are, and is named in the heading.
 - The picture, which the tests read back from the finished SVG, finding its rooms by the walls that are drawn:
-  - The glaze, after clipping, only shows in kitchens with a pan and along the trails, and only crosses doors that are drawn open. Each pool is looked at in five places.
+  - The glaze, after clipping, only shows in kitchens with a pan and along the trails, and only crosses doors that are drawn open. That's checked at five points in each blob of glaze.
   - With `--dish`, only that dish has glaze, footprints and neighbors, and every pan stays.
   - Each door is drawn open or shut as the trails and the log say.
   - Each whiff's tile names the right kitchen, and its footprints lead from there to its landing.
