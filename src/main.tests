@@ -1,7 +1,12 @@
 // These tests run the real main on a simulated machine.
-import server/scenarios { CommandResult, read_file, run_command }
+import server/scenarios { CommandResult, read_file, run_command, write_file }
 
 const supper = "floors 2\n19:00 Ann: lights 1A for soup\n"
+
+const would_overwrite = CommandResult {
+  exit_code: 2,
+  stderr: "upstairs: --out would overwrite the log\n",
+}
 
 fn supper_poster() -> Text { poster.draw(logbook.parse(supper)) }
 
@@ -29,17 +34,31 @@ test "--out saves the poster, but never over the log" with scenarios {
   with_tool(() => {
     expect run_command("supper.log -o supper.svg") == CommandResult {}
     expect read_file("supper.svg") == supper_poster()
-    expect run_command("supper.log -o ./supper.log")
-      == CommandResult { exit_code: 2, stderr: "upstairs: --out would overwrite the log\n" }
+    expect run_command("supper.log -o ./supper.log") == would_overwrite
     expect read_file("supper.log") == supper
   })
 }
 
 test "--out doesn't overwrite a log that came by standard input" with scenarios {
   with_tool(() => {
-    expect run_command("-o supper.log", input: supper)
-      == CommandResult { exit_code: 2, stderr: "upstairs: --out would overwrite the log\n" }
+    expect run_command("-o supper.log", input: supper) == would_overwrite
     expect read_file("supper.log") == supper
+  })
+}
+
+test "--out doesn't replace a tidy log with itself" with scenarios {
+  with_tool(() => {
+    write_file("log", "floors 2\n19:00 Ann: opens 1A\n")
+    expect run_command("log --print-log -o log") == would_overwrite
+  })
+}
+
+test "--out doesn't replace another evening's log, even one with mistakes" with scenarios {
+  with_tool(() => {
+    monday = "Monday, to be tidied\nfloors 3\n19:00 Ann: opens 9A\n"
+    write_file("monday", monday)
+    expect run_command("-o monday", input: "floors 2\n19:00 Ann: opens 1A\n") == would_overwrite
+    expect read_file("monday") == monday
   })
 }
 

@@ -44,6 +44,10 @@ for feed in '"$@" log' '"$@" soft' '"$@" < log' '"$@" <> log' 'cat log | "$@"' '
   done
 done
 
+# So is a log whose first line the shell has already read.
+expect_exit 2 sh -c '{ read -r title; "$@"; } < log' sh "$PROGRAM" -o log
+cmp original log
+
 # Any other file is replaced, even one of the log's size, and a pipe is written and never read.
 tr T X < original > other
 expect_exit 0 "$PROGRAM" -o other < log
