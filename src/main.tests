@@ -1,5 +1,5 @@
 // These tests run the real main on a simulated machine.
-import server/scenarios { CommandResult, read_file, run_command, write_file }
+import server/scenarios { CommandResult, read_file, read_file_bytes, run_command, write_file }
 
 const supper = "floors 2\n19:00 Ann: lights 1A for soup\n"
 
@@ -59,6 +59,67 @@ test "--out doesn't replace another evening's log, even one with mistakes" with 
     write_file("monday", monday)
     expect run_command("-o monday", input: "floors 2\n19:00 Ann: opens 1A\n") == would_overwrite
     expect read_file("monday") == monday
+  })
+}
+
+const floors_lines: List<Text> = [
+  "floors 2",
+  "floors",
+  "floors six of them",
+  " \tfloors\t3 ",
+  "\u{a0}floors\u{3000}3",
+  "floors 2\u{7}",
+  "floors 2\r19:00 Ann: opens 1A",
+]
+
+const other_lines: List<Text> = [
+  "",
+  "Monday",
+  "house of floors",
+  "# floors 2",
+  "#floors 2",
+  "Floors 2",
+  "floors2",
+  "floors: 2",
+  "19:00 Ann: opens 1A",
+  "<text>floors 2</text>",
+]
+
+// Returns files that have this line: alone, first, last, and among lines that aren't UTF-8.
+fn files_with(line: Str) -> List<List<u8>> {
+  latin: List<u8> = [0xe9, '\r', '\n']
+  [
+    concat([line]),
+    concat(["\u{feff}{line}\n19:00 Ann: opens 9A\n"]),
+    concat(["Monday\n".repeat(10_000), line]),
+    concat([latin, "{line} ", latin]),
+  ]
+}
+
+test "whatever is written, --out replaces a file unless it has a `floors` line" with scenarios {
+  command = "{each("", "supper.log", "--seed 3")} {each("", "--why", "--print-log")}"
+  with_tool(() => {
+    for file in floors_lines.flat_map(line => files_with(line)) {
+      write_file("old", file)
+      expect run_command("{command} -o old", input: supper) == would_overwrite
+      expect read_file_bytes("old") == file
+    }
+
+    output = run_command(command, input: supper).stdout
+    for file in other_lines.flat_map(line => files_with(line)) {
+      write_file("old", file)
+      expect run_command("{command} -o old", input: supper) == CommandResult {}
+      expect read_file("old") == output
+    }
+  })
+}
+
+test "an earlier poster or --why is replaced, however often its log says floors" with scenarios {
+  with_tool(() => {
+    name = "floors ".repeat(30)
+    log = "house {name}\nfloors 2\n19:00 {name}: smells {name} on 1\n"
+    command = "-o old {each("", "--why")}"
+    for _ in 0..2 { expect run_command(command, input: log) == CommandResult {} }
   })
 }
 

@@ -28,33 +28,55 @@ expect_text err 'no such file or folder'
 expect_exit 0 "$PROGRAM" --help
 expect_text out usage
 
-# However the log gets in, and whatever name --out has for it, the log is left as it was.
-printf '# Tuesday\nfloors 2\n' > original
-for feed in '"$@" log' '"$@" soft' '"$@" < log' '"$@" <> log' 'cat log | "$@"' 'cat log | "$@" /dev/stdin'; do
+# However the log gets in, and whatever name --out has for it, that very file is left as it was.
+expect_log_kept() {
   for name in log ./log soft hard; do
     for option in '' --print-log --why; do
       rm -f log soft hard
       cp original log
       ln -s log soft
       ln log hard
-      expect_exit 2 sh -c "$feed" sh "$PROGRAM" $option -o "$name"
+      expect_exit 2 sh -c "$1" sh "$PROGRAM" $option -o "$name"
       expect_text err 'would overwrite the log'
       cmp original log
+      [ log -ef hard ]
     done
+  done
+}
+
+for log in 'floors 2\n' '# Tuesday\nfloors 2\n'; do
+  printf "$log" > original
+  for feed in '"$@" log' '"$@" soft' '"$@" < log' '"$@" <> log' 'cat log | "$@"' 'cat log | "$@" /dev/stdin' \
+    'grep -v Tuesday log | "$@"' '"$@" --seed 1'; do
+    expect_log_kept "$feed"
   done
 done
 
 # So is a log whose first line the shell has already read.
-expect_exit 2 sh -c '{ read -r title; "$@"; } < log' sh "$PROGRAM" -o log
-cmp original log
+expect_log_kept '{ read -r title; "$@"; } < log'
+
+# The file that's being read needs no line that begins with `floors`.
+printf 'Tue:floors 2\n' > original
+for feed in '"$@" log' '"$@" < log' '{ dd bs=1 count=4 > title; "$@"; } < log'; do
+  expect_log_kept "$feed"
+done
 
 # Any other file is replaced, even one of the log's size, and a pipe is written and never read.
-tr T X < original > other
-expect_exit 0 "$PROGRAM" -o other < log
+tr f F < in > other
+expect_exit 0 "$PROGRAM" -o other < in
 expect_text other 'Nobody smelled a thing.'
-"$PROGRAM" -o /dev/stdout < log | cmp other -
+"$PROGRAM" -o /dev/stdout < in | cmp other -
 
-# Nothing is lost by writing the same tidy log twice.
+# A terminal may be both the input and the output.
+python3 - <<'END'
+import os, pty, subprocess
+keyboard, terminal = pty.openpty()
+os.write(keyboard, b"floors 2\n\x04")
+command = [os.environ["PROGRAM"], "--why", "-o", "/dev/stdout"]
+subprocess.run(command, stdin=terminal, stdout=terminal, check=True, timeout=60)
+END
+
+# Once a log has been saved, it isn't replaced, even by the same one.
 expect_exit 0 "$PROGRAM" in --print-log -o tidy
-expect_exit 0 "$PROGRAM" in --print-log -o tidy
+expect_exit 2 "$PROGRAM" in --print-log -o tidy
 cmp in tidy
