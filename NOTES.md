@@ -13,6 +13,7 @@
 7. Every time and reason is true of my log. A smell that keeps to those times leaves a cooking pan, passes only open doors and arrives in time, unfaded. A flat that's ruled out fails for the reason given.
 8. The text of `--why` and the poster always agree.
 9. With `--dish`, all the glaze and every footprint belong to that dish.
+10. `-o` never changes a log.
 
 ## Other rules that a user would notice
 - A line ends with LF or CR LF. Any other line break in the middle of one is refused, even in a comment.
@@ -37,4 +38,5 @@
 - Trails that share a stretch of stairs share its footprints, and each whiff's tile lists its own in the order they're walked.
 - The log's tiles run from left to right, row by row. An untraced whiff's tile has the same color as any other whiff's.
 - The poster grows downward to fit the log, and its lettering never shrinks.
-- `--out` won't change the log that's being read, or an exact copy of it, even if the log comes by standard input. It replaces any other file, even another log.
+- `-o` is refused for the file that's being read before anything is read. For any other log it's refused last, so a mistake in the input or in `--dish` is reported first.
+- If `-o` names a file that can't be read, it may be a log, so it's left alone, with exit code 3. A byte order mark before `floors` is ignored on any of a file's lines.

@@ -9,7 +9,9 @@ A command that turns an apartment house's log of doors, pans and smells into a t
     ./upstairs examples/quince-street.log --why           # say when each smell got through, and why no flat will do
     ./upstairs examples/quince-street.log --dish onions   # draw only where the onions went
 
-With no log or seed it reads standard input, and with no `-o` it prints. It exits with 1 for a mistake in the log, 2 for a wrong option, a file that it can't read or a `--dish` that nobody smells, and 3 if it can't write. `-o` won't change the log that's being read, but it replaces any other file, even another log.
+With no log or seed it reads standard input, and with no `-o` it prints. It exits with 1 for a mistake in the log, 2 for a wrong option, a file that it can't read or a `--dish` that nobody smells, and 3 if it can't write.
+
+`-o` never replaces a log. That's the file being read, or any existing file with a line whose first word, as a log is read, is `floors`. It may be another evening's, have mistakes or be the same as the output, and `--seed` makes no difference. The command then exits with 2, and leaves the file untouched. Other files, such as earlier posters and `--why` texts, are replaced.
 
 ## The log
 ```
@@ -84,6 +86,8 @@ Proved of `--dish` (`Focus.on` in src/focus.stet, and `Scene.new` in src/scene.s
 - Glaze and footprints are planned along all of that dish's trails, and no others. Working out which doorways and flights a trail covers is only tested.
 - A flat's stove is chosen for glaze exactly when it's ever lit for that dish, and a landing for a neighbor exactly when that dish is smelled there.
 
+Proved of `-o` (src/main.stet): no file is changed unless the check for a `floors` line has first been made on it, and found none. That check is made just before saving, so a log that another program begins there during the save itself isn't seen.
+
 It's also proved that the events that are read are in order of time, and none is above the top floor. For an invented evening, that's checked on every run. The compiler checks that reading the log's text, inventing and drawing use no clock, file or fresh random number, so the same log or seed gives the same poster.
 
 Only tested, mostly on generated evenings and against a slow model in which smell spreads forward:
@@ -106,4 +110,4 @@ Only tested, mostly on generated evenings and against a slow model in which smel
   - Each event appears once, with its lettering inside a tile of its own. That goes by estimated widths, since the font is the viewer's. Runs of a few very wide characters, such as Ǆ and ‱, can overflow a tile.
 - That footprints are numbered in order and keep apart.
 - That invented evenings are valid logs, and need one extra kitchen at most.
-- That `--out` leaves alone the log that's being read.
+- Which files `-o` takes for logs, and that it replaces the others.

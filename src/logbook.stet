@@ -34,7 +34,7 @@ type Draft { address: Text? = none, floors: Floor? = none, events: List<Event> =
 
 pub fn parse(text: Str) -> Evening uses nothing {
   var draft = Draft {}
-  lines = text.trim_prefix("\u{feff}").lines()
+  lines = lines_of(text)
   for index, line in lines {
     draft.add_line(line) catch problem { fail BadLine { number: index + 1, problem } }
   }
@@ -42,6 +42,13 @@ pub fn parse(text: Str) -> Evening uses nothing {
   floors = draft.floors else fail BadLine { number: max(lines.size, 1), problem: :no_floors }
   Evening { address: draft.address, floors, events: draft.events }
 }
+
+// Says whether `parse` would take this for the `floors` line, be the rest of it right or wrong.
+pub fn is_floors_line(line: Str) -> Bool {
+  lines_of(line).any(each => unicode.words(each).first() == "floors")
+}
+
+fn lines_of(text: Str) -> List<Str> { text.trim_prefix("\u{feff}").lines() }
 
 fn Draft.add_line(edit self, line: Str) {
   // What follows such a break may be an event, so even a comment can't have one.

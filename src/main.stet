@@ -9,6 +9,13 @@ import ./invent
 import ./logbook
 import ./poster
 
+// No file is changed unless it has been looked at first, and found not to hold a log.
+claim never uses files except [files.read, io.save_or_print]
+
+claim before io.save_or_print(out, _) {
+  if out is some(path) { last holds_a_log(path) returned false }
+}
+
 // Draws an apartment house's evening of doors, pans and smells as an SVG poster.
 data Options {
   file: cli.File?,  // the log, which is otherwise read from standard input
@@ -45,21 +52,29 @@ fn parse_log(log: [u8]) -> Evening {
   }
 }
 
-fn is_the_log(out: Path, file: cli.File?, log: [u8]) -> Bool {
-  if file is some(named) and io.is_same_file(named.path(), out) { return true }
+fn is_being_read(out: Path, file: cli.File?) -> Bool {
+  if file is some(named) { return io.is_same_file(named.path(), out) }
 
-  // A log that came down a pipe can only be known by its contents.
-  stat = io.stat(out) else return false
-  stat.kind == :file and stat.size == log.size and io.read(out) == log
+  // A terminal may be both the input and the output.
+  io.stat(out)?.kind == :file and io.is_same_file("/dev/stdin", out)
 }
 
-fn refuse_to_overwrite_log(options: Options, log: [u8]) {
-  out = options.out else return
-  is_log = is_the_log(out.path(), options.file, log) catch e {
-    fail Failure { trouble: :cant_write, message: "{e}" }
-  }
+fn holds_a_log(out: Path) -> Bool {
+  // Reading a pipe or a terminal would wait, and use up someone else's input.
+  if io.stat(out)?.kind != :file { return false }
 
-  if is_log {
+  var is_log = false
+  io.open(out).each_line(line => {
+    if logbook.is_floors_line(line.utf8_lossy()) { is_log = true }
+  })
+
+  is_log
+}
+
+fn refuse_to_overwrite(options: Options, is_log: fn(Path) -> Bool fails io.Error) {
+  out = options.out else return
+  is_refused = is_log(out.path()) catch e { fail Failure { trouble: :cant_write, message: "{e}" } }
+  if is_refused {
     fail Failure { trouble: :cant_start, message: "--out would overwrite the log" }
   }
 }
@@ -79,16 +94,15 @@ fn render(options: Options, evening: Evening) -> Text {
 fn make_output(options: Options) -> Text {
   if options.seed is some(seed) { return render(options, invent.evening_from(seed)) }
 
-  log = read_log(options.file)
-  output = render(options, parse_log(log))
-
-  // With --print-log the two may be the same, and then nothing can be lost.
-  if output.bytes != log { refuse_to_overwrite_log(options, log) }
-  output
+  refuse_to_overwrite(options, out => is_being_read(out, options.file))
+  render(options, parse_log(read_log(options.file)))
 }
 
 fn run(options: Options) {
   output = make_output(options)
+
+  // This comes last, since a log may have been begun there while the output was being made.
+  refuse_to_overwrite(options, out => holds_a_log(out))
   io.save_or_print(options.out?.path(), add => add(output)) catch e {
     fail Failure { trouble: :cant_write, message: "{e}" }
   }
