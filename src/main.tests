@@ -240,6 +240,16 @@ test "a comment after a dish is refused" with scenarios {
   })
 }
 
+test "two lines that run together are refused" with scenarios {
+  with_tool(() => {
+    log = "floors 2\n19:00 Ann: lights 1A for jam19:01 Ann: opens 1A\n19:05 Bo: smells jam on 1\n"
+    expect run_command("--why", input: log) == CommandResult {
+      exit_code: 1,
+      stderr: "upstairs: line 2: two lines seem to run together: each event needs its own line\n",
+    }
+  })
+}
+
 test "each kind of trouble has its message and its exit code" with scenarios {
   with_tool(() => {
     expect run_command("", input: "floors 2\n19:00 Ann: opens 3A")
