@@ -131,6 +131,20 @@ test "whatever ends a line, every event is read, or else that line is refused" (
   }
 }
 
+test "whichever line an event runs on from, that line is refused" (seed: Int) {
+  log = write(Evening { ..evenings.busy_evening(seed), address: "12 Quince Street" })
+  var lines = log.lines().map(line => copy line)
+
+  // With `floors` first, an event can follow the address too.
+  lines.swap(0, 1)
+  for number in 1..lines.size {
+    for gap in ["", " ", "\t", ", ", "\u{200b}"] {
+      joined = lines[..number].join("\n") + gap + lines[number..].join("\n")
+      expect parse(joined) fails BadLine { number: refused, .. } and refused == number
+    }
+  }
+}
+
 test "no event takes in a comment, wherever in its action that begins" {
   lines = every_kind.lines().map(line => copy line)
   index = each(2..lines.size)
