@@ -17,6 +17,7 @@
 
 ## Other rules that a user would notice
 - A line ends with LF or CR LF. Any other line break in the middle of one is refused, even in a comment.
+- If a dish has both a `#` and what looks like another event, the message is about whichever begins first. An event that runs on from a comment is part of that comment.
 - Events within one minute count as simultaneous, except that a door or a stove ends the minute as its last line leaves it.
 - A time more than twelve hours before the previous one means that midnight has passed, so 19:00 followed by 07:00 is refused. A time more than twelve hours ahead is always refused. A log covers less than 24 hours.
 - Opening an open door, shutting a shut one or turning off a cold stove is listed, and changes nothing. It never implies an earlier `opens` or `lights`. But any door that's logged as opened counts as open for that minute, even if it's also shut then. Lighting a lit stove adds a pan, and turning it off stops them all.

@@ -29,6 +29,8 @@ floors 6
 
 Dishes match whatever their case, spaces and punctuation, so "Stir-fry!" is "stir fry". Letters, accents, digits and emoji tell them apart: "onion" isn't "onions". Tiles show each name as it was written. A dish with `#` in it is refused, since a comment needs its own line. People and houses may have one.
 
+Each event needs its own line. So a dish or a `house` address is refused if it has a time in it (a digit, a colon and two digits) with another colon anywhere after it. "7:30 stew" and "soup: leek" are dishes.
+
 ## How smell moves
 - The flats' doors start shut, the stair doors open and the stoves off. A door is open from the minute it's opened up to, but not including, the minute it's shut, and always for at least a minute. The same goes for a stove.
 - `shuts` never implies an earlier `opens`, nor `turns off` an earlier `lights`. So a log that leaves one out may get an extra kitchen.

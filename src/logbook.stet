@@ -16,6 +16,7 @@ pub table Problem | message: Str {
   no_name         | "expected a name and a colon after the time"
   bad_action      | "expected `lights 2A for DISH`, `turns off 2A`, `opens 2A`, `shuts stairs 3` or `smells DISH on 4`"
   comment_in_dish | "a dish can't have `#` in it: a comment needs its own line"
+  run_together    | "two lines seem to run together: each event needs its own line"
   no_such_floor   | "the house has no such floor"
   no_such_flat    | "expected a flat such as 2A or 2B"
   no_stair_door   | "floor 1 has no stair door"
@@ -62,7 +63,9 @@ fn Draft.add_line(edit self, line: Str) {
     "house" => {
       if @address is not none or not @events.is_empty() { fail Problem.late_heading }
       if words.size == 1 { fail Problem.no_address }
-      @address = words[1..].join(" ")
+      address = words[1..].join(" ")
+      if find_event(address) is not none { fail Problem.run_together }
+      @address = address
     }
     "floors" => {
       if @floors is not none { fail Problem.late_heading }
@@ -120,8 +123,22 @@ fn parse_action(text: Str, floors: Floor) -> Action {
 
 fn parse_dish(words: [Str]) -> Text {
   name = words.join(" ")
-  if name.has('#') { fail Problem.comment_in_dish }
+  event_at = find_event(name)
+
+  // An event may have a # in it, and a comment a time, so whichever begins first is named.
+  if name.bytes[..(event_at else name.size)].has('#') { fail Problem.comment_in_dish }
+  if event_at is not none { fail Problem.run_together }
   name
+}
+
+// Returns where another event seems to begin: at a time that has a colon anywhere after it.
+fn find_event(text: Str) -> Int? {
+  last_colon = try text.find_last(':')
+  for at in 0..last_colon - 3 {
+    if text[at + 1] == ':' and [0, 2, 3].all(digit => text[at + digit].is_digit()) { return at }
+  }
+
+  none
 }
 
 fn parse_door(words: [Str], floors: Floor) -> Door {

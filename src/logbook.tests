@@ -145,6 +145,23 @@ test "whichever line an event runs on from, that line is refused" (seed: Int) {
   }
 }
 
+test "a dish or an address may have a time or a colon, but not a colon after a time" {
+  (start, end) =
+    each(("house ", ""), ("19:00 A: lights 1A for ", ""), ("19:00 A: smells ", " on 1"))
+  for name in ["7:30 stew", "soup: leek", "soup: 7:30", "7:3 a: b", "a:30 b: c", "7: 30:", "::"] {
+    expect write(parse("floors 1\n{start}{name}{end}")).contains(name)
+  }
+
+  for name in ["7:30:", "7:30 stew: leek", "a: 99:999 é:b", "7:30 or 8:30", "a19:01 Guest #2: b"] {
+    expect parse("floors 1\n{start}{name}{end}") fails BadLine { number: 2, problem: :run_together }
+  }
+}
+
+test "a comment may have an event in it, but still needs its own line" {
+  expect problem_with("# 19:01 Ann: opens 1A") is none
+  expect problem_with("19:01 Ann: lights 1A for jam # 19:01 Ann: opens 1A") == :comment_in_dish
+}
+
 test "no event takes in a comment, wherever in its action that begins" {
   lines = every_kind.lines().map(line => copy line)
   index = each(2..lines.size)
