@@ -250,6 +250,43 @@ test "two lines that run together are refused" with scenarios {
   })
 }
 
+test "a mark that stands in for an apostrophe or a hyphen calls up no kitchen" with scenarios {
+  with_tool(() => {
+    log = """
+      floors 2
+      19:00 Ann: lights 1A for shepherd's pie
+      19:00 Ann: lights 1A for stir−fry
+      19:00 Ann: opens 1A
+      19:05 Bo: smells shepherd´s pie on 1
+      19:06 Bo: smells shepherd`s pie on 1
+      19:07 Bo: smells shepherdʼs pie on 1
+      19:08 Bo: smells stir-fry on 1
+      """
+    stdout = """
+      19:05 Bo smells shepherd´s pie on landing 1, from 1A
+        left the pan at 19:04
+        passed the door of 1A at 19:05
+
+      19:06 Bo smells shepherd`s pie on landing 1, from 1A
+        left the pan at 19:05
+        passed the door of 1A at 19:06
+
+      19:07 Bo smells shepherdʼs pie on landing 1, from 1A
+        left the pan at 19:06
+        passed the door of 1A at 19:07
+
+      19:08 Bo smells stir-fry on landing 1, from 1A
+        left the pan at 19:07
+        passed the door of 1A at 19:08
+
+      Every whiff leads back to a known pan.
+      Tonight the house has no more kitchens than it should.
+
+      """
+    expect run_command("--why", input: log) == CommandResult { stdout }
+  })
+}
+
 test "each kind of trouble has its message and its exit code" with scenarios {
   with_tool(() => {
     expect run_command("", input: "floors 2\n19:00 Ann: opens 3A")
