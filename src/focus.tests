@@ -14,7 +14,7 @@ fn focus_on(name: Str) -> Focus? {
 }
 
 test "a name matches as it would in a log, and takes the spelling of its first whiff" {
-  name = each("Stirfry!", "STIR FRY", " stir\u{a0}fry\u{200b} ")
+  name = each("Stirfry!", "STIR FRY", "`stir−fry´ʼ", " stir\u{a0}fry\u{200b} ")
   expect focus_on(name) == :one_dish(Dish("stir fry"), "stir-fry")
   expect focus_on(" ?  ?") == :one_dish(Dish("? ?"), "? ?")
 }

@@ -79,10 +79,23 @@ fn codes_with(properties: [Str]) -> Set<Int> {
   codes
 }
 
+// People type these as apostrophes and hyphens, though Unicode doesn't call them punctuation. Any
+// character that it takes for another way of typing one of them has to count too.
+fn marks_and_spaces() -> Set<Int> {
+  stand_ins = ["\u{60}", "\u{b4}", "\u{2bc}", "\u{2212}"].map(mark => unicode.name_key(mark))
+  var codes = codes_with(["Punctuation", "White_Space"])
+  for code in codes_with(["Assigned"]) {
+    c = Char.of(u32(code)) else continue
+    if stand_ins.has(unicode.name_key("{c}")) { _ = codes.add(code) }
+  }
+
+  codes
+}
+
 test "no space or punctuation mark changes a dish, wherever it's put" {
   name = each("The\u{301} vert", "I\u{307}mam", "soup 12", "汤", "🧅").char_list()
   plain = Dish(name.map(c => "{c}").join(""))
-  for code in codes_with(["Punctuation", "White_Space"]) {
+  for code in marks_and_spaces() {
     mark = Char.of(u32(code)) else never
     for place in 0..=name.size {
       var marked = name.map(c => "{c}")
@@ -93,7 +106,7 @@ test "no space or punctuation mark changes a dish, wherever it's put" {
 }
 
 test "any other character that can be seen makes another dish" {
-  ignored = codes_with(["Punctuation", "White_Space", "Default_Ignorable_Code_Point"])
+  ignored = marks_and_spaces().union(codes_with(["Default_Ignorable_Code_Point"]))
   stew = Dish("stew")
   for code in codes_with(["Assigned"]) {
     c = Char.of(u32(code)) else continue
@@ -134,6 +147,8 @@ test "a dish resembles one whose name holds its own, ignoring just what matching
   for (piece, whole, is_alike) in [
     ("ONIONS!", "fried on\u{200b}ions", true),
     ("stir fry", "pork stir-fry", true),
+    ("cook`s stir−fry", "the cookʼs stir-fry", true),
+    ("cook´s pie", "cook's pie", false),
     ("tea", "steak", true),
     ("cafe\u{301}", "café noir", true),
     ("?", "??", true),
