@@ -22,7 +22,7 @@
 - A time more than twelve hours before the previous one means that midnight has passed, so 19:00 followed by 07:00 is refused. A time more than twelve hours ahead is always refused. A log covers less than 24 hours.
 - Opening an open door, shutting a shut one or turning off a cold stove is listed, and changes nothing. It never implies an earlier `opens` or `lights`. But any door that's logged as opened counts as open for that minute, even if it's also shut then. Lighting a lit stove adds a pan, and turning it off stops them all.
 - Dishes match whatever invisible characters they hold. Turkish ı and İ count as i. Accents tell dishes apart, even those that Greek drops in capitals.
-- Punctuation is Unicode's category P. So & / % * and ‼ are ignored, even where ‼ is drawn as an emoji, and "soup 1.5" is "soup 15". Symbols such as + and ´ count, and so does the letter ʼ.
+- Punctuation is Unicode's category P, and the four marks that README.md lists. So & / % * and ‼ are ignored, even where ‼ is drawn as an emoji, and "soup 1.5" is "soup 15". Other symbols, such as +, count. U+1FEF and U+1FFD, which Unicode takes for the backtick and ´, are ignored as those are, and ŉ is n, since its capital is ʼN.
 - A dish that's nothing but punctuation is compared with its marks and the gaps between them: "??" isn't "?" or "? ?".
 - If several flats fit a whiff, the freshest smell wins, then the lowest floor, then flat A. If several extra kitchens do, the freshest wins, then the lowest.
 - A whiff's times list a stair door that's shut anywhere in the log, even after the whiff. Its reasons and hints likewise cover dishes that are lit after it.

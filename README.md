@@ -27,7 +27,7 @@ floors 6
 ```
 `house` is optional. There are 1 to 99 floors, counted from the street, and each has a landing and two flats, A on the left and B on the right. `stairs 4` is the door at the top of the flight that climbs to floor 4. Events come in order of time, and may run past midnight. A time may be at most twelve hours ahead of the one before it, or less than twelve if midnight comes between them, and the whole log covers less than 24 hours. A line that breaks these limits is refused.
 
-Dishes match whatever their case, spaces and punctuation, so "Stir-fry!" is "stir fry". Letters, accents, digits and emoji tell them apart: "onion" isn't "onions". Tiles show each name as it was written. A dish with `#` in it is refused, since a comment needs its own line. People and houses may have one.
+Dishes match whatever their case, spaces and punctuation, so "Stir-fry!" is "stir fry". The backtick (U+0060), ´ (U+00B4), ʼ (U+02BC) and the minus sign − (U+2212) count as punctuation, in hints and `--dish` too. Letters, accents, digits and emoji tell them apart: "onion" isn't "onions". Tiles show each name as it was written. A dish with `#` in it is refused, since a comment needs its own line. People and houses may have one.
 
 Each event needs its own line. So a dish or a `house` address is refused if it has a time in it (a digit, a colon and two digits) with another colon anywhere after it. "7:30 stew" and "soup: leek" are dishes.
 

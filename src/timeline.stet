@@ -14,11 +14,18 @@ fn plain_spelling(name: Str) -> Text {
   bare = unicode.split_where(visible, c => c.is_space() or is_punctuation(c)).join("")
   spelling = if bare.is_empty() { unicode.words(visible).join(" ") } else { bare }
 
+  // The capital of ŉ is ʼN, which has just lost its apostrophe.
+  key = unicode.name_key(spelling.replace("ŉ", "n"))
+
   // Turkish pairs I with ı and İ with i, so all four have to count as one letter.
-  unicode.name_key(spelling).replace("ı", "i").replace("i\u{307}", "i")
+  key.replace("ı", "i").replace("i\u{307}", "i")
 }
 
-fn is_punctuation(c: Char) -> Bool { unicode.category(c).label.starts_with("P") }
+fn is_punctuation(c: Char) -> Bool {
+  // These get typed as apostrophes and hyphens. The last two are Greek codes for the first two.
+  c is '\u{60}' | '\u{b4}' | '\u{2bc}' | '\u{2212}' | '\u{1fef}' | '\u{1ffd}'
+    or unicode.category(c).label.starts_with("P")
+}
 
 // Says whether these are different dishes, and one's name is part of the other's. A name with
 // nothing visible in it is like no other.
