@@ -287,6 +287,38 @@ test "a mark that stands in for an apostrophe or a hyphen calls up no kitchen" w
   })
 }
 
+test "a log that's pasted with direction marks is read without them" with scenarios {
+  with_tool(() => {
+    log = """
+      \u{200e}floors 2
+      \u{200f}# 18:59 Ann: opens 1B
+      19:00 Ann: lights 1A for 7:30 stew
+      19:00 Ann: lights 1A for soup: leek
+      \u{200e}19:01 \u{2068}Ann\u{2069}: opens \u{202a}1A\u{202c}
+      19:05 Bo: smells onions\u{200e} on 1\u{61c}
+      """
+    stdout = """
+      floors 2
+      19:00 Ann: lights 1A for 7:30 stew
+      19:00 Ann: lights 1A for soup: leek
+      19:01 Ann: opens 1A
+      19:05 Bo: smells onions on 1
+
+      """
+    expect run_command("--print-log", input: log) == CommandResult { stdout }
+  })
+}
+
+test "a character that can't be printed is refused by its code" with scenarios {
+  with_tool(() => {
+    log = "floors 2\n19:05 Bo: smells\u{200e} oni\u{7}ons on 1\n"
+    expect run_command("--why", input: log) == CommandResult {
+      exit_code: 1,
+      stderr: "upstairs: line 2: the line has a character that can't be printed (U+0007)\n",
+    }
+  })
+}
+
 test "each kind of trouble has its message and its exit code" with scenarios {
   with_tool(() => {
     expect run_command("", input: "floors 2\n19:00 Ann: opens 3A")
