@@ -97,6 +97,38 @@ test "a bad line is refused with its number and its problem" {
   expect problem_with("house Rose Court") == :late_heading
 }
 
+const direction_marks =
+  "\u{61c}\u{200e}\u{200f}\u{202a}\u{202b}\u{202c}\u{202d}\u{202e}\u{2066}\u{2067}\u{2068}\u{2069}"
+
+// Returns the log as it's written out again, or else where and why it's refused.
+fn reading_of(log: Str) -> Text {
+  write(parse(log)) catch bad { "{bad.number}: {bad.problem.message}" }
+}
+
+test "a direction mark makes no difference, wherever it stands" {
+  log = each(
+    "\u{feff}# Tuesday\r\n\r\n{every_kind}",
+    "floors 1\n19:00 A: lights 1A for jam19:01 A: opens 1A",
+    "house Rose Court\n",
+  )
+  chars = log.char_list().map(c => "{c}")
+  for mark in direction_marks.chars {
+    for place in 0..=chars.size {
+      marked = "{chars[..place].join("")}{mark}{chars[place..].join("")}"
+      expect reading_of(marked) == reading_of(log)
+    }
+  }
+}
+
+test "no invisible character gets a dish refused" {
+  for code in 0..0x110000 {
+    c = Char.of(u32(code)) else continue
+    if unicode.is_default_ignorable(c) {
+      expect problem_with("19:01 Ann: smells oni{c}ons{c} on 1") is none
+    }
+  }
+}
+
 test "an event can't hide in a comment or a dish, behind an odd line break" {
   expect problem_with("# airing\r19:01 Ann: opens 2A") == :odd_line_break
   expect problem_with("19:01 Ann: lights 2A for soup\u{2028}19:01 Ann: opens 2A") == :odd_line_break

@@ -69,6 +69,7 @@ const floors_lines: List<Text> = [
   " \tfloors\t3 ",
   "\u{a0}floors\u{3000}3",
   "floors 2\u{7}",
+  "\u{200f} flo\u{2066}ors\u{200e} 2",
   "floors 2\r19:00 Ann: opens 1A",
 ]
 
