@@ -16,7 +16,7 @@
 10. `-o` never changes a log.
 
 ## Other rules that a user would notice
-- A line ends with LF or CR LF. Any other line break in the middle of one is refused, even in a comment.
+- A line ends with LF or CR LF. Any other line break in the middle of one is refused, with its code, even in a comment. A comment may hold any other character that can't be printed.
 - If a dish has both a `#` and what looks like another event, the message is about whichever begins first. An event that runs on from a comment is part of that comment.
 - Events within one minute count as simultaneous, except that a door or a stove ends the minute as its last line leaves it.
 - A time more than twelve hours before the previous one means that midnight has passed, so 19:00 followed by 07:00 is refused. A time more than twelve hours ahead is always refused. A log covers less than 24 hours.

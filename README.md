@@ -31,6 +31,8 @@ Dishes match whatever their case, spaces and punctuation, so "Stir-fry!" is "sti
 
 Each event needs its own line. So a dish or a `house` address is refused if it has a time in it (a digit, a colon and two digits) with another colon anywhere after it. "7:30 stew" and "soup: leek" are dishes.
 
+A log is read as if its direction marks weren't there, wherever they stand: U+061C, U+200E, U+200F, U+202A to U+202E, and U+2066 to U+2069. So they're in no poster or text. Any other character that can't be printed is refused, and the message gives the first one's code, such as `U+0007`.
+
 ## How smell moves
 - The flats' doors start shut, the stair doors open and the stoves off. A door is open from the minute it's opened up to, but not including, the minute it's shut, and always for at least a minute. The same goes for a stove.
 - `shuts` never implies an earlier `opens`, nor `turns off` an earlier `lights`. So a log that leaves one out may get an extra kitchen.
@@ -93,7 +95,7 @@ Proved of `-o` (src/main.stet): no file is changed unless the check for a `floor
 It's also proved that the events that are read are in order of time, and none is above the top floor. For an invented evening, that's checked on every run. The compiler checks that reading the log's text, inventing and drawing use no clock, file or fresh random number, so the same log or seed gives the same poster.
 
 Only tested, mostly on generated evenings and against a slow model in which smell spreads forward:
-- That the log's text is read as the right events, with none left out and each on the right side of midnight, and that a bad line is refused.
+- That the log's text is read as the right events, with none left out and each on the right side of midnight, that direction marks make no difference, and that a bad line is refused.
 - Which names count as the same dish, tried with every character in Unicode.
 - Which flat or extra kitchen is blamed when several fit.
 - That each whiff is shown with its own trail's times, that they're the latest that work, and that the right stair doors are listed.

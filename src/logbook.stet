@@ -22,7 +22,13 @@ pub table Problem | message: Str {
   no_stair_door   | "floor 1 has no stair door"
 }
 
-pub data BadLine { number: Int, problem: Problem }
+pub data BadLine { number: Int, problem: Problem, character: Char? = none }
+
+pub fn BadLine.message(self) -> Text {
+  message = "line {@number}: {@problem.message}"
+  c = @character else return message
+  "{message} (U+{Int(c).hex(4).upper_ascii()})"
+}
 
 // What the lines so far have said.
 type Draft { address: Text? = none, floors: Floor? = none, events: List<Event> = [] }
@@ -35,9 +41,16 @@ type Draft { address: Text? = none, floors: Floor? = none, events: List<Event> =
 
 pub fn parse(text: Str) -> Evening uses nothing {
   var draft = Draft {}
-  lines = lines_of(text)
+  unmarked = without_marks(text)
+  lines = unmarked.lines()
   for index, line in lines {
-    draft.add_line(line) catch problem { fail BadLine { number: index + 1, problem } }
+    number = index + 1
+    if first_bad_character(line) is some(c) {
+      problem: Problem = if is_line_break(c) { :odd_line_break } else { :unprintable }
+      fail BadLine { number, problem, character: c }
+    }
+
+    draft.add_line(line) catch problem { fail BadLine { number, problem } }
   }
 
   floors = draft.floors else fail BadLine { number: max(lines.size, 1), problem: :no_floors }
@@ -46,18 +59,33 @@ pub fn parse(text: Str) -> Evening uses nothing {
 
 // Says whether `parse` would take this for the `floors` line, be the rest of it right or wrong.
 pub fn is_floors_line(line: Str) -> Bool {
-  lines_of(line).any(each => unicode.words(each).first() == "floors")
+  without_marks(line).lines().any(each => unicode.words(each).first() == "floors")
 }
 
-fn lines_of(text: Str) -> List<Str> { text.trim_prefix("\u{feff}").lines() }
+// Leaves out every direction mark, and a byte order mark at the start.
+fn without_marks(text: Str) -> Text {
+  unicode.split_where(text, is_direction_mark).join("").trim_prefix("\u{feff}")
+}
+
+fn is_direction_mark(c: Char) -> Bool {
+  c is '\u{61c}' | '\u{200e}' | '\u{200f}' | '\u{202a}'..='\u{202e}' | '\u{2066}'..='\u{2069}'
+}
+
+fn first_bad_character(line: Str) -> Char? {
+  text = unicode.trim(line)
+  is_comment = text.starts_with("#")
+  for c in text.chars {
+    // What follows such a break may be an event, so even a comment can't have one.
+    if is_line_break(c) { return c }
+    if is_unprintable(c) and not c.is_space() and not is_comment { return c }
+  }
+
+  none
+}
 
 fn Draft.add_line(edit self, line: Str) {
-  // What follows such a break may be an event, so even a comment can't have one.
-  if unicode.trim(line).char_list().any(is_line_break) { fail Problem.odd_line_break }
-
   words = unicode.words(line)
   if words.is_empty() or words[0].starts_with("#") { return }
-  if words.any(word => word.char_list().any(is_unprintable)) { fail Problem.unprintable }
 
   match words[0] {
     "house" => {

@@ -48,18 +48,19 @@ test "an evening may run past midnight, but not round the clock" {
   expect minutes("23:50 Ann: opens 1A\n00:05 Ann: shuts 1A\n23:40 Ann: opens 1A") fails BadLine {
     number: 4,
     problem: :too_far_ahead,
+    ..,
   }
 
   expect minutes(
     "06:00 A: opens 1A\n15:00 A: shuts 1A\n23:00 A: opens 1A\n06:00 A: shuts 1A"
-  ) fails BadLine { number: 5, problem: :too_long }
+  ) fails BadLine { number: 5, problem: :too_long, .. }
 }
 
 test "a time may be twelve hours ahead of the one before it, but no more" {
   expect minutes("07:00 Ann: opens 1A\n19:00 Ann: shuts 1A") == [420, 1140]
   (first, second) = each(("07:00", "19:01"), ("00:05", "23:58"))
   log = "floors 4\n{first} Bo: smells onions on 3\n{second} Ann: lights 3A for onions\n"
-  expect parse(log) fails BadLine { number: 3, problem: :too_far_ahead }
+  expect parse(log) fails BadLine { number: 3, problem: :too_far_ahead, .. }
 }
 
 test "every gap is read as it was, or else refused at its line" {
@@ -102,7 +103,7 @@ const direction_marks =
 
 // Returns the log as it's written out again, or else where and why it's refused.
 fn reading_of(log: Str) -> Text {
-  write(parse(log)) catch bad { "{bad.number}: {bad.problem.message}" }
+  write(parse(log)) catch bad { bad.message() }
 }
 
 test "a direction mark makes no difference, wherever it stands" {
@@ -127,6 +128,24 @@ test "no invisible character gets a dish refused" {
       expect problem_with("19:01 Ann: smells oni{c}ons{c} on 1") is none
     }
   }
+}
+
+test "any other character that can't be printed is refused, and the first is named" {
+  for code in 0..0x110000 {
+    c = Char.of(u32(code)) else continue
+    if not c.is_unsafe_to_print() or c is '\t' | '\n' or direction_marks.contains("{c}") {
+      continue
+    }
+
+    log = "floors 1\n19:00\tAnn: smells\u{200e} oni{c}ons\u{1}\u{b} on 1"
+    expect parse(log) fails BadLine { number: 2, character, .. } and character == c
+  }
+
+  expect reading_of("house \u{ffff}")
+    == "line 1: the line has a character that can't be printed (U+FFFF)"
+  expect reading_of("# a\u{7}\u{b}b")
+    == "line 1: the line has a break inside it that isn't LF or CR LF (U+000B)"
+  expect reading_of("# a\u{7}\nfloors 1") == "floors 1\n"
 }
 
 test "an event can't hide in a comment or a dish, behind an odd line break" {
@@ -185,7 +204,11 @@ test "a dish or an address may have a time or a colon, but not a colon after a t
   }
 
   for name in ["7:30:", "7:30 stew: leek", "a: 99:999 é:b", "7:30 or 8:30", "a19:01 Guest #2: b"] {
-    expect parse("floors 1\n{start}{name}{end}") fails BadLine { number: 2, problem: :run_together }
+    expect parse("floors 1\n{start}{name}{end}") fails BadLine {
+      number: 2,
+      problem: :run_together,
+      ..,
+    }
   }
 }
 
@@ -219,15 +242,16 @@ test "a person or a house may have a # in its name" {
 }
 
 test "a house line needs its address" {
-  expect parse("house\nfloors 2") fails BadLine { number: 1, problem: :no_address }
+  expect parse("house\nfloors 2") fails BadLine { number: 1, problem: :no_address, .. }
 }
 
 test "a log has to say how many floors there are" {
-  expect parse("") fails BadLine { number: 1, problem: :no_floors }
-  expect parse("19:00 Ann: opens 1A") fails BadLine { number: 1, problem: :no_floors }
+  expect parse("") fails BadLine { number: 1, problem: :no_floors, .. }
+  expect parse("19:00 Ann: opens 1A") fails BadLine { number: 1, problem: :no_floors, .. }
   expect parse("floors {each("0", "100", "six", "")}") fails BadLine {
     number: 1,
     problem: :bad_floors,
+    ..,
   }
 }
 

@@ -47,9 +47,7 @@ fn read_log(file: cli.File?) -> List<u8> {
 
 fn parse_log(log: [u8]) -> Evening {
   text = log.utf8() else fail Failure { trouble: :bad_log, message: "the log isn't UTF-8" }
-  logbook.parse(text) catch bad {
-    fail Failure { trouble: :bad_log, message: "line {bad.number}: {bad.problem.message}" }
-  }
+  logbook.parse(text) catch bad { fail Failure { trouble: :bad_log, message: bad.message() } }
 }
 
 fn is_being_read(out: Path, file: cli.File?) -> Bool {
