@@ -184,6 +184,28 @@ test "--dish follows a seed's dish as it does in the log that the seed invents" 
   })
 }
 
+test "with --dish, an extra kitchen's place and time are those of the whole log" with scenarios {
+  with_tool(() => {
+    log = """
+      floors 5
+      18:00 Ann: smells toast on 5
+      20:10 Bo: smells jam on 1
+      """
+    stdout = """
+      20:10 Bo smells jam on landing 1, from 4½
+        left the pan at 19:55
+        passed the door of 4½ at 19:56
+        no flat cooks this dish
+
+      There is another kitchen, between the fourth floor and the fifth.
+      Its door must have opened by 17:59.
+      On its stove: jam
+
+      """
+    expect run_command("--why --dish jam", input: log) == CommandResult { stdout }
+  })
+}
+
 test "a dish that nobody smells is refused, and nothing is written" with scenarios {
   with_tool(() => {
     log = """
@@ -317,6 +339,58 @@ test "a character that can't be printed is refused by its code" with scenarios {
       exit_code: 1,
       stderr: "upstairs: line 2: the line has a character that can't be printed (U+0007)\n",
     }
+  })
+}
+
+test "on a tie, an extra kitchen goes nearer its whiffs" with scenarios {
+  with_tool(() => {
+    log = """
+      floors 5
+      19:00 Bo: smells jam on 2
+      19:04 Bo: shuts stairs 4
+      19:15 Bo: smells jam on 4
+      19:39 Bo: opens stairs 4
+      19:40 Bo: smells jam on 5
+      19:42 Bo: smells jam on 2
+      19:44 Bo: smells jam on 3
+      """
+    stdout = """
+      19:00 Bo smells jam on landing 2, from 2½
+        left the pan at 18:57
+        passed the door of 2½ at 18:58
+        no flat cooks this dish
+
+      19:15 Bo smells jam on landing 4, from 2½
+        left the pan at 18:59
+        passed the door of 2½ at 19:00
+        passed the stair door to 4 at 19:03
+        no flat cooks this dish
+
+      19:40 Bo smells jam on landing 5, from 4½
+        left the pan at 19:38
+        passed the door of 4½ at 19:39
+        no flat cooks this dish
+
+      19:42 Bo smells jam on landing 2, from 2½
+        left the pan at 19:39
+        passed the door of 2½ at 19:40
+        no flat cooks this dish
+
+      19:44 Bo smells jam on landing 3, from 2½
+        left the pan at 19:42
+        passed the door of 2½ at 19:43
+        no flat cooks this dish
+
+      Here is one way it could have been. Each time depends on the others.
+      There is another kitchen, between the second floor and the third.
+      Its door must have opened by 18:58.
+      On its stove: jam
+      There is another kitchen, between the fourth floor and the fifth.
+      Its door must have opened by 19:39.
+      On its stove: jam
+
+      """
+    expect run_command("--why", input: log) == CommandResult { stdout }
   })
 }
 
