@@ -61,6 +61,33 @@ pub fn haunted_evening(seed: Int) -> Evening {
   Evening { address: none, floors, events }
 }
 
+// Shut stair doors part the house into sections of three floors. In each, a whiff at the top is
+// followed by one at the bottom, often three minutes later, which lets a door open as late on
+// either turn between them. Then the stair doors open, and later whiffs are in reach of several
+// kitchens.
+pub fn tied_evening(seed: Int) -> Evening {
+  var rng = random.new(seed), deeds = List<(Int, Action)>()
+  floors = 3 * rng.between(2, 3)
+  for bottom in 1..floors by 3 {
+    minute = 40 + rng.below(5)
+    deeds.push((minute, :smells(Floor(bottom + 2), "jam")))
+    deeds.push((minute + [2, 3, 3, 3, 4][rng.below(5)], :smells(Floor(bottom), "jam")))
+    if bottom > 1 {
+      deeds.push((0, :shuts(:stairs(Floor(bottom)))))
+      deeds.push((rng.between(45, 55), :opens(:stairs(Floor(bottom)))))
+    }
+  }
+
+  for _ in 0..rng.between(1, 6) {
+    deeds.push((rng.between(50, 65), :smells(Floor(rng.between(1, floors)), "jam")))
+  }
+
+  events = deeds
+    .sorted_by(deed => deed.0)
+    .map(((minute, action)) => Event { minute: first_minute + minute, who: "Bo", action })
+  Evening { address: none, floors, events }
+}
+
 // Several flats cook with their doors open, so that they compete for the blame, and their trails
 // share the stairs in both directions.
 fn crowded_evening(seed: Int) -> Evening {

@@ -49,6 +49,9 @@ pub fn explain(evening: Evening) -> Explanation {
     }
   }
 
+  // Where a door could open as late in several places, its kitchen is nearest to the whiffs.
+  claim rules.are_nearest(evening, result.extras, result.whiffs)
+
   // No smaller set of extra kitchens would do, wherever they were and whenever they opened.
   claim every rivals: List<ExtraKitchen> {
     if rules.are_enough(evening, rivals, result.whiffs) { rivals.size >= result.extras.size }

@@ -1,4 +1,5 @@
 import ./evenings { serves_all, stray_whiffs }
+import ./house { Floor }
 import ./logbook
 
 fn extras_in(lines: Str) -> List<(Int, Text)> {
@@ -82,6 +83,54 @@ test "the extra kitchens explain every stray whiff, and no door could open later
       expect not serves_all(evening, [ExtraKitchen { above, opens: kitchen.opens + 1 }], own)
     }
   }
+}
+
+// Adds up the minutes from door to nose, each by the freshest smell, or returns none if some whiff
+// has no kitchen.
+fn total_delay(evening: Evening, extras: [ExtraKitchen], strays: [(Floor, Int)]) -> Int? {
+  var total = 0
+  for (floor, now) in strays {
+    smells = extras.filter_map(kitchen => {
+      evenings.freshest_from_extra(evening, kitchen.above, kitchen.opens, floor, now)
+    })
+
+    total += now - (try smells.max() + 1)
+  }
+
+  total
+}
+
+// No kitchen could open as late nearer to the whiffs, or as near and lower.
+fn expect_nearest(evening: Evening) {
+  strays = stray_whiffs(evening)
+  explanation = explain(evening)
+
+  // This is the total of the times that --why gives.
+  var total = 0
+  for index, trail in explanation.trails {
+    if trail.source is :extra(_) {
+      total += explanation.whiffs[index].minute - trail.stops[0].minute
+    }
+  }
+
+  expect total_delay(evening, explanation.extras, strays) == total
+  for index, kitchen in explanation.extras {
+    for above in 1..=evening.floors {
+      var moved = copy explanation.extras
+      moved[index].above = above
+      rival_total = total_delay(evening, moved, strays) else continue
+      expect (total, kitchen.above) <= (rival_total, above)
+    }
+  }
+}
+
+test "each extra kitchen is as near to the whiffs as its door's time allows" (seed: Int) {
+  expect_nearest(evenings.of_each_kind(seed))
+}
+
+// Even among these, few ties are hard to settle, so a handful of drawn seeds wouldn't do.
+test "that goes for evenings in which places tie" {
+  expect_nearest(evenings.tied_evening(each(0..100)))
 }
 
 test "no smaller set of extra kitchens would do" (seed: Int) {

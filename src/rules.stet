@@ -1,7 +1,7 @@
 // What a log says of doors and pans, and what it means for a trail to explain a whiff. The claims
 // are stated in these terms, which follow README.md. They read the events themselves, and
 // deliberately share no helper or constant with the search in smell.stet or reasons.stet.
-import ./house { Door, Evening, Event, Flat }
+import ./house { Door, Evening, Event, Flat, Floor }
 import ./reasons { Reason }
 import ./smell { ExtraKitchen, Stop, Trail, Whiff }
 import ./timeline { Dish }
@@ -115,6 +115,49 @@ pub spec fn are_enough(evening: Evening, kitchens: [ExtraKitchen], whiffs: [Whif
   every whiff in whiffs {
     if fits_no_flat(evening, whiff) {
       any kitchen in kitchens { can_cause(evening, kitchen, whiff) }
+    }
+  }
+}
+
+// A smell from one of these kitchens can pass its door as late as this, and still cause the whiff.
+pub spec fn can_leave_at(
+  evening: Evening,
+  kitchens: [ExtraKitchen],
+  whiff: Whiff,
+  minute: Int,
+) -> Bool {
+  any kitchen in kitchens {
+    kitchen.opens <= minute and can_cause(evening, ExtraKitchen { ..kitchen, opens: minute }, whiff)
+  }
+}
+
+// The fewest minutes from a smell's passing one of these kitchens' doors to the whiff, counting up
+// from `least`. It's 30 if none of them can cause it.
+pub spec fn delay(evening: Evening, kitchens: [ExtraKitchen], whiff: Whiff, least: Int) -> Int {
+  decreases 30 - least
+
+  if least >= 30 or can_leave_at(evening, kitchens, whiff, whiff.minute - least) { return least }
+  delay(evening, kitchens, whiff, least + 1)
+}
+
+pub spec fn total_delay(evening: Evening, kitchens: [ExtraKitchen], whiffs: [Whiff]) -> Int {
+  whiffs.sum(whiff => if fits_no_flat(evening, whiff) {
+    delay(evening, kitchens, whiff, 0)
+  } else {
+    0
+  })
+}
+
+// If one kitchen can move with its door opening as late, and leave no whiff unexplained, then that
+// adds to the whiffs' delays in all, or else leaves them equal and doesn't put the kitchen lower.
+pub spec fn are_nearest(evening: Evening, kitchens: [ExtraKitchen], whiffs: [Whiff]) -> Bool {
+  every i in 0..kitchens.size {
+    every above: Floor {
+      moved = kitchens.with_item_at(i, ExtraKitchen { ..kitchens[i], above })
+      gain = total_delay(evening, kitchens, whiffs) - total_delay(evening, moved, whiffs)
+      if are_enough(evening, moved, whiffs) {
+        gain < 0 or (gain == 0 and above >= kitchens[i].above)
+      }
     }
   }
 }

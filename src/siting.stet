@@ -69,6 +69,7 @@ pub fn extra_kitchens(timeline: Timeline, whiffs: [Whiff]) -> List<ExtraKitchen>
     }
   }
 
+  claim rules.are_nearest(timeline.evening, result, whiffs)
   claim every rivals: List<ExtraKitchen> {
     if rules.are_enough(timeline.evening, rivals, whiffs) { rivals.size >= result.size }
   }
