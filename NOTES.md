@@ -8,7 +8,7 @@
 2. Smell never passes a door while it's shut, going up or down.
 3. Nobody smells a dish before it's cooking.
 4. An extra kitchen appears if some whiff can't have come from a known one, and never otherwise. It never appears because of how I punctuated a dish's words.
-5. The caption's time is right: if the extra door opened then, every whiff is explained, and a minute later would be too late. With several extra kitchens, that goes for each, given the others' places and times.
+5. The caption's time is right: if the extra door opened then, every whiff is explained, and a minute later would be too late. With several extra kitchens, that goes for each, given the others' places and times. They're as few as will do.
 6. The same log, or the same seed, always gives the same poster.
 7. Every time and reason is true of my log. A smell that keeps to those times leaves a cooking pan, passes only open doors and arrives in time, unfaded. A flat that's ruled out fails for the reason given.
 8. The text of `--why` and the poster always agree.
@@ -32,7 +32,7 @@
 - The ledge at a turn of the stair only reaches the wall where an extra kitchen opens onto it.
 - A log only fixes the latest time at which an extra door can have opened, so the caption says "must have opened by".
 - With several extra kitchens, the poster gives one arrangement in which no door can open later by itself, and there may be others. Its caption begins "Here is one way it could have been. Each time depends on the others.", and has clear space between one kitchen's lines and the next's.
-- If an extra door could open equally late in several places, the kitchen goes where its smell reaches its whiffs soonest in all, and then in the lowest.
+- Ties between an extra kitchen's places are settled one kitchen at a time, from the lowest up. If that lets another door open later, it does, even in another place.
 - One extra kitchen can cook any number of dishes, and its door stays open. The highest possible one is under the roof.
 - The house is one picture of the whole evening. A stove that was ever lit has a pan on it. A door that a trail passes is drawn open, and any other as the log leaves it. With `--dish`, only that dish's trails count.
 - The glaze shows the traced trails, and not everywhere that a smell could have got to. With `--dish`, each stove that ever cooks that dish also has a little, even if nobody smelled it from there.

@@ -40,6 +40,7 @@ A log is read as if its direction marks weren't there, wherever they stand: U+06
 - A door need only be open in the minute that smell passes it. Coming out of a flat or climbing, that's the minute it reaches the landing. Sinking, it's the minute it leaves the landing, which may be the one it arrived in, and it reaches the turn two minutes later.
 - Smell can wait anywhere, but it can only be noticed for 30 minutes after it leaves the pan.
 - An extra kitchen opens onto the turn of the stair above a floor. There are as few as will explain the log. Of the places that would do, each takes the one where its door can stay shut longest, given the others. With several, another arrangement may explain the log too, and the caption says so.
+- If a door could open as late in several places, add up the minutes that each whiff from an extra kitchen takes from that kitchen's door to the nose, as `--why` gives them. Given the others, the kitchen goes where that total is smallest, and then in the lowest such place.
 
 ## Saying why
 `--why` writes text in place of the poster, and can't be given with `--print-log`. Each whiff gets a block, and the caption's lines come last.
@@ -77,7 +78,8 @@ Proved of the trails and the extra kitchens (`explain` in src/explain.stet, and 
 - Smell that comes down through a stair door passes it while it's open, and then takes at least four minutes a floor.
 - If a flat's smell is on its landing while the stair door there is open, a whiff of it one floor down needs no extra kitchen, from four minutes later until it fades.
 - There's an extra kitchen exactly when some whiff can't have come from any flat, and only such a whiff is blamed on one. Each is above a floor that the house has, and no fewer would do.
-- The extra doors open in time to explain every such whiff. If any one opened later, even in another place, and the others stayed as they are, some whiff would be unexplained. Which place is chosen, if a door could open equally late in several, isn't proved, and can be wrong (see REVIEWS.md).
+- The extra doors open in time to explain every such whiff. If any one opened later, even in another place, and the others stayed as they are, some whiff would be unexplained.
+- No one kitchen could move, with its door opening as late and every whiff still explained, and so make the total of the minutes from door to nose smaller, or keep it equal and be lower. Each whiff counts by the freshest smell that any extra kitchen can send it. That those are the minutes that `--why` gives is only tested.
 - Finding the trails and the extra kitchens always ends, and never crashes unless memory runs out.
 
 Proved of the times and reasons (`Trail.stair_doors` in src/smell.stet, `alibis` in src/reasons.stet, and src/harm.stet):

@@ -47,6 +47,21 @@ test "a kitchen isn't kept from its best place by a whiff that its neighbor expl
     == [(1, "19:08"), (5, "19:10")]
 }
 
+test "settling a tie may let another kitchen's door open later" {
+  // From 2½, which ties with 1½, the lower kitchen reaches landing 4 in time, and frees the upper.
+  expect extras_in("""
+    18:00 A: shuts stairs 4
+    18:38 A: opens stairs 4
+    18:39 A: shuts stairs 6
+    18:42 A: smells jam on 3
+    18:42 A: smells jam on 6
+    18:43 A: smells jam on 4
+    18:45 A: smells jam on 1
+    18:51 A: smells jam on 3
+    """)
+    == [(2, "18:39"), (6, "18:40")]
+}
+
 test "the door may have opened on the day before" {
   expect extras_in("00:00 A: smells jam on 1") == [(1, "23:58")]
 }

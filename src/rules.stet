@@ -127,7 +127,8 @@ pub spec fn can_leave_at(
   minute: Int,
 ) -> Bool {
   any kitchen in kitchens {
-    kitchen.opens <= minute and can_cause(evening, ExtraKitchen { ..kitchen, opens: minute }, whiff)
+    kitchen.opens <= minute <= whiff.minute
+      and can_cause(evening, ExtraKitchen { ..kitchen, opens: minute }, whiff)
   }
 }
 

@@ -1,7 +1,7 @@
 // Works out where extra kitchens would have to be, for the whiffs that fit no flat.
 part proofs/siting
 
-import ./house { Evening, Floor, max_floors, minutes_per_day }
+import ./house { Evening, Floor, Minute, max_floors, minutes_per_day }
 import ./rules
 import ./smell { ExtraKitchen, Opening, Search, Whiff }
 import ./timeline { Timeline }
@@ -9,8 +9,9 @@ import ./timeline { Timeline }
 // The turns of the stair from which a whiff can have come, and the last minute at which a door on
 // each could have opened. They're an unbroken run, and never empty, since no door comes between a
 // landing and the turn above it.
-type Reach { lowest: Floor, latest_openings: List<Opening> }
+type Reach { smelled: Minute, lowest: Floor, latest_openings: List<Opening> }
   claim 0 < @latest_openings.size <= max_floors + 1 - @lowest
+  claim every latest in @latest_openings { latest <= @smelled }
 
 fn Reach.new(timeline: Timeline, whiff: Whiff) -> Reach {
   proved require whiff.floor <= timeline.floors
@@ -36,7 +37,7 @@ fn Reach.new(timeline: Timeline, whiff: Whiff) -> Reach {
     latest_openings.push(minute)
   }
 
-  reach = Reach { lowest, latest_openings }
+  reach = Reach { smelled: whiff.minute, lowest, latest_openings }
   prove every kitchen: ExtraKitchen {
     reach.is_served_by(kitchen) == rules.can_cause(timeline.evening, kitchen, whiff)
   } by {
@@ -54,8 +55,42 @@ fn Reach.is_served_by(self, kitchen: ExtraKitchen) -> Bool {
   @latest_opening(kitchen.above) is some(latest) and kitchen.opens <= latest
 }
 
+// Returns the minutes from door to nose for the freshest smell that any of these kitchens can send.
+fn Reach.delay(self, kitchens: [ExtraKitchen]) -> Int {
+  claim 0 <= result <= smell.lifetime
+  claim every kitchen in kitchens {
+    if @is_served_by(kitchen) {
+      not @is_served_by(ExtraKitchen { ..kitchen, opens: @smelled - result + 1 })
+    }
+  }
+
+  claim result == smell.lifetime or any kitchen in kitchens {
+    @is_served_by(kitchen) and @latest_opening(kitchen.above) == @smelled - result
+  }
+
+  claim never panics
+  claim terminates
+
+  var least = smell.lifetime
+  for kitchen in kitchens {
+    latest = @latest_opening(kitchen.above) else continue
+    if kitchen.opens <= latest { least = min(least, @smelled - latest) }
+  }
+
+  least
+}
+
+fn total_delay(kitchens: [ExtraKitchen], reaches: [Reach]) -> Int {
+  claim result >= 0
+  claim never panics
+  claim terminates
+
+  reaches.sum(reach => reach.delay(kitchens))
+}
+
 // Returns as few kitchens as will explain the stray whiffs, from the lowest up. Each is in the
-// place where its door can stay shut longest, given the others.
+// place where its door can stay shut longest, given the others. Of several such places, it's in the
+// one that makes the whiffs' delays least in all, and then the lowest.
 pub fn extra_kitchens(timeline: Timeline, whiffs: [Whiff]) -> List<ExtraKitchen> {
   proved require every whiff in whiffs { whiff.floor <= timeline.floors }
   claim every kitchen in result { kitchen.above <= timeline.floors }
@@ -80,10 +115,25 @@ pub fn extra_kitchens(timeline: Timeline, whiffs: [Whiff]) -> List<ExtraKitchen>
 fn stray_reaches(timeline: Timeline, whiffs: [Whiff]) -> List<Reach> {
   proved require every whiff in whiffs { whiff.floor <= timeline.floors }
   claim are_stray_reaches(timeline.evening, result, whiffs)
+  claim every kitchens: List<ExtraKitchen> {
+    total_delay(kitchens, result) == rules.total_delay(timeline.evening, kitchens, whiffs)
+  }
 
   var reaches = List<Reach>()
-  for whiff in whiffs {
-    if smell.trace_to_flat(timeline, whiff) is none { reaches.push(Reach(timeline, whiff)) }
+  for at, whiff in whiffs {
+    invariant every kitchens: List<ExtraKitchen> {
+      total_delay(kitchens, reaches) == rules.total_delay(timeline.evening, kitchens, whiffs[..at])
+    }
+
+    if smell.trace_to_flat(timeline, whiff) is not none { continue }
+    reach = Reach(timeline, whiff)
+    prove every kitchens: List<ExtraKitchen> {
+      reach.delay(kitchens) == rules.delay(timeline.evening, kitchens, whiff, 0)
+    } by {
+      delays_agree(reach, timeline.evening, whiff, kitchens, 0)
+    }
+
+    reaches.push(reach)
   }
 
   reaches
@@ -93,6 +143,7 @@ fn stray_reaches(timeline: Timeline, whiffs: [Whiff]) -> List<Reach> {
 fn serve(reaches: [Reach]) -> List<ExtraKitchen> {
   claim covers(result, reaches) and needs_at_least(reaches, result.size)
   claim every index in 0..result.size { opens_last(result, index, reaches) }
+  claim every index in 0..result.size { is_nearest(result, index, reaches) }
   claim every kitchen in result {
     any reach in reaches { reach.is_served_by(kitchen) }
   }
@@ -108,23 +159,43 @@ fn serve(reaches: [Reach]) -> List<ExtraKitchen> {
   // A kitchen may also serve some of its neighbor's whiffs, which lets that door open later,
   // perhaps in another place. From there it may take over other whiffs in turn.
   loop {
-    decreases slack(kitchens)
+    decreases (slack(kitchens), total_delay(kitchens, reaches), height(kitchens))
     invariant covers(kitchens, reaches) and kitchens.size == groups.size
 
-    spec slack_before = slack(kitchens)
+    spec before = kitchens
     var has_moved = false
     for index in 0..kitchens.size {
-      invariant every kitchen in kitchens {
-        any reach in reaches { reach.is_served_by(kitchen) }
-      }
-
-      invariant slack(kitchens) <= slack_before - if has_moved { 1 } else { 0 }
-      invariant has_moved or every done in 0..index { opens_last(kitchens, done, reaches) }
+      invariant slack(kitchens) <= slack(before) - if has_moved { 1 } else { 0 }
+      invariant has_moved
+        or (kitchens == before and every done in 0..index { opens_last(kitchens, done, reaches) })
 
       if move_later(edit kitchens, index, reaches) { has_moved = true }
     }
 
+    if has_moved { continue }
+
+    // Ties are settled once no door can open later, though settling one may change that.
+    for index in 0..kitchens.size {
+      invariant covers(kitchens, reaches) and kitchens.size == groups.size
+      invariant if has_moved {
+        is_nearer(kitchens, before, reaches)
+      } else {
+        kitchens == before and every done in 0..index { is_nearest(kitchens, done, reaches) }
+      }
+
+      if move_nearer(edit kitchens, index, reaches) { has_moved = true }
+    }
+
+    prove every index in 0..kitchens.size {
+      any reach in reaches { reach.is_served_by(kitchens[index]) }
+    } by {
+      none_is_spare(kitchens, index, reaches)
+    }
+
     if not has_moved { return kitchens }
+    prove is_nearer(kitchens, before, reaches)
+    prove slack(kitchens) <= slack(before)
+    prove total_delay(kitchens, reaches) >= 0 and total_delay(before, reaches) >= 0
   }
 }
 
@@ -144,6 +215,40 @@ fn move_later(edit kitchens: List<ExtraKitchen>, index: Int, reaches: [Reach]) -
   if best.opens <= kitchens[index].opens { return false }
   kitchens[index] = best
   true
+}
+
+// Moves a kitchen to the best place where its door can open as late. Returns false if it's there.
+fn move_nearer(edit kitchens: List<ExtraKitchen>, index: Int, reaches: [Reach]) -> Bool {
+  proved require 0 <= index < kitchens.size and covers(kitchens, reaches)
+  claim kitchens.size == (old kitchens).size and covers(kitchens, reaches)
+  claim if result { is_nearer(kitchens, old kitchens, reaches) }
+  claim result or (kitchens == old kitchens and is_nearest(kitchens, index, reaches))
+
+  own = left_to(reaches, kitchens, index)
+  var has_moved = false
+  for above in 1..max_floors + 1 {
+    invariant kitchens == (old kitchens).with_item_at(index, kitchens[index])
+    invariant covers(kitchens, reaches)
+    invariant if has_moved {
+      is_nearer(kitchens, old kitchens, reaches)
+    } else {
+      kitchens == old kitchens
+        and every tried in 1..above { is_no_better(kitchens, index, tried, reaches) }
+    }
+
+    here = kitchens[index].above
+    rival = ExtraKitchen { ..kitchens[index], above }
+    if above == here or not own.all(reach => reach.is_served_by(rival)) { continue }
+
+    var moved = copy kitchens
+    moved[index] = rival
+    if (total_delay(moved, reaches), above) < (total_delay(kitchens, reaches), here) {
+      kitchens = moved
+      has_moved = true
+    }
+  }
+
+  has_moved
 }
 
 // Splits the reaches into the fewest groups that each have a turn in common. The reach that ends
@@ -203,7 +308,8 @@ fn left_to(reaches: [Reach], kitchens: [ExtraKitchen], index: Int) -> List<Reach
 }
 
 // Of the turns that serve all these reaches, picks the one whose door can open last. A tie goes to
-// the one that's nearest to the whiffs in all, and then to the lowest.
+// the one that's nearest to just these whiffs, and then to the lowest, until `move_nearer` weighs
+// the others too.
 fn best_site(reaches: [Reach]) -> ExtraKitchen {
   proved require reaches.size > 0 and any kitchen: ExtraKitchen { serves_all(kitchen, reaches) }
   claim serves_all(result, reaches)

@@ -2,7 +2,7 @@
 part of siting
 
 spec fn Reach.is_for(self, evening: Evening, whiff: Whiff) -> Bool {
-  @highest() <= evening.floors and every kitchen: ExtraKitchen {
+  @smelled == whiff.minute and @highest() <= evening.floors and every kitchen: ExtraKitchen {
     @is_served_by(kitchen) == rules.can_cause(evening, kitchen, whiff)
   }
 }
@@ -24,6 +24,17 @@ spec fn opens_last(kitchens: [ExtraKitchen], index: Int, reaches: [Reach]) -> Bo
       not covers(kitchens.with_item_at(index, rival), reaches)
     }
   }
+}
+
+// Moving this kitchen there would miss a reach, add to the delays, or leave them and not lower it.
+spec fn is_no_better(kitchens: [ExtraKitchen], index: Int, above: Floor, reaches: [Reach]) -> Bool {
+  moved = kitchens.with_item_at(index, ExtraKitchen { ..kitchens[index], above })
+  gain = total_delay(kitchens, reaches) - total_delay(moved, reaches)
+  if covers(moved, reaches) { gain < 0 or (gain == 0 and above >= kitchens[index].above) }
+}
+
+spec fn is_nearest(kitchens: [ExtraKitchen], index: Int, reaches: [Reach]) -> Bool {
+  every above: Floor { is_no_better(kitchens, index, above, reaches) }
 }
 
 spec fn needs_at_least(reaches: [Reach], count: Int) -> Bool {
@@ -49,6 +60,34 @@ spec fn are_stray_reaches(evening: Evening, reaches: [Reach], whiffs: [Whiff]) -
 // How much later the doors could conceivably open, in all. Every move uses some of it up.
 spec fn slack(kitchens: [ExtraKitchen]) -> Int {
   kitchens.sum(kitchen => max(2 * minutes_per_day - kitchen.opens, 0))
+}
+
+spec fn height(kitchens: [ExtraKitchen]) -> Int { kitchens.sum(kitchen => kitchen.above) }
+
+// Settling a tie makes this kind of progress, so that can't go on forever either.
+spec fn is_nearer(after: [ExtraKitchen], before: [ExtraKitchen], reaches: [Reach]) -> Bool {
+  gain = total_delay(before, reaches) - total_delay(after, reaches)
+  slack(after) == slack(before) and (gain > 0 or (gain == 0 and height(after) < height(before)))
+}
+
+// A reach's delay is the one that the log's own trails give.
+proof fn delays_agree(
+  reach: Reach,
+  evening: Evening,
+  whiff: Whiff,
+  kitchens: List<ExtraKitchen>,
+  least: Int,
+) {
+  require reach.is_for(evening, whiff), 0 <= least <= reach.delay(kitchens)
+  claim rules.delay(evening, kitchens, whiff, least) == reach.delay(kitchens)
+  decreases smell.lifetime - least
+
+  if least < reach.delay(kitchens) {
+    prove not rules.can_leave_at(evening, kitchens, whiff, whiff.minute - least)
+    delays_agree(reach, evening, whiff, kitchens, least + 1)
+  } else if least < smell.lifetime {
+    prove rules.can_leave_at(evening, kitchens, whiff, whiff.minute - least)
+  }
 }
 
 spec fn is_served_by_another(reach: Reach, kitchens: [ExtraKitchen], index: Int) -> Bool {
