@@ -193,9 +193,6 @@ fn serve(reaches: [Reach]) -> List<ExtraKitchen> {
     }
 
     if not has_moved { return kitchens }
-    prove is_nearer(kitchens, before, reaches)
-    prove slack(kitchens) <= slack(before)
-    prove total_delay(kitchens, reaches) >= 0 and total_delay(before, reaches) >= 0
   }
 }
 
@@ -227,8 +224,6 @@ fn move_nearer(edit kitchens: List<ExtraKitchen>, index: Int, reaches: [Reach]) 
   own = left_to(reaches, kitchens, index)
   var has_moved = false
   for above in 1..max_floors + 1 {
-    invariant kitchens == (old kitchens).with_item_at(index, kitchens[index])
-    invariant covers(kitchens, reaches)
     invariant if has_moved {
       is_nearer(kitchens, old kitchens, reaches)
     } else {

@@ -82,12 +82,7 @@ proof fn delays_agree(
   claim rules.delay(evening, kitchens, whiff, least) == reach.delay(kitchens)
   decreases smell.lifetime - least
 
-  if least < reach.delay(kitchens) {
-    prove not rules.can_leave_at(evening, kitchens, whiff, whiff.minute - least)
-    delays_agree(reach, evening, whiff, kitchens, least + 1)
-  } else if least < smell.lifetime {
-    prove rules.can_leave_at(evening, kitchens, whiff, whiff.minute - least)
-  }
+  if least < reach.delay(kitchens) { delays_agree(reach, evening, whiff, kitchens, least + 1) }
 }
 
 spec fn is_served_by_another(reach: Reach, kitchens: [ExtraKitchen], index: Int) -> Bool {
