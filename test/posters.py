@@ -72,6 +72,16 @@ flats = [f"{floor}{side}" for floor in range(1, 100) for side in "AB"]
 cooking = [f"18:00 Ann: lights {flat} for {dish}" for flat in flats for dish in ["jam", "plum jam"]]
 check_poster("\n".join(["floors 99"] + cooking + lines[99:2099]))
 
+# Each of 33 kitchens has two places that tie, and thousands of later whiffs to weigh them by.
+bottoms = range(1, 99, 3)
+tied = ["floors 99"] + [f"18:00 Ann: shuts stairs {floor}" for floor in bottoms[1:]]
+tied += [f"19:00 Bo: smells jam on {floor + 2}" for floor in bottoms]
+tied += [f"19:03 Bo: smells jam on {floor}" for floor in bottoms]
+tied += [f"19:10 Ann: opens stairs {floor}" for floor in bottoms[1:]]
+tied += [f"20:00 Cy: smells jam on {bottoms[number % 33] + 2}" for number in range(20_000)]
+places = re.findall(r"from (\d+)½", run("--why", log="\n".join(tied)).decode())
+assert sorted(set(map(int, places))) == [floor + 1 for floor in bottoms]
+
 
 def clock(minute):
     return f"{minute // 60 % 24:02}:{minute % 60:02}"

@@ -61,6 +61,25 @@ for feed in '"$@" log' '"$@" < log' '{ dd bs=1 count=4 > title; "$@"; } < log'; 
   expect_log_kept "$feed"
 done
 
+# A log that's begun while the program waits for its input is kept too.
+expect_exit 2 sh -c '{ cat in; sleep 0.2; cp in begun; } | "$@"' sh "$PROGRAM" -o begun
+cmp in begun
+
+# So is one that grows while several runs read it, with none of its new lines lost.
+cp in growing
+runs=
+for option in '' --why --print-log; do
+  "$PROGRAM" $option -o growing < growing 2> /dev/null &
+  runs="$runs $!"
+  echo '19:00 Ann: opens 1A' >> growing
+done
+for run in $runs; do
+  code=0
+  wait "$run" || code=$?
+  [ "$code" = 2 ]
+done
+[ "$(grep -c Ann growing)" = 3 ]
+
 # Any other file is replaced, even one of the log's size, and a pipe is written and never read.
 tr f F < in > other
 expect_exit 0 "$PROGRAM" -o other < in
