@@ -39,5 +39,5 @@
 - Trails that share a stretch of stairs share its footprints, and each whiff's tile lists its own in the order they're walked.
 - The log's tiles run from left to right, row by row. An untraced whiff's tile has the same color as any other whiff's.
 - The poster grows downward to fit the log, and its lettering never shrinks.
-- `-o` is refused for the file that's being read before anything is read. For any other log it's refused last, so a mistake in the input or in `--dish` is reported first.
+- `-o` is refused for the file that's being read even if the log has a mistake. For any other log it's refused last, so a mistake in the input or in `--dish` is reported first.
 - If `-o` names a file that can't be read, it may be a log, so it's left alone, with exit code 3. A byte order mark before `floors` is ignored on any of a file's lines.

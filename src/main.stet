@@ -92,8 +92,9 @@ fn render(options: Options, evening: Evening) -> Text {
 fn make_output(options: Options) -> Text {
   if options.seed is some(seed) { return render(options, invent.evening_from(seed)) }
 
+  log = read_log(options.file)
   refuse_to_overwrite(options, out => is_being_read(out, options.file))
-  render(options, parse_log(read_log(options.file)))
+  render(options, parse_log(log))
 }
 
 fn run(options: Options) {

@@ -25,6 +25,9 @@ expect_text out 'Nobody smelled a thing.'
 expect_exit 2 "$PROGRAM" missing
 expect_text err 'no such file or folder'
 
+ln -s loop loop
+expect_exit 2 "$PROGRAM" loop -o poster
+
 expect_exit 0 "$PROGRAM" --help
 expect_text out usage
 
