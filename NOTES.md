@@ -1,7 +1,7 @@
 # Notes
 
 ## Open questions
-- **With `--dish`, should an extra kitchen that only other dishes need still be there?** It is now, since rules 4 and 5 are about the whole log. It's drawn without glaze, and the caption gives its place and time, with no `On its stove` line. So a caption's time may also be set by a whiff that's left untraced.
+- **Should dishes that are nothing but punctuation all be the same?** They aren't now: if Ann cooks "?" and Bo smells "!", there's an extra kitchen. So rule 4 only covers the punctuation of a dish that has words.
 
 ## Rules that always hold
 1. Every event in my log is on the poster once, and I can read all of it.
@@ -35,6 +35,7 @@
 - Ties between an extra kitchen's places are settled one kitchen at a time, from the lowest up. If that lets another door open later, it does, even in another place.
 - One extra kitchen can cook any number of dishes, and its door stays open. The highest possible one is under the roof.
 - The house is one picture of the whole evening. A stove that was ever lit has a pan on it. A door that a trail passes is drawn open, and any other as the log leaves it. With `--dish`, only that dish's trails count.
+- With `--dish`, an extra kitchen that only other dishes need is drawn without glaze, and a caption's time may be set by a whiff that's left untraced.
 - The glaze shows the traced trails, and not everywhere that a smell could have got to. With `--dish`, each stove that ever cooks that dish also has a little, even if nobody smelled it from there.
 - Trails that share a stretch of stairs share its footprints, and each whiff's tile lists its own in the order they're walked.
 - The log's tiles run from left to right, row by row. An untraced whiff's tile has the same color as any other whiff's.

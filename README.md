@@ -31,7 +31,7 @@ Dishes match whatever their case, spaces and punctuation, so "Stir-fry!" is "sti
 
 Each event needs its own line. So a dish or a `house` address is refused if it has a time in it (a digit, a colon and two digits) with another colon anywhere after it. "7:30 stew" and "soup: leek" are dishes.
 
-A log is read as if its direction marks weren't there, wherever they stand: U+061C, U+200E, U+200F, U+202A to U+202E, and U+2066 to U+2069. So they're in no poster or text. Any other character that can't be printed is refused, and the message gives the first one's code, such as `U+0007`.
+A log is read as if its direction marks weren't there, wherever they stand: U+061C, U+200E, U+200F, U+202A to U+202E, and U+2066 to U+2069. So they're in no poster or text. Outside a comment, any other character that can't be printed is refused, and the message gives the first one's code, such as `U+0007`.
 
 ## How smell moves
 - The flats' doors start shut, the stair doors open and the stoves off. A door is open from the minute it's opened up to, but not including, the minute it's shut, and always for at least a minute. The same goes for a stove.
