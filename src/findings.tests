@@ -238,6 +238,141 @@ test "hints follow the reasons, and each flat has its own spelling, even if it's
     ]
 }
 
+test "turning a stove off stops every pan, and their smells get out by a door that's open a minute" {
+  expect why("""
+    floors 2
+    19:00 Ann: lights 1A for onions
+    19:01 Ann: lights 1A for rice
+    19:05 Ann: turns off 1A
+    19:10 Ann: opens 1A
+    19:10 Ann: shuts 1A
+    19:12 Bo: smells rice on 2
+    19:34 Cy: smells onions on 1
+    19:35 Cy: smells onions on 1
+    """)
+    == """
+      19:12 Bo smells rice on landing 2, from 1A
+        left the pan at 19:04
+        passed the door of 1A at 19:10
+
+      19:34 Cy smells onions on landing 1, from 1A
+        left the pan at 19:04
+        passed the door of 1A at 19:10
+
+      19:35 Cy smells onions on landing 1, from 1½
+        left the pan at 19:32
+        passed the door of 1½ at 19:33
+        not from 1A: its smell had faded
+
+      There is another kitchen, between the first floor and the second.
+      Its door must have opened by 19:33.
+      On its stove: onions
+
+      """
+}
+
+test "the freshest smell gets the blame, then the lowest flat, and then A" {
+  expect why("""
+    floors 4
+    19:00 Di: lights 4A for soup
+    19:00 Di: opens 4A
+    19:00 Cy: lights 1B for soup
+    19:00 Cy: opens 1B
+    19:00 Ann: lights 1A for soup
+    19:00 Ann: opens 1A
+    19:20 Bo: smells soup on 3
+    19:21 Ed: smells soup on 4
+    """)
+    == """
+      19:20 Bo smells soup on landing 3, from 1A
+        left the pan at 19:15
+        passed the door of 1A at 19:16
+
+      19:21 Ed smells soup on landing 4, from 4A
+        left the pan at 19:20
+        passed the door of 4A at 19:21
+
+      Every whiff leads back to a known pan.
+      Tonight the house has no more kitchens than it should.
+
+      """
+}
+
+test "a tie that's settled can change another kitchen's place and time" {
+  expect why("""
+    floors 6
+    18:00 Ann: shuts stairs 4
+    18:38 Ann: opens stairs 4
+    18:39 Ann: shuts stairs 6
+    18:42 Bo: smells jam on 3
+    18:42 Cy: smells jam on 6
+    18:43 Di: smells jam on 4
+    18:45 Ed: smells jam on 1
+    18:51 Bo: smells jam on 3
+    """)
+    == """
+      18:42 Bo smells jam on landing 3, from 2½
+        left the pan at 18:40
+        passed the door of 2½ at 18:41
+        no flat cooks this dish
+
+      18:42 Cy smells jam on landing 6, from 6½
+        left the pan at 18:39
+        passed the door of 6½ at 18:40
+        no flat cooks this dish
+
+      18:43 Di smells jam on landing 4, from 2½
+        left the pan at 18:39
+        passed the door of 2½ at 18:40
+        passed the stair door to 4 at 18:43
+        no flat cooks this dish
+
+      18:45 Ed smells jam on landing 1, from 2½
+        left the pan at 18:38
+        passed the door of 2½ at 18:39
+        no flat cooks this dish
+
+      18:51 Bo smells jam on landing 3, from 2½
+        left the pan at 18:49
+        passed the door of 2½ at 18:50
+        no flat cooks this dish
+
+      Here is one way it could have been. Each time depends on the others.
+      There is another kitchen, between the second floor and the third.
+      Its door must have opened by 18:39.
+      On its stove: jam
+      There is another kitchen, between the sixth floor and the roof.
+      Its door must have opened by 18:40.
+      On its stove: jam
+
+      """
+}
+
+test "a dish that's nothing but punctuation doesn't explain another" {
+  expect why("""
+    floors 1
+    00:00 Ann: lights 1A for ?
+    00:00 Ann: opens 1A
+    00:01 Bo: smells ? on 1
+    00:01 Cy: smells ! on 1
+    """)
+    == """
+      00:01 Bo smells ? on landing 1, from 1A
+        left the pan at 00:00
+        passed the door of 1A at 00:01
+
+      00:01 Cy smells ! on landing 1, from 1½
+        left the pan at 23:58
+        passed the door of 1½ at 23:59
+        no flat cooks this dish
+
+      There is another kitchen, between the first floor and the roof.
+      Its door must have opened by 23:59.
+      On its stove: !
+
+      """
+}
+
 test "with no whiffs, there's only the caption" {
   expect why("floors 1\n19:00 Ann: lights 1A for toast\n")
     == "Nobody smelled a thing.\nTonight the house has no more kitchens than it should.\n"
@@ -375,6 +510,39 @@ test "a kitchen that only another dish needs is still there, with no word about 
 
     There is another kitchen, between the fourth floor and the fifth.
     Its door must have opened by 19:41.
+
+    """
+}
+
+test "of several extra kitchens, only those that cook the dish have a word about their stoves" {
+  expect why_of(
+    "PLUM JAM",
+    """
+      floors 4
+      18:00 Ann: shuts stairs 3
+      19:00 Bo: smells toast on 1
+      19:02 Di: smells Plum-Jam on 4
+      19:03 Ann: opens 2A
+      19:04 Di: smells toast on 4
+      19:05 Di: smells plum jam on 3
+      """,
+  ) == """
+    19:02 Di smells Plum-Jam on landing 4, from 3½
+      left the pan at 19:00
+      passed the door of 3½ at 19:01
+      no flat cooks this dish
+
+    19:05 Di smells plum jam on landing 3, from 3½
+      left the pan at 19:02
+      passed the door of 3½ at 19:03
+      no flat cooks this dish
+
+    Here is one way it could have been. Each time depends on the others.
+    There is another kitchen, between the first floor and the second.
+    Its door must have opened by 18:58.
+    There is another kitchen, between the third floor and the fourth.
+    Its door must have opened by 19:01.
+    On its stove: Plum-Jam
 
     """
 }

@@ -42,6 +42,18 @@ test "comments, blank lines and spacing don't matter" {
     == "floors 2\n07:05 Ann Lee: opens 2B\n"
 }
 
+test "the address may follow the floors, and is written first" {
+  log = "\u{feff}# Tuesday\r\n\r\n floors\t3\r\nhouse  3 Rose   Court\r\n"
+    + "7:05  Ann  Lee :opens 2b \r\n7:06 Bo: smells beans on toast on 3"
+  expect write(parse(log)) == """
+    house 3 Rose Court
+    floors 3
+    07:05 Ann Lee: opens 2B
+    07:06 Bo: smells beans on toast on 3
+
+    """
+}
+
 test "an evening may run past midnight, but not round the clock" {
   expect minutes("23:59 Ann: opens 1A\n00:00 Ann: shuts 1A\n01:00 Ann: opens 1A")
     == [1439, 1440, 1500]

@@ -62,6 +62,25 @@ test "--out doesn't replace another evening's log, even one with mistakes" with 
   })
 }
 
+test "--out is refused for the file that's being read before its mistakes are" with scenarios {
+  with_tool(() => {
+    draft = "Tuesday\n19:00 Ann: opens 9A\n"
+    write_file("draft", draft)
+    expect run_command("draft -o draft") == would_overwrite
+    expect read_file("draft") == draft
+  })
+}
+
+test "a mistake in the input is reported before --out is refused for another log" with scenarios {
+  with_tool(() => {
+    monday = "floors 3\n19:00 Ann: opens 3A\n"
+    write_file("monday", monday)
+    expect run_command("-o monday", input: "floors 2\n19:00 Ann: opens 3A\n")
+      == CommandResult { exit_code: 1, stderr: "upstairs: line 2: the house has no such floor\n" }
+    expect read_file("monday") == monday
+  })
+}
+
 const floors_lines: List<Text> = [
   "floors 2",
   "floors",
