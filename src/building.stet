@@ -103,7 +103,7 @@ fn landing(plan: Plan, scene: Scene, floor: Floor) -> Html {
     svg.add(door.draw(plan.on_floor(floor, stair_door_x)))
   }
 
-  if scene.sniffed_landings.has(floor) {
+  if scene.whiff_landings.has(floor) {
     coat = coats[floor % coats.size]
     svg.add("<g fill='{coat}'>{Prop.neighbor.stand(plan, floor, stairs_left + 44)}</g>")
   }

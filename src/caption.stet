@@ -14,13 +14,13 @@ pub data Line { role: Role, text: Text }
 
 pub fn lines(evening: Evening, explanation: Explanation, focus: Focus) -> List<Line> {
   if explanation.extras.is_empty() {
-    return remark(wording.all_clear(not explanation.trails.is_empty()))
+    return remark(wording.all_clear(not explanation.whiffs.is_empty()))
   }
 
   var caption = List<Line>()
   if explanation.extras.size > 1 { caption.push(Line { role: :opening, text: wording.one_way }) }
 
-  menus = menus_of(evening, explanation)
+  menus = menus_of(explanation)
   for kitchen in explanation.extras {
     menu = menus.get(kitchen) else panic("each kitchen has a whiff that no other explains")
     caption.append(remark(wording.discovery(kitchen, evening.floors)))
@@ -38,11 +38,11 @@ fn remark(sentences: (Text, Text)) -> List<Line> {
 }
 
 // Returns the dishes blamed on each kitchen, in the order and spelling of their first whiffs.
-fn menus_of(evening: Evening, explanation: Explanation) -> Map<ExtraKitchen, Map<Dish, Text>> {
+fn menus_of(explanation: Explanation) -> Map<ExtraKitchen, Map<Dish, Text>> {
   var menus = Map<ExtraKitchen, Map<Dish, Text>>()
-  for index, sniff in evening.sniffs() {
-    if explanation.trails[index].source is :extra(kitchen) and sniff.action is :smells(_, name) {
-      _ = menus.get_or_insert(kitchen, Map()).get_or_insert(explanation.whiffs[index].dish, name)
+  for explained in explanation.whiffs {
+    if explained.trail.source is :extra(kitchen) and explained.event.action is :smells(_, name) {
+      _ = menus.get_or_insert(kitchen, Map()).get_or_insert(explained.whiff.dish, name)
     }
   }
 

@@ -132,6 +132,11 @@ pub fn following_a_dish(seed: Int) -> (Evening, Text, Focus)? {
   (evening, name, Focus.on(evening, name) else panic("{name} is smelled"))
 }
 
+// Returns the events in which someone smells something.
+pub fn whiffs_in(evening: Evening) -> List<Event> {
+  evening.events.filter(event => event.action is :smells(_, _))
+}
+
 pub fn was_open(evening: Evening, door: Door, minute: Int) -> Bool {
   was_on(evening, minute, door is :stairs(_), :opens(door), :shuts(door))
 }

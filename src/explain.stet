@@ -1,60 +1,82 @@
 // Explains a whole evening: a trail for every whiff, and the extra kitchens that this takes.
-import ./house { Evening }
+import ./house { Evening, Event }
 import ./rules
 import ./siting
 import ./smell { ExtraKitchen, Search, Trail, Whiff }
 import ./timeline { Dish, Timeline }
 
-// There's a trail for each whiff, in the log's order.
-pub data Explanation { whiffs: List<Whiff>, trails: List<Trail>, extras: List<ExtraKitchen> }
+// A whiff, with the event that logs it, that event's place in the log, and the trail behind it.
+pub data ExplainedWhiff { whiff: Whiff, event: Event, event_index: Int, trail: Trail }
 
-fn whiffs_of(evening: Evening) -> List<Whiff> {
-  claim rules.are_whiffs_of(evening.events, result)
-  claim every whiff in result { whiff.floor <= evening.floors }
+// The whiffs are in the log's order.
+pub data Explanation { whiffs: List<ExplainedWhiff>, extras: List<ExtraKitchen> }
 
-  evening.events.filter_map(event => {
-    :smells(floor, dish) = event.action else return none
-    Whiff { floor, minute: event.minute, dish: Dish(dish) }
-  })
+pub spec fn Explanation.bare_whiffs(self) -> [Whiff] { @whiffs.map(explained => explained.whiff) }
+
+data LoggedWhiff { whiff: Whiff, event_index: Int }
+
+fn whiffs_of(evening: Evening) -> List<LoggedWhiff> {
+  claim rules.are_whiffs_of(evening.events, result.map(logged => logged.whiff))
+  claim every logged in result {
+    logged.whiff.floor <= evening.floors
+      and 0 <= logged.event_index < evening.events.size
+      and rules.logs(evening.events[logged.event_index], logged.whiff)
+  }
+
+  var whiffs = List<LoggedWhiff>()
+  for event_index, event in evening.events {
+    :smells(floor, dish) = event.action else continue
+    whiff = Whiff { floor, minute: event.minute, dish: Dish(dish) }
+    whiffs.push(LoggedWhiff { whiff, event_index })
+  }
+
+  whiffs
 }
 
 pub fn explain(evening: Evening) -> Explanation {
-  // Every whiff in the log is traced to a pan that was cooking, through doors that were open.
-  claim rules.are_whiffs_of(evening.events, result.whiffs)
-  claim result.trails.size == result.whiffs.size
-  claim every i, whiff in result.whiffs { rules.explains(evening, result.trails[i], whiff) }
+  // Every whiff in the log is listed, with the event that logs it.
+  claim rules.are_whiffs_of(evening.events, result.bare_whiffs())
+  claim every explained in result.whiffs {
+    evening.events.get(explained.event_index) == explained.event
+      and rules.logs(explained.event, explained.whiff)
+  }
+
+  // Each is traced to a pan that was cooking, through doors that were open.
+  claim every explained in result.whiffs {
+    rules.explains(evening, explained.trail, explained.whiff)
+  }
 
   // No whiff is blamed on an extra kitchen that isn't listed, or if a flat could have caused it.
-  claim every i, whiff in result.whiffs {
-    if result.trails[i].source is :extra(kitchen) {
-      result.extras.has(kitchen) and rules.fits_no_flat(evening, whiff)
+  claim every explained in result.whiffs {
+    if explained.trail.source is :extra(kitchen) {
+      result.extras.has(kitchen) and rules.fits_no_flat(evening, explained.whiff)
     }
   }
 
   // There's an extra kitchen exactly when no conceivable trail from a flat explains some whiff.
   claim (result.extras.size > 0)
-    == any whiff in result.whiffs { rules.fits_no_flat(evening, whiff) }
+    == any whiff in result.bare_whiffs() { rules.fits_no_flat(evening, whiff) }
 
   // Each is above a floor that the house has.
   claim every kitchen in result.extras { kitchen.above <= evening.floors }
 
   // The doors open in time to explain every whiff. If any one opened later, whether that kitchen
   // stayed where it is or moved anywhere else, some whiff would have no explanation.
-  claim rules.are_enough(evening, result.extras, result.whiffs)
+  claim rules.are_enough(evening, result.extras, result.bare_whiffs())
   claim every i in 0..result.extras.size {
     every rival: ExtraKitchen {
       if rival.opens > result.extras[i].opens {
-        not rules.are_enough(evening, result.extras.with_item_at(i, rival), result.whiffs)
+        not rules.are_enough(evening, result.extras.with_item_at(i, rival), result.bare_whiffs())
       }
     }
   }
 
   // Where a door could open as late in several places, its kitchen is nearest to the whiffs.
-  claim rules.are_nearest(evening, result.extras, result.whiffs)
+  claim rules.are_nearest(evening, result.extras, result.bare_whiffs())
 
   // No smaller set of extra kitchens would do, wherever they were and whenever they opened.
   claim every rivals: List<ExtraKitchen> {
-    if rules.are_enough(evening, rivals, result.whiffs) { rivals.size >= result.extras.size }
+    if rules.are_enough(evening, rivals, result.bare_whiffs()) { rivals.size >= result.extras.size }
   }
 
   // There's always an answer.
@@ -62,10 +84,16 @@ pub fn explain(evening: Evening) -> Explanation {
   claim terminates
 
   timeline = Timeline(evening)
-  whiffs = whiffs_of(evening)
-  extras = siting.extra_kitchens(timeline, whiffs)
-  trails = whiffs.map(whiff => find_trail(timeline, extras, whiff))
-  Explanation { whiffs, trails, extras }
+  logged = whiffs_of(evening)
+  extras = siting.extra_kitchens(timeline, logged.map(each => each.whiff))
+  whiffs = logged.map(each => ExplainedWhiff {
+    whiff: each.whiff,
+    event: evening.events[each.event_index],
+    event_index: each.event_index,
+    trail: find_trail(timeline, extras, each.whiff),
+  })
+
+  Explanation { whiffs, extras }
 }
 
 // A flat gets the blame whenever one fits. Otherwise the freshest smell wins, and then the first of

@@ -79,7 +79,7 @@ test "of extra kitchens that fit a whiff, the freshest wins, and then the lowest
     """)
 
   // On landing 4, both smells left their pans at 19:53.
-  expect explain(evening).trails[2].source.floor() == above
+  expect explain(evening).whiffs[2].trail.source.floor() == above
 }
 
 // The rest is checked against evenings.tests, where smell spreads forward.
@@ -122,9 +122,9 @@ fn expect_nearest(evening: Evening) {
 
   // This is the total of the times that --why gives.
   var total = 0
-  for index, trail in explanation.trails {
-    if trail.source is :extra(_) {
-      total += explanation.whiffs[index].minute - trail.stops[0].minute
+  for explained in explanation.whiffs {
+    if explained.trail.source is :extra(_) {
+      total += explained.whiff.minute - explained.trail.stops[0].minute
     }
   }
 
@@ -170,8 +170,8 @@ test "no smaller set of extra kitchens would do" (seed: Int) {
 test "a stray whiff is blamed on the freshest of the extra kitchens, then the lowest" (seed: Int) {
   evening = evenings.of_each_kind(seed)
   explanation = explain(evening)
-  for index, whiff in explanation.whiffs {
-    trail = explanation.trails[index]
+  for explained in explanation.whiffs {
+    (whiff, trail) = (explained.whiff, explained.trail)
     :extra(blamed) = trail.source else continue
     ranks = explanation.extras.filter_map(kitchen => {
       cooked = try evenings.freshest_from_extra(

@@ -1,6 +1,6 @@
 // What's been found out about each whiff, in words.
 import ./caption
-import ./explain { Explanation }
+import ./explain { ExplainedWhiff }
 import ./focus { Focus }
 import ./house { Door, Evening, Flat }
 import ./reasons
@@ -14,13 +14,12 @@ type Limit = Int where it >= 1
 data Pan { flat: Flat, dish: Dish }
 
 pub type Findings {
-  explanation: read Explanation,
   timeline: Timeline,
   ever_shut: Set<Door>,
   pan_names: Map<Pan, Text>,  // as first written, and in the order lit
 }
 
-pub fn Findings.new(evening: Evening, explanation: Explanation) -> Findings {
+pub fn Findings.new(evening: Evening) -> Findings {
   var ever_shut = Set<Door>(), pan_names = Map<Pan, Text>()
   for event in evening.events {
     if event.action is :shuts(door) { _ = ever_shut.add(door) }
@@ -29,14 +28,17 @@ pub fn Findings.new(evening: Evening, explanation: Explanation) -> Findings {
     }
   }
 
-  Findings { explanation, timeline: Timeline(evening), ever_shut, pan_names }
+  Findings { timeline: Timeline(evening), ever_shut, pan_names }
 }
 
-// Returns the lines about a whiff, given its place among the log's whiffs.
-pub fn Findings.about(self, index: Int, limit: Limit = Int.max_value()) -> List<Text> {
-  trail = @explanation.trails[index]
-  if trail.source is :flat(_) { return @times(trail) }
-  @times(trail) + @doubts(@explanation.whiffs[index], limit)
+// Returns a whiff's times, and if it's from an extra kitchen, why no known pan will do.
+pub fn Findings.about(
+  self,
+  explained: ExplainedWhiff,
+  limit: Limit = Int.max_value(),
+) -> List<Text> {
+  if explained.trail.source is :flat(_) { return @times(explained.trail) }
+  @times(explained.trail) + @doubts(explained.whiff, limit)
 }
 
 fn Findings.times(self, trail: Trail) -> List<Text> {
@@ -68,13 +70,13 @@ fn Findings.doubts(self, whiff: Whiff, limit: Limit) -> List<Text> {
 // Returns the text of --why: a block for each whiff that's followed, and then the caption.
 pub fn write(evening: Evening, focus: Focus = :every_dish) -> Text uses nothing {
   explanation = explain.explain(evening)
-  findings = Findings(evening, explanation)
+  findings = Findings(evening)
   var text = ""
-  for index, sniff in evening.sniffs() {
-    if not focus.follows(explanation.whiffs[index].dish) { continue }
-    kitchen = wording.kitchen_name(explanation.trails[index].source)
-    text.add("{house.clock_time(sniff.minute)} {wording.sentence(sniff)}, from {kitchen}\n")
-    for line in findings.about(index) { text.add("  {line}\n") }
+  for explained in explanation.whiffs {
+    if not focus.follows(explained.whiff.dish) { continue }
+    (event, kitchen) = (explained.event, wording.kitchen_name(explained.trail.source))
+    text.add("{house.clock_time(event.minute)} {wording.sentence(event)}, from {kitchen}\n")
+    for line in findings.about(explained) { text.add("  {line}\n") }
     text.add("\n")
   }
 

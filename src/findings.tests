@@ -613,18 +613,18 @@ fn minute_after(words: Str, line: Str) -> Int {
 test "a smell can keep to the times that are written, and to none that are later" (seed: Int) {
   evening = evenings.of_each_kind(seed)
   blocks = blocks_in(write(evening))
-  sniffs = evening.events.filter(event => event.action is :smells(_, _))
-  expect blocks.size == sniffs.size
-  for index, sniff in sniffs {
-    :smells(floor, dish) = sniff.action else never
+  whiffs = evenings.whiffs_in(evening)
+  expect blocks.size == whiffs.size
+  for index, whiff in whiffs {
+    :smells(floor, dish) = whiff.action else never
     kitchen = blocks[index][0].cut_text(", from ").1 else panic("no kitchen")
     cooked = minute_after("left the pan", blocks[index][1])
     passed = blocks[index].filter(line => line.starts_with("passed "))
     escaped = minute_after("passed the door of {kitchen}", passed[0])
-    expect sniff.minute - 30 <= cooked < escaped
+    expect whiff.minute - 30 <= cooked < escaped
 
     (stair_doors, distance) = way_from(kitchen, floor)
-    last_start = sniff.minute - distance
+    last_start = whiff.minute - distance
     var gates =
       stair_doors.filter(gate => evening.events.any(event => event.action == :shuts(gate.door)))
     expect passed.size == 1 + gates.size
@@ -637,9 +637,9 @@ test "a smell can keep to the times that are written, and to none that are later
     }
 
     expect (starts + [last_start]).is_sorted()
-    if evenings.culprit(evening, floor, dish, sniff.minute) is some(flat) {
+    if evenings.culprit(evening, floor, dish, whiff.minute) is some(flat) {
       expect kitchen == flat.name() and evenings.was_cooking(evening, flat, dish, cooked)
-      expect cooked == evenings.freshest_from_flats(evening, floor, dish, sniff.minute)
+      expect cooked == evenings.freshest_from_flats(evening, floor, dish, whiff.minute)
       gates.insert(0, Gate { door: :flat(flat), distance: 1 })
     } else {
       expect starts.remove(0) == cooked

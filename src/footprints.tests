@@ -7,7 +7,8 @@ import ./scene { Scene }
 fn walk(evening: Evening) -> (Footprints, List<Trail>) {
   explanation = explain.explain(evening)
   plan = Plan(evening.floors, 0, explanation.extras.map(kitchen => kitchen.above))
-  (Footprints(plan, Scene(evening, explanation, :every_dish).legs), explanation.trails)
+  trails = explanation.whiffs.map(explained => explained.trail)
+  (Footprints(plan, Scene(evening, explanation, :every_dish).legs), trails)
 }
 
 test "a later trail reuses the footprints of an earlier one" {

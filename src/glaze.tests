@@ -39,7 +39,7 @@ fn door_between(rooms: [Room]) -> Door? {
 test "where the glaze crosses a door, it's drawn open, and was open before a whiff" (seed: Int) {
   evening = evenings.busy_evening(seed)
   scene = scene_of(evening)
-  whiffs = explain.explain(evening).whiffs
+  whiffs = explain.explain(evening).whiffs.map(explained => explained.whiff)
   for leg in scene.legs {
     door = door_between(leg.rooms().keys()) else continue
     expect scene.shows_open(door)

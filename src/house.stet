@@ -40,11 +40,6 @@ pub data Event { minute: Minute, who: Text, action: Action }
 pub data Evening { address: Text?, floors: Floor, events: List<Event> }
   where is_valid_log(events, floors)
 
-// Returns the events in which someone smells something.
-pub fn Evening.sniffs(self) -> List<Event> {
-  @events.filter(event => event.action is :smells(_, _))
-}
-
 // The events are in the order in which they happened, and on floors that the house has.
 pub fn is_valid_log(events: [Event], floors: Floor) -> Bool {
   (every i in 1..events.size { events[i - 1].minute <= events[i].minute })

@@ -49,12 +49,12 @@ test "of flats whose smells are equally fresh, a tile blames the lowest, and the
 test "each whiff's tile names the flat that's to blame, or else an extra kitchen" (seed: Int) {
   evening = evenings.of_each_kind(seed)
   notes = Picture(evening).notes()
-  sniffs = evening.events.filter(event => event.action is :smells(_, _))
-  expect notes.size == sniffs.size
-  for index, sniff in sniffs {
-    :smells(floor, dish) = sniff.action else never
+  whiffs = evenings.whiffs_in(evening)
+  expect notes.size == whiffs.size
+  for index, whiff in whiffs {
+    :smells(floor, dish) = whiff.action else never
     expect notes[index].landing == floor
-    if evenings.culprit(evening, floor, dish, sniff.minute) is some(flat) {
+    if evenings.culprit(evening, floor, dish, whiff.minute) is some(flat) {
       expect notes[index].kitchen == flat.name()
     } else {
       expect notes[index].kitchen.ends_with("½")

@@ -1,5 +1,6 @@
 // These tests run the real main on a simulated machine.
 import server/scenarios { CommandResult, read_file, read_file_bytes, run_command, write_file }
+import ./evenings
 
 const supper = "floors 2\n19:00 Ann: lights 1A for soup\n"
 
@@ -196,7 +197,7 @@ test "--dish follows one dish, on the poster or in --why" with scenarios {
 test "--dish follows a seed's dish as it does in the log that the seed invents" with scenarios {
   with_tool(() => {
     log = run_command("--seed 3 --print-log").stdout
-    :smells(_, name) = logbook.parse(log).sniffs()[0].action else never
+    :smells(_, name) = evenings.whiffs_in(logbook.parse(log))[0].action else never
     options = "--dish {name.replace(" ", "")}{each("", " --why")}"
     followed = run_command("--seed 3 {options}")
     expect followed.exit_code == 0 and followed == run_command(options, input: log)

@@ -105,22 +105,15 @@ fn entries_of(
   focus: Focus,
   footprints: Footprints,
 ) -> List<Entry> {
-  findings = Findings(evening, explanation)
-  var entries = List<Entry>(), whiff = 0
-  for event in evening.events {
-    var entry = Entry { event }
-    if event.action is :smells(_, _) {
-      if focus.follows(explanation.whiffs[whiff].dish) {
-        trail = explanation.trails[whiff]
-        entry.note =
-          "from {wording.kitchen_name(trail.source)}, footprints {footprints.numbers_along(trail)}"
-        entry.findings = findings.about(whiff, limit: doubts_per_tile)
-      }
-
-      whiff += 1
-    }
-
-    entries.push(entry)
+  findings = Findings(evening)
+  var entries = evening.events.map(event => Entry { event })
+  for explained in explanation.whiffs {
+    if not focus.follows(explained.whiff.dish) { continue }
+    edit entry = entries[explained.event_index]
+    trail = explained.trail
+    entry.note =
+      "from {wording.kitchen_name(trail.source)}, footprints {footprints.numbers_along(trail)}"
+    entry.findings = findings.about(explained, limit: doubts_per_tile)
   }
 
   entries

@@ -92,10 +92,10 @@ test "the caption's kitchens are the ones drawn, and its times are the latest th
 
   // A tile only blames a kitchen whose smell gets there in time, by the caption's own account.
   notes = drawn.notes()
-  for index, sniff in evening.events.filter(event => event.action is :smells(_, _)) {
+  for index, whiff in evenings.whiffs_in(evening) {
     if not notes[index].kitchen.ends_with("½") { continue }
     blamed = kitchens.filter(kitchen => "{kitchen.above}½" == notes[index].kitchen)
-    expect evenings.serves_all(evening, blamed, [(sniff.action.floor(), Int(sniff.minute))])
+    expect evenings.serves_all(evening, blamed, [(whiff.action.floor(), Int(whiff.minute))])
   }
 
   strays = evenings.stray_whiffs(evening)
@@ -193,7 +193,7 @@ test "each event has its time and its sentence, and a whiff says where it came f
 
 fn count_of(svg: Str, prop: props.Prop) -> Int { svg.count("href='#{prop.name}'") }
 
-test "the house shows who cooked, who sniffed and how the doors were left" {
+test "the house shows who cooked, who smelled something and how the doors were left" {
   svg = poster_of("{soup}\n19:06 Bo: shuts stairs 3\n19:07 Bo: opens 2B\n19:08 Bo: shuts 2B")
   expect count_of(svg, :stove) == 12 and count_of(svg, :pan) == 1
   expect count_of(svg, :neighbor) == 1

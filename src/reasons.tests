@@ -100,8 +100,8 @@ fn expect_slow_reasons(evening: Evening, floor: Floor, now: Int) -> List<Alibi> 
 
 test "each flat that cooks the dish gets the first reason that applies, in order" (seed: Int) {
   evening = evenings.of_each_kind(seed)
-  if evening.sniffs().last() is some(sniff) {
-    _ = expect_slow_reasons(evening, sniff.action.floor(), sniff.minute)
+  if evenings.whiffs_in(evening).last() is some(whiff) {
+    _ = expect_slow_reasons(evening, whiff.action.floor(), whiff.minute)
   }
 }
 

@@ -163,15 +163,18 @@ pub spec fn are_nearest(evening: Evening, kitchens: [ExtraKitchen], whiffs: [Whi
   }
 }
 
+// The event is somebody's smelling this very whiff.
+pub spec fn logs(event: Event, whiff: Whiff) -> Bool {
+  event.action is :smells(floor, name)
+    and whiff.floor == floor
+    and whiff.minute == event.minute
+    and whiff.dish.is_named(name)
+}
+
 // The whiffs are the log's own, in its order.
 pub spec fn are_whiffs_of(events: [Event], whiffs: [Whiff]) -> Bool {
-  sniffs = events.filter(event => event.action is :smells(_, _))
-  whiffs.size == sniffs.size and every i in 0..sniffs.size {
-    sniffs[i].action is :smells(floor, name)
-      and whiffs[i].floor == floor
-      and whiffs[i].minute == sniffs[i].minute
-      and whiffs[i].dish.is_named(name)
-  }
+  logged = events.filter(event => event.action is :smells(_, _))
+  whiffs.size == logged.size and every i in 0..logged.size { logs(logged[i], whiffs[i]) }
 }
 
 // How long smell takes from a level to the nose if every door is open.

@@ -10,26 +10,25 @@ pub data Scene {
   legs: Set<Leg> = Set(),
   lit_stoves: Set<Flat> = Set(),
   glazed_stoves: Set<Flat> = Set(),  // those that cook a dish that's followed
-  sniffed_landings: Set<Floor> = Set(),
+  whiff_landings: Set<Floor> = Set(),
   doors_left_open: Map<Door, Bool> = Map(),
 }
 
 pub fn Scene.new(evening: Evening, explanation: Explanation, focus: Focus) -> Scene {
-  require explanation.trails.size == explanation.whiffs.size
-
   // When one dish is followed, the legs and the neighbors are those of its whiffs, and no others.
   claim if focus is :one_dish(dish, _) {
     every leg: Leg {
-      result.legs.has(leg) == any i, whiff in explanation.whiffs {
-        whiff.dish == dish and route.legs_of(explanation.trails[i]).has(leg)
+      result.legs.has(leg) == any explained in explanation.whiffs {
+        explained.whiff.dish == dish and route.legs_of(explained.trail).has(leg)
       }
     }
   }
 
   claim if focus is :one_dish(dish, _) {
     every floor: Floor {
-      result.sniffed_landings.has(floor)
-        == any whiff in explanation.whiffs { whiff.dish == dish and whiff.floor == floor }
+      result.whiff_landings.has(floor) == any explained in explanation.whiffs {
+        explained.whiff.dish == dish and explained.whiff.floor == floor
+      }
     }
   }
 
@@ -43,10 +42,10 @@ pub fn Scene.new(evening: Evening, explanation: Explanation, focus: Focus) -> Sc
   var scene = Scene {}
 
   // Each leg is listed once, in the order in which the trails first take them.
-  for index, whiff in explanation.whiffs {
-    if not focus.follows(whiff.dish) { continue }
-    scene.legs.extend(route.legs_of(explanation.trails[index]))
-    _ = scene.sniffed_landings.add(whiff.floor)
+  for explained in explanation.whiffs {
+    if not focus.follows(explained.whiff.dish) { continue }
+    scene.legs.extend(route.legs_of(explained.trail))
+    _ = scene.whiff_landings.add(explained.whiff.floor)
   }
 
   for at, event in evening.events {
