@@ -2,8 +2,8 @@ import ./evenings { serves_all, stray_whiffs }
 import ./house { Floor }
 import ./logbook
 
-fn extras_in(lines: Str) -> List<(Int, Text)> {
-  evening = logbook.parse("floors 6\n{lines}")
+fn extras_in(lines: Str, floors: Floor = 6) -> List<(Int, Text)> {
+  evening = logbook.parse("floors {floors}\n{lines}")
   explain(evening).extras.map(kitchen => (Int(kitchen.above), house.clock_time(kitchen.opens)))
 }
 
@@ -60,6 +60,43 @@ test "settling a tie may let another kitchen's door open later" {
     18:51 A: smells jam on 3
     """)
     == [(2, "18:39"), (6, "18:40")]
+}
+
+// In the next two, no kitchen of the other answer could do better by moving alone either.
+test "where places tie, a kitchen starts out nearest to its own whiffs, and not lowest" {
+  // From the lowest places, they would stay at 1½ and 4½.
+  expect extras_in("""
+    18:00 A: shuts stairs 4
+    19:00 A: smells jam on 3
+    19:00 B: smells jam on 6
+    19:01 A: smells jam on 3
+    19:01 B: smells jam on 6
+    19:02 B: smells jam on 6
+    19:03 C: smells jam on 1
+    19:03 D: smells jam on 4
+    19:10 A: opens stairs 4
+    19:10 A: shuts stairs 6
+    20:00 D: smells jam on 4
+    """)
+    == [(2, "18:57"), (5, "18:57")]
+}
+
+test "where places tie for a later opening, a kitchen goes nearest to its own whiffs too" {
+  // By way of the lowest place, they would end up at 1½ and 4½.
+  expect extras_in(
+    """
+      18:00 A: shuts stairs 4
+      18:38 A: opens stairs 4
+      18:40 B: smells jam on 5
+      18:41 B: smells jam on 3
+      18:41 B: smells jam on 6
+      18:42 B: smells jam on 3
+      18:44 B: smells jam on 1
+      18:44 B: smells jam on 7
+      18:45 B: smells jam on 4
+      """,
+    floors: 9,
+  ) == [(2, "18:38"), (5, "18:38")]
 }
 
 test "the door may have opened on the day before" {

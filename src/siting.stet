@@ -303,8 +303,10 @@ fn left_to(reaches: [Reach], kitchens: [ExtraKitchen], index: Int) -> List<Reach
 }
 
 // Of the turns that serve all these reaches, picks the one whose door can open last. A tie goes to
-// the one that's nearest to just these whiffs, and then to the lowest, until `move_nearer` weighs
-// the others too.
+// the one that's nearest to just these whiffs, and then to the lowest.
+//
+// `move_nearer` has the last word on ties, but this choice still decides some answers. Kitchens
+// only move one at a time, so with several, where they end up can depend on where they start.
 fn best_site(reaches: [Reach]) -> ExtraKitchen {
   proved require reaches.size > 0 and any kitchen: ExtraKitchen { serves_all(kitchen, reaches) }
   claim serves_all(result, reaches)
@@ -328,6 +330,7 @@ fn best_site(reaches: [Reach]) -> ExtraKitchen {
     }
   }
 
+  // The later the whiffs' smells can all set out, the less is their delay.
   best = sites.min_by(((kitchen, total)) => (-kitchen.opens, -total)) else never
   best.0
 }
