@@ -148,19 +148,51 @@ fn serve(reaches: [Reach]) -> List<ExtraKitchen> {
     any reach in reaches { reach.is_served_by(kitchen) }
   }
 
+  var kitchens = fewest_kitchens(reaches)
+  loop {
+    decreases (slack(kitchens), total_delay(kitchens, reaches), height(kitchens))
+    invariant covers(kitchens, reaches) and needs_at_least(reaches, kitchens.size)
+
+    // A late door matters more than a short way, so ties wait until no door can open later.
+    // Settling one may let a door open later after all, so then both stages run again.
+    open_doors_later(edit kitchens, reaches)
+    if not settle_ties(edit kitchens, reaches) { return kitchens }
+  }
+}
+
+// Decides how many kitchens there are: one for each group of whiffs, in that group's best place.
+// The later stages only move them.
+fn fewest_kitchens(reaches: [Reach]) -> List<ExtraKitchen> {
+  claim covers(result, reaches) and needs_at_least(reaches, result.size)
+
   groups = group(reaches)
-  var kitchens = groups.map(members => best_site(members))
   prove every rivals: List<ExtraKitchen> {
     if covers(rivals, reaches) { rivals.size >= groups.size }
   } by {
     one_for_each_group(groups, rivals, groups.size)
   }
 
-  // A kitchen may also serve some of its neighbor's whiffs, which lets that door open later,
-  // perhaps in another place. From there it may take over other whiffs in turn.
+  groups.map(members => best_site(members))
+}
+
+// Moves kitchens until no door can open later. A kitchen may also serve some of its neighbor's
+// whiffs, which lets that door open later, perhaps in another place. From there the neighbor may
+// take over other whiffs in turn.
+fn open_doors_later(edit kitchens: List<ExtraKitchen>, reaches: [Reach]) {
+  proved require covers(kitchens, reaches) and needs_at_least(reaches, kitchens.size)
+  claim kitchens.size == (old kitchens).size and covers(kitchens, reaches)
+  claim kitchens == old kitchens or slack(kitchens) < slack(old kitchens)
+  claim every index in 0..kitchens.size { opens_last(kitchens, index, reaches) }
+  claim every index in 0..kitchens.size {
+    any reach in reaches { reach.is_served_by(kitchens[index]) }
+  } by {
+    none_is_spare(kitchens, index, reaches)
+  }
+
   loop {
-    decreases (slack(kitchens), total_delay(kitchens, reaches), height(kitchens))
-    invariant covers(kitchens, reaches) and kitchens.size == groups.size
+    decreases slack(kitchens)
+    invariant kitchens.size == (old kitchens).size and covers(kitchens, reaches)
+    invariant kitchens == old kitchens or slack(kitchens) < slack(old kitchens)
 
     spec before = kitchens
     var has_moved = false
@@ -172,28 +204,33 @@ fn serve(reaches: [Reach]) -> List<ExtraKitchen> {
       if move_later(edit kitchens, index, reaches) { has_moved = true }
     }
 
-    if has_moved { continue }
-
-    // Ties are settled once no door can open later, though settling one may change that.
-    for index in 0..kitchens.size {
-      invariant covers(kitchens, reaches) and kitchens.size == groups.size
-      invariant if has_moved {
-        is_nearer(kitchens, before, reaches)
-      } else {
-        kitchens == before and every done in 0..index { is_nearest(kitchens, done, reaches) }
-      }
-
-      if move_nearer(edit kitchens, index, reaches) { has_moved = true }
-    }
-
-    prove every index in 0..kitchens.size {
-      any reach in reaches { reach.is_served_by(kitchens[index]) }
-    } by {
-      none_is_spare(kitchens, index, reaches)
-    }
-
-    if not has_moved { return kitchens }
+    if not has_moved { return }
   }
+}
+
+// Gives each kitchen, from the lowest up, one turn to move nearer to the whiffs with its door
+// opening as late. Unlike `best_site`, this weighs every stray whiff. Returns false if none moved.
+fn settle_ties(edit kitchens: List<ExtraKitchen>, reaches: [Reach]) -> Bool {
+  proved require covers(kitchens, reaches)
+  claim kitchens.size == (old kitchens).size and covers(kitchens, reaches)
+  claim if result { is_nearer(kitchens, old kitchens, reaches) }
+  claim result
+    or (kitchens == old kitchens
+      and every index in 0..kitchens.size { is_nearest(kitchens, index, reaches) })
+
+  var has_moved = false
+  for index in 0..kitchens.size {
+    invariant kitchens.size == (old kitchens).size and covers(kitchens, reaches)
+    invariant if has_moved {
+      is_nearer(kitchens, old kitchens, reaches)
+    } else {
+      kitchens == old kitchens and every done in 0..index { is_nearest(kitchens, done, reaches) }
+    }
+
+    if move_nearer(edit kitchens, index, reaches) { has_moved = true }
+  }
+
+  has_moved
 }
 
 // Moves a kitchen to where its door can open last. Returns false if it can't open any later.
