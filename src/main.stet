@@ -39,6 +39,8 @@ table Trouble | exit_code: u8 {
 
 data Failure { trouble: Trouble, message: Text }
 
+const would_overwrite = Failure { trouble: :cant_start, message: "--out would overwrite the log" }
+
 fn read_log(file: cli.File?) -> List<u8> {
   io.reader_or_stdin(file?.path()).read_all() catch e {
     fail Failure { trouble: :cant_start, message: "{e}" }
@@ -69,47 +71,45 @@ fn holds_a_log(out: Path) -> Bool {
   is_log
 }
 
-fn refuse_to_overwrite(options: Options, is_log: fn(Path) -> Bool fails io.Error) {
-  out = options.out else return
-  is_refused = is_log(out.path()) catch e { fail Failure { trouble: :cant_write, message: "{e}" } }
-  if is_refused {
-    fail Failure { trouble: :cant_start, message: "--out would overwrite the log" }
-  }
-}
-
 fn focus_of(options: Options, evening: Evening) -> Focus {
   name = options.dish else return :every_dish
   Focus.on(evening, name)
     else fail Failure { trouble: :cant_start, message: "nobody in the log smells \"{name}\"" }
 }
 
-fn render(options: Options, evening: Evening) -> Text {
+fn render(options: Options, evening: Evening, focus: Focus) -> Text {
   if options.print_log { return logbook.write(evening) }
-  focus = focus_of(options, evening)
   if options.why { findings.write(evening, focus) } else { poster.draw(evening, focus) }
 }
 
-fn make_output(options: Options) -> Text {
-  if options.seed is some(seed) { return render(options, invent.evening_from(seed)) }
-
-  log = read_log(options.file)
-  refuse_to_overwrite(options, out => is_being_read(out, options.file))
-  render(options, parse_log(log))
-}
-
+// The steps are in the order of their complaints, and only the first complaint is made.
 fn run(options: Options) {
-  output = make_output(options)
+  out = options.out?.path()
+  evening = if options.seed is some(seed) {
+    invent.evening_from(seed)
+  } else {
+    log = read_log(options.file)
+    if out is some(path) and is_being_read(path, options.file) { fail would_overwrite }
+    parse_log(log)
+  }
+
+  focus = focus_of(options, evening)
+  output = render(options, evening, focus)
 
   // This comes last, since a log may have been begun there while the output was being made.
-  refuse_to_overwrite(options, out => holds_a_log(out))
-  io.save_or_print(options.out?.path(), add => add(output)) catch e {
-    fail Failure { trouble: :cant_write, message: "{e}" }
-  }
+  if out is some(path) and holds_a_log(path) { fail would_overwrite }
+  io.save_or_print(out, add => add(output))
 }
 
 fn main() -> u8 {
   options = cli.read<Options>("upstairs") catch e { return cli.report(e) }
-  run(options) catch failure {
+  run(options) catch e {
+    failure = match e {
+      Failure(known) => known
+      // read_log words its own, so any other trouble with a file is with the output.
+      io.Error(error) => Failure { trouble: :cant_write, message: "{error}" }
+    }
+
     return io.report(failure.trouble.exit_code, "upstairs: {system.unquoted_line(failure.message)}")
   }
 

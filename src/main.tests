@@ -4,7 +4,7 @@ import ./evenings
 
 const supper = "floors 2\n19:00 Ann: lights 1A for soup\n"
 
-const would_overwrite = CommandResult {
+const overwrite_refused = CommandResult {
   exit_code: 2,
   stderr: "upstairs: --out would overwrite the log\n",
 }
@@ -35,14 +35,14 @@ test "--out saves the poster, but never over the log" with scenarios {
   with_tool(() => {
     expect run_command("supper.log -o supper.svg") == CommandResult {}
     expect read_file("supper.svg") == supper_poster()
-    expect run_command("supper.log -o ./supper.log") == would_overwrite
+    expect run_command("supper.log -o ./supper.log") == overwrite_refused
     expect read_file("supper.log") == supper
   })
 }
 
 test "--out doesn't overwrite a log that came by standard input" with scenarios {
   with_tool(() => {
-    expect run_command("-o supper.log", input: supper) == would_overwrite
+    expect run_command("-o supper.log", input: supper) == overwrite_refused
     expect read_file("supper.log") == supper
   })
 }
@@ -50,7 +50,7 @@ test "--out doesn't overwrite a log that came by standard input" with scenarios 
 test "--out doesn't replace a tidy log with itself" with scenarios {
   with_tool(() => {
     write_file("log", "floors 2\n19:00 Ann: opens 1A\n")
-    expect run_command("log --print-log -o log") == would_overwrite
+    expect run_command("log --print-log -o log") == overwrite_refused
   })
 }
 
@@ -58,7 +58,7 @@ test "--out doesn't replace another evening's log, even one with mistakes" with 
   with_tool(() => {
     monday = "Monday, to be tidied\nfloors 3\n19:00 Ann: opens 9A\n"
     write_file("monday", monday)
-    expect run_command("-o monday", input: "floors 2\n19:00 Ann: opens 1A\n") == would_overwrite
+    expect run_command("-o monday", input: "floors 2\n19:00 Ann: opens 1A\n") == overwrite_refused
     expect read_file("monday") == monday
   })
 }
@@ -67,7 +67,7 @@ test "--out is refused for the file that's being read before its mistakes are" w
   with_tool(() => {
     draft = "Tuesday\n19:00 Ann: opens 9A\n"
     write_file("draft", draft)
-    expect run_command("draft -o draft") == would_overwrite
+    expect run_command("draft -o draft") == overwrite_refused
     expect read_file("draft") == draft
   })
 }
@@ -122,7 +122,7 @@ test "whatever is written, --out replaces a file unless it has a `floors` line" 
   with_tool(() => {
     for file in floors_lines.flat_map(line => files_with(line)) {
       write_file("old", file)
-      expect run_command("{command} -o old", input: supper) == would_overwrite
+      expect run_command("{command} -o old", input: supper) == overwrite_refused
       expect read_file_bytes("old") == file
     }
 
