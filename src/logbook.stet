@@ -2,6 +2,8 @@
 import unicode
 import ./house { Action, Door, Evening, Event, Flat, Floor, Minute, Side, minutes_per_day }
 
+const byte_order_mark = "\u{feff}"
+
 pub table Problem | message: Str {
   unprintable     | "the line has a character that can't be printed"
   odd_line_break  | "the line has a break inside it that isn't LF or CR LF"
@@ -45,12 +47,16 @@ pub fn parse(text: Str) -> Evening uses nothing {
   lines = unmarked.lines()
   for index, line in lines {
     number = index + 1
-    if first_bad_character(line) is some(c) {
-      problem: Problem = if is_line_break(c) { :odd_line_break } else { :unprintable }
-      fail BadLine { number, problem, character: c }
+    content = unicode.trim(line)
+    is_comment = content.starts_with("#")
+    for c in content.chars {
+      if problem_with_character(c, is_comment) is some(problem) {
+        fail BadLine { number, problem, character: c }
+      }
     }
 
-    draft.add_line(line) catch problem { fail BadLine { number, problem } }
+    if is_comment or content.is_empty() { continue }
+    draft.add_line(content) catch problem { fail BadLine { number, problem } }
   }
 
   floors = draft.floors else fail BadLine { number: max(lines.size, 1), problem: :no_floors }
@@ -59,34 +65,33 @@ pub fn parse(text: Str) -> Evening uses nothing {
 
 // Says whether `parse` would take this for the `floors` line, be the rest of it right or wrong.
 pub fn is_floors_line(line: Str) -> Bool {
-  without_marks(line).lines().any(each => unicode.words(each).first() == "floors")
+  // `parse` overlooks a second byte order mark too, since `lines` drops one.
+  unicode.words(without_marks(line).trim_prefix(byte_order_mark)).first() == "floors"
 }
 
 // Leaves out every direction mark, and a byte order mark at the start.
 fn without_marks(text: Str) -> Text {
-  unicode.split_where(text, is_direction_mark).join("").trim_prefix("\u{feff}")
+  unicode.split_where(text, is_direction_mark).join("").trim_prefix(byte_order_mark)
 }
 
 fn is_direction_mark(c: Char) -> Bool {
   c is '\u{61c}' | '\u{200e}' | '\u{200f}' | '\u{202a}'..='\u{202e}' | '\u{2066}'..='\u{2069}'
 }
 
-fn first_bad_character(line: Str) -> Char? {
-  text = unicode.trim(line)
-  is_comment = text.starts_with("#")
-  for c in text.chars {
-    // What follows such a break may be an event, so even a comment can't have one.
-    if is_line_break(c) { return c }
-    if is_unprintable(c) and not c.is_space() and not is_comment { return c }
-  }
-
-  none
+fn problem_with_character(c: Char, is_in_comment: Bool) -> Problem? {
+  // What follows such a break may be an event, so even a comment can't have one.
+  if is_line_break(c) { return :odd_line_break }
+  if is_unprintable(c) and not c.is_space() and not is_in_comment { :unprintable } else { none }
 }
 
+fn is_line_break(c: Char) -> Bool { c is '\n'..='\r' | '\u{85}' | '\u{2028}' | '\u{2029}' }
+
+// XML can't hold the last two.
+fn is_unprintable(c: Char) -> Bool { c.is_unsafe_to_print() or c is '\u{fffe}' | '\u{ffff}' }
+
+// Takes in a line that's neither blank nor a comment.
 fn Draft.add_line(edit self, line: Str) {
   words = unicode.words(line)
-  if words.is_empty() or words[0].starts_with("#") { return }
-
   match words[0] {
     "house" => {
       if @address is not none or not @events.is_empty() { fail Problem.late_heading }
@@ -110,11 +115,6 @@ fn Draft.add_line(edit self, line: Str) {
     }
   }
 }
-
-fn is_line_break(c: Char) -> Bool { c is '\n'..='\r' | '\u{85}' | '\u{2028}' | '\u{2029}' }
-
-// XML can't hold the last two.
-fn is_unprintable(c: Char) -> Bool { c.is_unsafe_to_print() or c is '\u{fffe}' | '\u{ffff}' }
 
 fn parse_time(word: Str) -> Int? {
   (hour_digits, some(minute_digits)) = word.cut(':') else return none
@@ -162,11 +162,17 @@ fn parse_dish(words: [Str]) -> Text {
 // Returns where another event seems to begin: at a time that has a colon anywhere after it.
 fn find_event(text: Str) -> Int? {
   last_colon = try text.find_last(':')
-  for at in 0..last_colon - 3 {
-    if text[at + 1] == ':' and [0, 2, 3].all(digit => text[at + digit].is_digit()) { return at }
+  for at in 0..last_colon {
+    if starts_with_time(text.bytes[at..last_colon]) { return at }
   }
 
   none
+}
+
+// One digit of the hour is enough, since a time may be written as 7:05.
+fn starts_with_time(bytes: [u8]) -> Bool {
+  [hour, ':', tens, ones, ..] = bytes else return false
+  hour.is_digit() and tens.is_digit() and ones.is_digit()
 }
 
 fn parse_door(words: [Str], floors: Floor) -> Door {

@@ -253,6 +253,13 @@ test "a person or a house may have a # in its name" {
   expect write(parse(log)) == log
 }
 
+test "is_floors_line overlooks as many byte order marks as parse does" {
+  (marks, is_overlooked) = each((0, true), (1, true), (2, true), (3, false))
+  line = "{"\u{feff}".repeat(marks)}floors 2"
+  expect is_floors_line(line) == is_overlooked
+  expect (reading_of(line) == "floors 2\n") == is_overlooked
+}
+
 test "a house line needs its address" {
   expect parse("house\nfloors 2") fails BadLine { number: 1, problem: :no_address, .. }
 }
