@@ -1,9 +1,9 @@
 // What the caption says, apart from how it's lettered.
+import ./dish { Dish }
 import ./explain { Explanation }
 import ./focus { Focus }
 import ./house { Evening }
 import ./smell { ExtraKitchen }
-import ./timeline { Dish }
 import ./wording
 
 // Each remark is a headline and a conclusion, and for an extra kitchen, a menu of the dishes that

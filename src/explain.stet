@@ -1,9 +1,10 @@
 // Explains a whole evening: a trail for every whiff, and the extra kitchens that this takes.
+import ./dish { Dish }
 import ./house { Evening, Event }
 import ./rules
 import ./siting
 import ./smell { ExtraKitchen, Search, Trail, Whiff }
-import ./timeline { Dish, Timeline }
+import ./timeline { Timeline }
 
 // A whiff, with the event that logs it, that event's place in the log, and the trail behind it.
 pub data ExplainedWhiff { whiff: Whiff, event: Event, event_index: Int, trail: Trail }

@@ -1,11 +1,12 @@
 // What's been found out about each whiff, in words.
 import ./caption
+import ./dish { Dish }
 import ./explain { ExplainedWhiff }
 import ./focus { Focus }
 import ./house { Door, Evening, Flat }
 import ./reasons
 import ./smell { Trail, Whiff }
-import ./timeline { Dish, Timeline }
+import ./timeline { Timeline }
 import ./wording
 
 // How many reasons and hints there's room for.

@@ -1,7 +1,7 @@
 // Which dishes are followed. That only decides what's shown: the trails and the extra kitchens are
 // always worked out from the whole log.
+import ./dish { Dish }
 import ./house { Evening, Event }
-import ./timeline { Dish }
 
 pub type Focus = every_dish | one_dish(Dish, spelling: Text)
 

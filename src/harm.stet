@@ -4,7 +4,6 @@ import ./house { Door, Evening, Event, Flat, Floor, Minute }
 import ./reasons { Reason }
 import ./rules
 import ./smell { Stop, Trail, Whiff }
-import ./timeline { Dish }
 
 // Nobody smells a flat's dish unless the log has it lit there in an earlier minute.
 pub proof fn is_lit_first(evening: Evening, trail: Trail, whiff: Whiff, flat: Flat) {

@@ -1,9 +1,10 @@
 // Makes up an evening from a seed. The neighbors only report smells that really reach them, and on
 // most evenings some of those come from a kitchen that the log leaves out.
 import random
+import ./dish { Dish }
 import ./house { Action, Evening, Event, Flat, Floor, Minute, Side }
 import ./smell { ExtraKitchen, Search, Whiff }
-import ./timeline { Dish, Timeline }
+import ./timeline { Timeline }
 
 const streets: List<Text> = [
   "Quince Street", "Gasworks Row", "Little Ladle Lane", "Tram Depot Road", "Saffron Hill",

@@ -1,8 +1,8 @@
 import random
+import ./dish { Dish }
 import ./evenings
 import ./house { Action, Evening, Event, Floor }
 import ./logbook
-import ./timeline { Dish }
 
 // Returns what rules out 9A, for a whiff of soup at 20:00.
 fn reason_in(lines: Str, floor: Floor) -> Reason? {

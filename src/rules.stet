@@ -1,10 +1,10 @@
 // What a log says of doors and pans, and what it means for a trail to explain a whiff. The claims
 // are stated in these terms, which follow README.md. They read the events themselves, and
 // deliberately share no helper or constant with the search in smell.stet or reasons.stet.
+import ./dish { Dish }
 import ./house { Door, Evening, Event, Flat, Floor }
 import ./reasons { Reason }
 import ./smell { ExtraKitchen, Stop, Trail, Whiff }
-import ./timeline { Dish }
 
 // A door is open in any minute in which it's opened, however briefly, and in any that it ends open.
 pub spec fn was_open(events: [Event], door: Door, minute: Int) -> Bool {

@@ -1,10 +1,10 @@
 // Boils a whole evening down to the one state in which the house is drawn.
+import ./dish { Dish }
 import ./explain { Explanation }
 import ./focus { Focus }
 import ./house { Door, Evening, Flat, Floor }
 import ./route { Leg }
 import ./rules
-import ./timeline { Dish }
 
 pub data Scene {
   legs: Set<Leg> = Set(),

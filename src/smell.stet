@@ -1,7 +1,8 @@
 // How smell moves through the house, and how a whiff is traced back to a pan.
+import ./dish { Dish }
 import ./house { Door, Evening, Flat, Floor, Minute, Side, max_floors, minutes_per_day }
 import ./rules
-import ./timeline { Dish, Timeline }
+import ./timeline { Timeline }
 
 // A smell can't be noticed once it has been out of its pan for longer than this many minutes.
 pub const lifetime = 30
