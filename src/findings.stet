@@ -75,8 +75,7 @@ pub fn write(evening: Evening, focus: Focus = :every_dish) -> Text uses nothing 
   var text = ""
   for explained in explanation.whiffs {
     if not focus.follows(explained.whiff.dish) { continue }
-    (event, kitchen) = (explained.event, wording.kitchen_name(explained.trail.source))
-    text.add("{house.clock_time(event.minute)} {wording.sentence(event)}, from {kitchen}\n")
+    text.add("{wording.traced_whiff(explained.event, explained.trail.source)}\n")
     for line in findings.about(explained) { text.add("  {line}\n") }
     text.add("\n")
   }

@@ -18,7 +18,6 @@ import ./scene { Scene }
 import ./tiles
 import ./wording
 
-const title = "Someone Is Cooking Upstairs"
 const plaque_margin = 100
 const plaque_padding = 30
 const plaque_text_width = poster_width - 2 * plaque_margin - 2 * plaque_padding
@@ -41,7 +40,7 @@ pub fn draw(evening: Evening, focus: Focus = :every_dish) -> Text uses nothing {
   height = log_end + 40
   svg: Html = """
     <svg xmlns="http://www.w3.org/2000/svg" width="{poster_width}" height="{height}" viewBox="0 0 {poster_width} {height}" font-family="{lettering.fonts}">
-    <title>{title}</title>
+    <title>{wording.title}</title>
     {props.definitions}
     <rect width="{poster_width}" height="{height}" fill="{enamel.night}"/>
     {wall.colors}
@@ -69,10 +68,10 @@ fn centered(text: Str, take style: Style) -> Paragraph {
 }
 
 fn heading_of(evening: Evening, focus: Focus) -> List<Paragraph> {
-  var paragraphs: List<Paragraph> = [centered(title, Style { size: 66 })]
+  var paragraphs: List<Paragraph> = [centered(wording.title, Style { size: 66 })]
   if evening.address is some(address) {
     style = Style { size: 28, color: enamel.rose, is_italic: true }
-    paragraphs.push(centered("An evening at {address}", style))
+    paragraphs.push(centered(wording.evening_at(address), style))
   }
 
   if focus is :one_dish(_, spelling) {
@@ -110,9 +109,7 @@ fn entries_of(
   for explained in explanation.whiffs {
     if not focus.follows(explained.whiff.dish) { continue }
     edit entry = entries[explained.event_index]
-    trail = explained.trail
-    entry.note =
-      "from {wording.kitchen_name(trail.source)}, footprints {footprints.numbers_along(trail)}"
+    entry.note = wording.note(explained.trail.source, footprints.numbers_along(explained.trail))
     entry.findings = findings.about(explained, limit: doubts_per_tile)
   }
 

@@ -3,6 +3,10 @@ import ./house { Door, Event, Flat, Floor }
 import ./reasons { Alibi }
 import ./smell { ExtraKitchen, Passing, Source, Trail }
 
+pub const title = "Someone Is Cooking Upstairs"
+
+pub fn evening_at(address: Str) -> Text { "An evening at {address}" }
+
 pub fn on_the_trail(dish: Str) -> Text { "On the trail of {dish}" }
 
 pub fn sentence(event: Event) -> Text {
@@ -29,6 +33,16 @@ pub fn kitchen_name(source: Source) -> Text {
     :flat(flat) => flat.name()
     :extra(kitchen) => "{kitchen.above}½"
   }
+}
+
+// Returns the first line of a whiff's block in --why.
+pub fn traced_whiff(event: Event, source: Source) -> Text {
+  "{house.clock_time(event.minute)} {sentence(event)}, from {kitchen_name(source)}"
+}
+
+// Returns what follows a whiff's sentence on the poster.
+pub fn note(source: Source, footprints: Str) -> Text {
+  "from {kitchen_name(source)}, footprints {footprints}"
 }
 
 // Returns the two lines that say when a smell left its pan, and then its kitchen.
