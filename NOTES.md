@@ -33,8 +33,8 @@ These are the ones that neither SPEC.md nor README.md gives.
 ### The poster
 - The house is one picture of the whole evening. A stove that was ever lit has a pan on it. A door that a trail passes is drawn open, and any other as the log leaves it. With `--dish`, only that dish's trails count.
 - The glaze shows the traced trails, and not everywhere that a smell could have got to. Each stove that ever cooks a dish that's followed also has a little, even if nobody smelled it from there.
-- Trails that share a stretch of stairs share its footprints, and each whiff's tile lists its own in the order they're walked.
-- All whiffs' tiles have the same color, traced or not. `no flat cooks this dish` counts as one of a tile's three reasons and hints.
+- Trails that share a stretch of stairs share its footprints, and each whiff's card lists its own in the order they're walked.
+- All whiffs' cards have the same color, traced or not. `no flat cooks this dish` counts as one of a card's three reasons and hints.
 - Wherever the lettering wraps, a number stays with the word before it. That goes for floors, flats, times, runs of footprints and numbers in names. They only part if the word and its numbers are wider than a line. A list of footprints that's wider than a line breaks between runs, and leaves none alone.
 - The poster grows downward to fit the log, and its lettering never shrinks.
 

@@ -27,7 +27,7 @@ floors 6
 ```
 `house` is optional. There are 1 to 99 floors, counted from the street, and each has a landing and two flats, A on the left and B on the right. `stairs 4` is the door at the top of the flight that climbs to floor 4. Events come in order of time, and may run past midnight. A time may be at most twelve hours ahead of the one before it, or less than twelve if midnight comes between them, and the whole log covers less than 24 hours. A line that breaks these limits is refused.
 
-Dishes match whatever their case, spaces and punctuation, so "Stir-fry!" is "stir fry". The backtick (U+0060), ´ (U+00B4), ʼ (U+02BC) and the minus sign − (U+2212) count as punctuation, in hints and `--dish` too. Letters, accents, digits and emoji tell them apart: "onion" isn't "onions". Tiles show each name as it was written. A dish with `#` in it is refused, since a comment needs its own line. People and houses may have one.
+Dishes match whatever their case, spaces and punctuation, so "Stir-fry!" is "stir fry". The backtick (U+0060), ´ (U+00B4), ʼ (U+02BC) and the minus sign − (U+2212) count as punctuation, in hints and `--dish` too. Letters, accents, digits and emoji tell them apart: "onion" isn't "onions". Cards show each name as it was written. A dish with `#` in it is refused, since a comment needs its own line. People and houses may have one.
 
 Each event needs its own line. So a dish or a `house` address is refused if it has a time in it (a digit, a colon and two digits) with another colon anywhere after it. "7:30 stew" and "soup: leek" are dishes.
 
@@ -60,12 +60,12 @@ A whiff from an extra kitchen then has a reason for each flat that ever lights i
 
 Hints follow, for a dish whose name contains the whiff's or is contained in it: `2A cooks fried onions, which counts as another dish`. They never change who's blamed.
 
-Each whiff's tile on the poster has the same lines, but shows only three reasons and hints, and counts the rest.
+Each whiff's card on the poster has the same lines, but shows only three reasons and hints, and counts the rest.
 
 ## Following one dish
 `--dish NAME` follows one dish, on the poster or in `--why`, and can't be given with `--print-log`. The name matches as dishes do in a log, and somebody in the log has to smell it.
 - `--why` gives only the blocks of that dish's whiffs, and then the caption.
-- On the poster, only that dish has glaze and footprints, which are numbered from 1. Other pans stay on their stoves, and a neighbor stands only where that dish was smelled. Any other whiff's tile has just its time and its sentence.
+- On the poster, only that dish has glaze and footprints, which are numbered from 1. Other pans stay on their stoves, and a neighbor stands only where that dish was smelled. Any other whiff's card has just its time and its sentence.
 - The heading ends with `On the trail of stir-fry`, spelled as in the dish's first whiff.
 - The extra kitchens and their times are still those of the whole log. `On its stove` names only that dish, and is left out for a kitchen that isn't blamed for it.
 
@@ -103,17 +103,17 @@ Only tested, mostly on generated evenings and against a slow model in which smel
 - That each whiff is shown with its own trail's times, that they're the latest that work, and that the right stair doors are listed.
 - The order of the reasons, with one for each flat, and all of the hints.
 - The words of `--why`, that the poster says the same, and what's on each extra kitchen's stove.
-- That `--dish` keeps the right blocks and tiles' notes, leaves the extra kitchens as they are, and is named in the heading.
+- That `--dish` keeps the right blocks and cards' notes, leaves the extra kitchens as they are, and is named in the heading.
 - The picture, which the tests read back from the finished SVG, finding its rooms by the walls that are drawn:
   - The glaze, after clipping, only shows in kitchens with a pan and along the trails, and only crosses doors that are drawn open. That's checked at five points in each blob of glaze.
   - With `--dish`, only that dish has glaze, footprints and neighbors, and every pan stays.
   - Each door is drawn open or shut as the trails and the log say.
-  - Each whiff's tile names the right kitchen, and its footprints lead from there to its landing.
+  - Each whiff's card names the right kitchen, and its footprints lead from there to its landing.
   - The caption gives each extra kitchen's floor and time. If there are several, it sets them apart, and says that this is one way it could have been.
   - Only an extra kitchen has a ledge that leads to it.
   - A floor, a flat or a time stays on the line of the word before it.
-  - The log's tiles run from left to right, row by row.
-  - Each event appears once, with its lettering inside a tile of its own. That goes by estimated widths, since the font is the viewer's. Runs of a few very wide characters, such as Ǆ and ‱, can overflow a tile.
+  - The log's cards run from left to right, row by row.
+  - Each event appears once, with its lettering inside a card of its own. That goes by estimated widths, since the font is the viewer's. Runs of a few very wide characters, such as Ǆ and ‱, can overflow a card.
 - That footprints are numbered in order and keep apart.
 - That invented evenings are valid logs, and need one extra kitchen at most.
 - Which files `-o` takes for logs, and that it replaces the others.

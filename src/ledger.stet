@@ -1,4 +1,4 @@
-// The log itself, set under the house as one enamel tile for each event.
+// The log itself, set under the house as one enamel card for each event.
 import markup
 import ./enamel
 import ./house { Action, Event }

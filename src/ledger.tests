@@ -36,7 +36,7 @@ test "each kind of event has its own sentence, and each whiff its own note" {
   ]
 }
 
-test "of flats whose smells are equally fresh, a tile blames the lowest, and then A" {
+test "of flats whose smells are equally fresh, a card blames the lowest, and then A" {
   var log = "floors 4\n"
   for flat in ["4A", "1B", "1A"] {
     log.add("19:00 Ann: lights {flat} for soup\n19:00 Ann: opens {flat}\n")
@@ -46,7 +46,7 @@ test "of flats whose smells are equally fresh, a tile blames the lowest, and the
   expect picture.of_log("{log}19:20 Bo: smells soup on 3").notes()[0].kitchen == "1A"
 }
 
-test "each whiff's tile names the flat that's to blame, or else an extra kitchen" (seed: Int) {
+test "each whiff's card names the flat that's to blame, or else an extra kitchen" (seed: Int) {
   evening = evenings.of_each_kind(seed)
   notes = Picture(evening).notes()
   whiffs = evenings.whiffs_in(evening)
@@ -81,7 +81,7 @@ fn expect_agreement(evening: Evening, focus: Focus = :every_dish) {
   }
 }
 
-test "the tiles and the caption say what --why does" (seed: Int) {
+test "the cards and the caption say what --why does" (seed: Int) {
   expect_agreement(evenings.of_each_kind(seed))
 }
 
@@ -90,21 +90,21 @@ test "they agree when one dish is followed, too" (seed: Int) {
   expect_agreement(evening, focus)
 }
 
-test "an untraced whiff's tile has just its time and its sentence" (seed: Int) {
+test "an untraced whiff's card has just its time and its sentence" (seed: Int) {
   (evening, dish, focus) = evenings.following_a_dish(seed) else return
-  tiles = Picture(evening, focus).lettering("event")
-  expect tiles.size == evening.events.size
+  cards = Picture(evening, focus).lettering("event")
+  expect cards.size == evening.events.size
   for index, event in evening.events {
     bare = "{house.clock_time(event.minute)} {wording.sentence(event)}"
     if event.action is :smells(_, name) and name == dish {
-      expect tiles[index].starts_with("{bare} from ")
+      expect cards[index].starts_with("{bare} from ")
     } else {
-      expect tiles[index] == bare
+      expect cards[index] == bare
     }
   }
 }
 
-test "a tile shows three reasons and hints, and counts the rest" {
+test "a card shows three reasons and hints, and counts the rest" {
   (cooks, lookalikes) = (each(0..6), each(0..6))
   var log = "floors 5\n"
   for floor in 1..=cooks { log.add("19:00 Ann: lights {floor}A for soup\n") }
@@ -155,7 +155,7 @@ fn expect_footprints_as_noted(drawn: Picture) {
   expect cited == Set.of(drawn.footprints.keys())
 }
 
-test "a tile's footprints lead from its kitchen to its landing, and none is left over" (seed: Int) {
+test "a card's footprints lead from its kitchen to its landing, and none is left over" (seed: Int) {
   expect_footprints_as_noted(Picture(evenings.of_each_kind(seed)))
 }
 

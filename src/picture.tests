@@ -238,17 +238,17 @@ pub fn Picture.lettering(self, class: Str) -> List<Text> {
   })
 }
 
-// What a whiff's tile says.
+// What a whiff's card says.
 pub data Note { landing: Int, kitchen: Text, footprints: List<Int>, findings: Text }
 
-// Returns the note of each whiff that's traced. The tile of any other ends with its landing.
+// Returns the note of each whiff that's traced. The card of any other ends with its landing.
 pub fn Picture.notes(self) -> List<Note> {
-  @lettering("event").filter_map(tile => {
-    rest = try tile.cut_text(" on landing ").1
+  @lettering("event").filter_map(card => {
+    rest = try card.cut_text(" on landing ").1
     if rest.to_int() is not none { return none }
-    times_at = rest.find_bytes("left the pan") else panic("a whiff's tile has no times")
+    times_at = rest.find_bytes("left the pan") else panic("a whiff's card has no times")
     words = rest[..times_at].replace(",", "").words().map(word => copy word)
-    [landing, "from", kitchen, "footprints", _, ..] = words else panic("a whiff's tile has no note")
+    [landing, "from", kitchen, "footprints", _, ..] = words else panic("a whiff's card has no note")
     Note {
       landing: number(landing),
       kitchen,

@@ -1,6 +1,7 @@
 // Where things go on the poster, and how the wall bends apart around an extra kitchen.
 import ./house { Floor, Side }
 
+// The side of one square of the wall.
 pub const tile = 40
 
 // From left to right: the A flats, the stairwell and the B flats.

@@ -22,7 +22,7 @@ const plaque_margin = 100
 const plaque_padding = 30
 const plaque_text_width = poster_width - 2 * plaque_margin - 2 * plaque_padding
 const remark_spacing = 32
-const doubts_per_tile = 3
+const doubts_per_card = 3
 
 // No clock, file or fresh random number can get in, so the same evening gives the same poster.
 pub fn draw(evening: Evening, focus: Focus = :every_dish) -> Text uses nothing {
@@ -110,7 +110,7 @@ fn entries_of(
     if not focus.follows(explained.whiff.dish) { continue }
     edit entry = entries[explained.event_index]
     entry.note = wording.note(explained.trail.source, footprints.numbers_along(explained.trail))
-    entry.findings = findings.about(explained, limit: doubts_per_tile)
+    entry.findings = findings.about(explained, limit: doubts_per_card)
   }
 
   entries

@@ -90,7 +90,7 @@ test "the caption's kitchens are the ones drawn, and its times are the latest th
   expect kitchens.map(kitchen => "{kitchen.above}½").sorted() == drawn.rooms_with("pulled_chair")
   expect drawn.lettering("caption")[0].starts_with("Here is one way") == (kitchens.size > 1)
 
-  // A tile only blames a kitchen whose smell gets there in time, by the caption's own account.
+  // A card only blames a kitchen whose smell gets there in time, by the caption's own account.
   notes = drawn.notes()
   for index, whiff in evenings.whiffs_in(evening) {
     if not notes[index].kitchen.ends_with("½") { continue }
@@ -128,7 +128,7 @@ fn cooked_and_smelled(pairs: [(Str, Str)]) -> Picture {
   picture.of_log(log)
 }
 
-test "spaces and punctuation don't call for an extra kitchen, and stay on the tiles" {
+test "spaces and punctuation don't call for an extra kitchen, and stay on the cards" {
   pairs = [
     ("shepherd’s pie", "shepherd's pie"),
     ("onions.", "Onions"),
@@ -260,7 +260,7 @@ fn extent_of(line: Str) -> Extent {
   Extent { left, right: left + width, top: y - size, bottom: y }
 }
 
-// Expects a tile's or a plaque's lettering to be big enough, inside it, and clear of itself.
+// Expects a card's or a plaque's lettering to be big enough, inside it, and clear of itself.
 fn expect_legible(card: Str) {
   (left, top) = (number_in(card, "x"), number_in(card, "y"))
   extents = card.split_text("<text").list()[1..].map(extent_of)
@@ -303,20 +303,20 @@ test "a caption for several kitchens says that it's one way, and sets each kitch
   }
 }
 
-test "long names, dishes and addresses stay inside their tiles and plaques" {
+test "long names, dishes and addresses stay inside their cards and plaques" {
   long = each("W".repeat(200), "mm ".repeat(70), "王".repeat(90))
   svg = draw(logbook.parse("house {long}\nfloors 2\n19:00 {long}: smells {long} on 2"))
   for class in ["heading", "caption", "event"] { expect_legible(groups(svg, class)[0]) }
 }
 
-test "a long dish stays inside the tile that hints at it" {
+test "a long dish stays inside the card that hints at it" {
   long = each("W".repeat(200), "mm ".repeat(70), "王".repeat(90))
   svg = poster_of("19:00 Ann: lights 1A for {long}jam\n19:01 Bo: smells jam on 2")
   expect words_in(groups(svg, "event")[1]).ends_with("counts as another dish")
   expect_legible(groups(svg, "event")[1])
 }
 
-test "every event is on the poster once, inside a tile that overlaps no other" (seed: Int) {
+test "every event is on the poster once, inside a card that overlaps no other" (seed: Int) {
   var evening = evenings.busy_evening(seed)
   for index, edit event in evening.events { event.who = "Ann {"la ".repeat(index % 11)}{index}" }
   svg = draw(evening)
@@ -341,7 +341,7 @@ test "every event is on the poster once, inside a tile that overlaps no other" (
   }
 }
 
-// Returns the log's tiles as someone reads them: in rows from the top, and each from the left.
+// Returns the log's cards as someone reads them: in rows from the top, and each from the left.
 fn rows_of(svg: Str) -> List<List<Text>> {
   groups(svg, "event")
     .sorted_by(card => (number_in(card, "y"), number_in(card, "x")))
@@ -349,13 +349,13 @@ fn rows_of(svg: Str) -> List<List<Text>> {
     .values()
 }
 
-test "the example's tiles read across in order of time" {
+test "the example's cards read across in order of time" {
   rows = rows_of(draw(logbook.parse(quince_street.utf8_lossy())))
   expect rows[..2].map(row => row.map(card => copy words_in(card)[..5]))
     == [["18:40", "18:52", "18:53"], ["18:55", "18:58", "19:01"]]
 }
 
-test "the tiles run from left to right, and fill each row before the next" (seed: Int) {
+test "the cards run from left to right, and fill each row before the next" (seed: Int) {
   svg = draw(evenings.of_each_kind(seed))
   cards = groups(svg, "event")
   expect rows_of(svg) == cards.chunks(3).map(row => copy row)
@@ -365,20 +365,20 @@ test "the tiles run from left to right, and fill each row before the next" (seed
   }
 }
 
-// Returns the lines on the tiles that begin with a number, apart from the events' own times.
+// Returns the lines on the cards that begin with a number, apart from the events' own times.
 fn numbered_lines(svg: Str) -> List<Text> {
   groups(svg, "event")
     .flat_map(card => card.split_text("<text ").list()[2..].map(line => words_in("<text {line}")))
     .filter(line => line[0].is_digit())
 }
 
-test "a tile keeps each floor, flat and time with the word before it" (seed: Int) {
+test "a card keeps each floor, flat and time with the word before it" (seed: Int) {
   var evening = evenings.of_each_kind(seed)
   for index, edit event in evening.events { event.who = "An{"n".repeat(index % 23)}" }
   expect numbered_lines(draw(evening)).all(line => line.cut(' ').0.contains("–") and line.has(' '))
 }
 
-test "a list of footprints that's wider than a tile leaves no run alone on a line" {
+test "a list of footprints that's wider than a card leaves no run alone on a line" {
   // Each floor's stairs are numbered before those below, so the last trail has a run for each.
   floors = each(8..16)
   var log = "floors {floors}\n19:00 Ann: lights 1A for jam\n19:00 Ann: opens 1A\n"

@@ -5,7 +5,7 @@ import ./enamel
 import ./plan { Plan, Point, house_left, house_right, polyline, stairs_left, stairs_right, tile }
 
 // No two tiles come out of the kiln alike, so each color has a few tones.
-table Glaze | tones: [Str; 3] {
+table Color | tones: [Str; 3] {
   sky       | ["#8fd0b8", "#99d6bf", "#86c9b1"]
   pink      | ["#f5bcc5", "#f8c8cf", "#f1b2bd"]
   mint      | ["#d2efe0", "#dbf3e6", "#c7e9d8"]
@@ -13,7 +13,7 @@ table Glaze | tones: [Str; 3] {
   rose      | ["#dd8494", "#e391a0", "#d6798a"]
 }
 
-fn glaze_at(plan: Plan, x: Int, y: Int) -> Glaze {
+fn color_at(plan: Plan, x: Int, y: Int) -> Color {
   is_dark_square = (x + y) / tile % 2 == 0
   if y >= plan.street() {
     return if is_dark_square { :rose } else { :cream }
@@ -37,7 +37,7 @@ pub fn draw(plan: Plan, bottom: Int) -> Wall {
       corners = [(0.0, 0.0), (1.0, 0.0), (1.0, 1.0), (0.0, 1.0)].map(
         ((across, down)) => on_tile(plan, x, y, across, down)
       )
-      tone = glaze_at(plan, x, y).tones[rng.below(3)]
+      tone = color_at(plan, x, y).tones[rng.below(3)]
       by_tone.get_or_insert(tone, "").add("{polyline(corners)}z")
       grout.add(polyline(corners[..3]))
       shine.add(polyline([
@@ -46,7 +46,7 @@ pub fn draw(plan: Plan, bottom: Int) -> Wall {
         on_tile(plan, x, y, 0.45, 0.1),
       ]))
 
-      // The glaze crazes where the tile has been bent.
+      // The enamel crazes where the tile has been bent.
       strain = (corners[1].y - corners[0].y).abs() / F64(tile)
       if rng.chance(0.05 + 1.6 * strain) { cracks.add(crack(plan, x, y, edit rng)) }
     }
@@ -87,6 +87,6 @@ fn crack(plan: Plan, x: Int, y: Int, edit rng: random.Rng) -> Text {
 test "the house is tiled in pink and mint, round a cream stairwell" {
   plan = Plan(2, 0, [])
   row = [0, house_left, stairs_left, stairs_right, house_right]
-  expect row.map(x => glaze_at(plan, x, plan.eaves)) == [:sky, :pink, :cream, :mint, :sky]
-  expect row.map(x => glaze_at(plan, x, plan.floor_y(2))) == [:sky, :mint, :cream, :pink, :sky]
+  expect row.map(x => color_at(plan, x, plan.eaves)) == [:sky, :pink, :cream, :mint, :sky]
+  expect row.map(x => color_at(plan, x, plan.floor_y(2))) == [:sky, :mint, :cream, :pink, :sky]
 }

@@ -22,28 +22,28 @@ def check_poster(log, dish=None):
     options = ["--dish", dish] if dish else []
     poster = xml.fromstring(run(*options, log=log))
     events = [line for line in log.splitlines() if line[0].isdigit()]
-    tiles = poster.findall(f"{SVG}g[@class='event']")
-    assert len(tiles) == len(events), (len(tiles), len(events))
-    for event, tile in zip(events, tiles):
+    cards = poster.findall(f"{SVG}g[@class='event']")
+    assert len(cards) == len(events), (len(cards), len(events))
+    for event, card in zip(events, cards):
         time_and_name = event.rsplit(":", 1)[0].replace(" ", "")
-        lettering = squeezed("".join(tile.itertext()))
+        lettering = squeezed("".join(card.itertext()))
         assert lettering.startswith(time_and_name), (event, lettering)
 
     ids = {element.get("id") for element in poster.iter()}
     assert all(use.get("href")[1:] in ids for use in poster.iter(f"{SVG}use"))
     caption = "".join(poster.find(f"{SVG}g[@class='caption']").itertext())
 
-    # The text of --why agrees with the poster, apart from how it's wrapped and what a tile leaves out.
+    # The text of --why agrees with the poster, apart from how it's wrapped and what a card leaves out.
     *blocks, last = run("--why", *options, log=log).decode().split("\n\n")
     assert squeezed(caption) == squeezed(last)
     traced = f": smells {dish} on " if dish else ": smells "
-    whiffs = [tile for event, tile in zip(events, tiles) if traced in event]
+    whiffs = [card for event, card in zip(events, cards) if traced in event]
     assert len(blocks) == len(whiffs)
-    for block, tile in zip(blocks, whiffs):
+    for block, card in zip(blocks, whiffs):
         lines = block.splitlines()[1:]
         room = 3 + sum(line.startswith(("  left ", "  passed ")) for line in lines)
         shown = lines[:room] + [f"and {len(lines) - room} more"] * (len(lines) > room)
-        assert squeezed("".join(tile.itertext())).endswith(squeezed("".join(shown))), block
+        assert squeezed("".join(card.itertext())).endswith(squeezed("".join(shown))), block
 
     return caption
 
