@@ -2,6 +2,7 @@
 // floors that are drawn, and named by their plates, so nothing here asks the plan or the scene.
 import ./focus { Focus }
 import ./house { Evening }
+import ./lettering { Style }
 import ./logbook
 import ./plan { Point }
 import ./poster
@@ -13,8 +14,8 @@ pub data Mark { name: Text, at: Point }
 data Paint { circles: List<(Point, F64)>, clips: List<Text> }
 
 pub type Picture {
-  pub readonly svg: Text,
   pub readonly footprints: Map<Int, Point> = Map(),
+  svg: Text,
   props: List<Mark> = [],
   plates: List<Mark> = [],
   walls: List<F64> = [],
@@ -62,6 +63,8 @@ fn attribute(tag: Str, name: Str) -> Str? {
   rest = try tag.cut_text(" {name}=").1
   if rest.starts_with("'") { rest[1..].cut('\'').0 } else { rest[1..].cut('"').0 }
 }
+
+fn measure(tag: Str, name: Str) -> Int { number(attribute(tag, name) else panic("no {name}")) }
 
 const not_numeric = ascii_set_where(c => c is not '0'..='9' | '.' | '-')
 
@@ -164,6 +167,8 @@ pub fn Picture.room_at(self, point: Point) -> Text? {
   plate.name
 }
 
+pub fn Picture.count(self, prop: Str) -> Int { @props.count(mark => mark.name == prop) }
+
 // Returns the rooms in which this prop stands, in the order of their names.
 pub fn Picture.rooms_with(self, prop: Str) -> List<Text> {
   @props
@@ -230,12 +235,67 @@ pub fn Picture.rooms_of_pools(self) -> List<Set<Text>> {
   by_center.values()
 }
 
-// Returns the words in each group of this class. Such a group has none inside it.
-pub fn Picture.lettering(self, class: Str) -> List<Text> {
+// A line of lettering. It stands on `y`, and begins at `x` or is centered there.
+pub data Line { words: Text, x: Int, y: Int, size: Int, is_centered: Bool }
+
+// An event's card, or the plaque that has the heading or the caption.
+pub data Panel { left: Int, top: Int, width: Int, height: Int, lines: List<Line> }
+
+pub fn Panel.words(self) -> Text { @lines.map(line => line.words).join(" ") }
+
+// Returns the panels of a class: "heading", "caption" or "event". Each is a group with no other
+// inside it, which begins with its outline.
+pub fn Picture.panels(self, class: Str) -> List<Panel> {
   @svg.split_text("<g class=\"{class}\">").list()[1..].map(group => {
-    lines = group.cut_text("</g>").0.split_text("<text ").list()[1..]
-    lines.map(line => copy (line.cut('>').1 else "").cut('<').0).join(" ")
+    pieces = group.cut_text("</g>").0.split_text("<text").list()
+    Panel {
+      left: measure(pieces[0], "x"),
+      top: measure(pieces[0], "y"),
+      width: measure(pieces[0], "width"),
+      height: measure(pieces[0], "height"),
+      lines: pieces[1..].map(piece => line_in(piece)),
+    }
   })
+}
+
+fn line_in(piece: Str) -> Line {
+  (tag, some(rest)) = piece.cut('>') else panic("a tag isn't closed")
+  Line {
+    words: rest.cut('<').0,
+    x: measure(tag, "x"),
+    y: measure(tag, "y"),
+    size: measure(tag, "font-size"),
+    is_centered: attribute(tag, "text-anchor") == "middle",
+  }
+}
+
+// Returns the words on each panel of this class.
+pub fn Picture.lettering(self, class: Str) -> List<Text> {
+  @panels(class).map(panel => panel.words())
+}
+
+pub fn Picture.height(self) -> Int { measure(@svg, "height") }
+
+// The space that a line of lettering takes, by its estimated width.
+pub data Extent { left: F64, right: F64, top: Int, bottom: Int }
+
+pub fn Line.extent(self) -> Extent {
+  width = Style { size: @size }.width_of(@words)
+  left = if @is_centered { F64(@x) - width / 2.0 } else { F64(@x) }
+  Extent { left, right: left + width, top: @y - @size, bottom: @y }
+}
+
+// Expects the lettering to be big enough, inside the panel, and clear of itself.
+pub fn Panel.expect_legible(self) {
+  extents = @lines.map(line => line.extent())
+  for index, extent in extents {
+    expect extent.bottom - extent.top >= 16
+    expect F64(@left) < extent.left and extent.right < F64(@left + @width)
+    expect @top <= extent.top and extent.bottom < @top + @height
+    for earlier in extents[..index] {
+      expect earlier.right < extent.left or earlier.bottom < extent.top
+    }
+  }
 }
 
 // What a whiff's card says.
