@@ -1,5 +1,6 @@
 import ./evenings
 import ./picture { Picture }
+import ./slow_model
 
 test "the doors that are drawn open are the ones that the smell passed, or that were left open" {
   drawn = picture.of_log("""
@@ -50,14 +51,14 @@ test "each door is drawn once, and is open just if a trail passes it or it's lef
     for side in Side.all {
       flat = Flat { floor, side }
       is_open = notes.any(note => note.kitchen == flat.name())
-        or evenings.was_open(evening, :flat(flat), next_day)
+        or slow_model.was_open(evening, :flat(flat), next_day)
       expected.get_or_insert(if is_open { "open_door" } else { "shut_door" }, []).push(flat.name())
     }
 
     if floor == 1 { continue }
     is_open = notes.any(
       note => ["landing {floor - 1}", "landing {floor}"].all(room => note.rooms().has(room))
-    ) or evenings.was_open(evening, :stairs(floor), next_day)
+    ) or slow_model.was_open(evening, :stairs(floor), next_day)
     expected.get_or_insert(if is_open { "open_stair_door" } else { "shut_stair_door" }, [])
       .push("landing {floor}")
   }

@@ -1,8 +1,7 @@
-// Small, busy evenings for generated tests, and a slow reading of them that README.md describes.
+// Small, busy evenings for generated tests.
 import random
 import ./focus { Focus }
 import ./house { Action, Door, Evening, Event, Flat, Floor, Side }
-import ./smell { ExtraKitchen }
 
 pub const first_minute = 19 * 60
 
@@ -108,6 +107,26 @@ fn crowded_evening(seed: Int) -> Evening {
   Evening { address: none, floors, events }
 }
 
+// One flat cooks on and off, while its door and the stair doors keep opening and shutting.
+pub fn drafty_evening(edit rng: random.Rng) -> Evening {
+  var events = List<Event>(), minute = first_minute
+  flat = Flat { floor: Floor(rng.between(1, 4)), side: :right }
+  for _ in 0..25 {
+    door: Door = if rng.chance(0.3) { :flat(flat) } else { :stairs(Floor(rng.between(2, 4))) }
+    action: Action = match rng.below(10) {
+      0 => :lights(flat, "onions")
+      1 => :turns_off(flat)
+      2..=5 => :opens(door)
+      else => :shuts(door)
+    }
+
+    events.push(Event { minute, who: "Ann", action })
+    minute += rng.below(5)
+  }
+
+  Evening { address: none, floors: 4, events }
+}
+
 // A test that calls this runs on every kind of evening.
 pub fn of_each_kind(seed: Int) -> Evening {
   each(busy_evening(seed), haunted_evening(seed), crowded_evening(seed))
@@ -135,138 +154,4 @@ pub fn following_a_dish(seed: Int) -> (Evening, Text, Focus)? {
 // Returns the events in which someone smells something.
 pub fn whiffs_in(evening: Evening) -> List<Event> {
   evening.events.filter(event => event.action is :smells(_, _))
-}
-
-pub fn was_open(evening: Evening, door: Door, minute: Int) -> Bool {
-  was_on(evening, minute, door is :stairs(_), :opens(door), :shuts(door))
-}
-
-pub fn was_cooking(evening: Evening, flat: Flat, dish: Str, minute: Int) -> Bool {
-  was_on(evening, minute, false, :lights(flat, dish), :turns_off(flat))
-}
-
-fn was_on(evening: Evening, minute: Int, at_first: Bool, on: Action, off: Action) -> Bool {
-  var is_on = at_first
-  for event in evening.events {
-    if event.minute == minute and event.action == on { return true }
-    if event.minute <= minute and event.action == on { is_on = true }
-    if event.minute <= minute and event.action == off { is_on = false }
-  }
-
-  is_on
-}
-
-// Lets a smell spread forward a minute at a time, where the program searches backward. The result
-// says, for each minute and each half flight, when the freshest smell there left its pan.
-// `released` gives the same for the smell that comes out of a kitchen onto that level in that
-// minute.
-fn spread(evening: Evening, until: Int, released: fn(Int, Int) -> Int?) -> Map<(Int, Int), Int> {
-  var freshest = Map<(Int, Int), Int>()
-  for minute in until - 30..=until {
-    for level in 0..2 * evening.floors {
-      var arrivals = [
-        freshest.get((minute - 1, level)) else 0,
-        released(minute, level) else 0,
-        0,
-        0,
-      ]
-      if level % 2 == 1 or was_open(evening, :stairs(level / 2 + 1), minute) {
-        arrivals[2] = freshest.get((minute - 1, level - 1)) else 0
-      }
-
-      // A sinking smell passes the door in the minute that it leaves the landing.
-      left_at = minute - 2
-      if level % 2 == 0 or was_open(evening, :stairs(level / 2 + 2), left_at) {
-        arrivals[3] = freshest.get((left_at, level + 1)) else 0
-      }
-
-      freshest[(minute, level)] = arrivals.max() else 0
-    }
-  }
-
-  freshest
-}
-
-// Returns when the freshest smell of this dish on a landing left a flat's pan, unless it has faded.
-pub fn freshest_from_flats(evening: Evening, floor: Floor, dish: Str, now: Int) -> Int? {
-  freshest_from(evening, floor, dish, now, _ => true)
-}
-
-// Returns the flat that gets the blame: the one with the freshest smell, then the lowest, then A.
-pub fn culprit(evening: Evening, floor: Floor, dish: Str, now: Int) -> Flat? {
-  cooked = try freshest_from_flats(evening, floor, dish, now)
-  for home in 1..=evening.floors {
-    for side in [Side.left, :right] {
-      suspect = Flat { floor: home, side }
-      if was_cooking(evening, suspect, dish, cooked)
-          and freshest_from(evening, floor, dish, now, flat => flat == suspect) == cooked {
-        return suspect
-      }
-    }
-  }
-
-  panic("the smell came from nowhere")
-}
-
-pub fn freshest_from(
-  evening: Evening,
-  floor: Floor,
-  dish: Str,
-  now: Int,
-  is_suspect: fn(Flat) -> Bool,
-) -> Int? {
-  freshest = spread(evening, now, (minute, level) => {
-    if level % 2 == 1 { return none }
-    var cooked: Int? = none
-    for earlier in now - 30..minute {
-      for side in Side.all {
-        flat = Flat { floor: level / 2 + 1, side }
-        if not is_suspect(flat) { continue }
-        if was_open(evening, :flat(flat), minute) and was_cooking(evening, flat, dish, earlier) {
-          cooked = earlier
-        }
-      }
-    }
-
-    cooked
-  })
-
-  cooked = try freshest.get((now, 2 * (floor - 1)))
-  if now - cooked <= 30 { cooked } else { none }
-}
-
-// Says whether a kitchen at the turn above this floor, whose door opens then, reaches a landing.
-pub fn extra_reaches(evening: Evening, above: Int, opens: Int, floor: Floor, now: Int) -> Bool {
-  freshest_from_extra(evening, above, opens, floor, now) is not none
-}
-
-// Returns when the freshest smell on a landing left such a kitchen's pan, unless it has faded.
-pub fn freshest_from_extra(
-  evening: Evening,
-  above: Int,
-  opens: Int,
-  floor: Floor,
-  now: Int,
-) -> Int? {
-  freshest = spread(evening, now, (minute, level) => {
-    if level == 2 * above - 1 and minute >= opens { minute - 1 } else { none }
-  })
-
-  cooked = try freshest.get((now, 2 * (floor - 1)))
-  if now - cooked <= 30 { cooked } else { none }
-}
-
-// Returns the floor and the minute of each whiff that no flat's smell reaches.
-pub fn stray_whiffs(evening: Evening) -> List<(Floor, Int)> {
-  evening.events.filter_map(event => {
-    :smells(floor, dish) = event.action else return none
-    if freshest_from_flats(evening, floor, dish, event.minute) is not none { return none }
-    (floor, Int(event.minute))
-  })
-}
-
-pub fn serves_all(evening: Evening, extras: [ExtraKitchen], strays: [(Floor, Int)]) -> Bool {
-  strays.all(((floor, now)) => {
-    extras.any(kitchen => extra_reaches(evening, kitchen.above, kitchen.opens, floor, now))
-  })
 }

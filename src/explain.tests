@@ -1,6 +1,7 @@
-import ./evenings { serves_all, stray_whiffs }
+import ./evenings
 import ./house { Floor }
 import ./logbook
+import ./slow_model { serves_all, stray_whiffs, total_delay }
 
 fn extras_in(lines: Str, floors: Floor = 6) -> List<(Int, Text)> {
   evening = logbook.parse("floors {floors}\n{lines}")
@@ -119,7 +120,7 @@ test "of extra kitchens that fit a whiff, the freshest wins, and then the lowest
   expect explain(evening).whiffs[2].trail.source.floor() == above
 }
 
-// The rest is checked against evenings.tests, where smell spreads forward.
+// The rest is checked against slow_model.tests, where smell spreads forward.
 test "the extra kitchens explain every stray whiff, and no door could open later" (seed: Int) {
   evening = evenings.of_each_kind(seed)
   strays = stray_whiffs(evening)
@@ -135,21 +136,6 @@ test "the extra kitchens explain every stray whiff, and no door could open later
       expect not serves_all(evening, [ExtraKitchen { above, opens: kitchen.opens + 1 }], own)
     }
   }
-}
-
-// Adds up the minutes from door to nose, each by the freshest smell, or returns none if some whiff
-// has no kitchen.
-fn total_delay(evening: Evening, extras: [ExtraKitchen], strays: [(Floor, Int)]) -> Int? {
-  var total = 0
-  for (floor, now) in strays {
-    smells = extras.filter_map(kitchen => {
-      evenings.freshest_from_extra(evening, kitchen.above, kitchen.opens, floor, now)
-    })
-
-    total += now - (try smells.max() + 1)
-  }
-
-  total
 }
 
 // No kitchen could open as late nearer to the whiffs, or as near and lower.
@@ -192,7 +178,7 @@ test "no smaller set of extra kitchens would do" (seed: Int) {
   reaches = stray_whiffs(evening).map(((floor, now)) => {
     var turns = 0
     for above in 1..=evening.floors {
-      if evenings.extra_reaches(evening, above, 0, floor, now) { turns += 1 << (above - 1) }
+      if slow_model.extra_reaches(evening, above, 0, floor, now) { turns += 1 << (above - 1) }
     }
 
     turns
@@ -211,7 +197,7 @@ test "a stray whiff is blamed on the freshest of the extra kitchens, then the lo
     (whiff, trail) = (explained.whiff, explained.trail)
     :extra(blamed) = trail.source else continue
     ranks = explanation.extras.filter_map(kitchen => {
-      cooked = try evenings.freshest_from_extra(
+      cooked = try slow_model.freshest_from_extra(
         evening, kitchen.above, kitchen.opens, whiff.floor, whiff.minute,
       )
       (whiff.minute - cooked, kitchen.above)

@@ -2,6 +2,7 @@ import ./evenings
 import ./house { Flat, Floor }
 import ./logbook
 import ./picture
+import ./slow_model
 
 fn why(log: Str) -> Text { write(logbook.parse(log)) }
 
@@ -595,7 +596,7 @@ fn gets_through(evening: Evening, gates: [Gate], start: Int, last_start: Int) ->
   var delayed = start
   for gate in gates {
     while delayed <= last_start
-        and not evenings.was_open(evening, gate.door, delayed + gate.distance) {
+        and not slow_model.was_open(evening, gate.door, delayed + gate.distance) {
       delayed += 1
     }
   }
@@ -637,9 +638,9 @@ test "a smell can keep to the times that are written, and to none that are later
     }
 
     expect (starts + [last_start]).is_sorted()
-    if evenings.culprit(evening, floor, dish, whiff.minute) is some(flat) {
-      expect kitchen == flat.name() and evenings.was_cooking(evening, flat, dish, cooked)
-      expect cooked == evenings.freshest_from_flats(evening, floor, dish, whiff.minute)
+    if slow_model.culprit(evening, floor, dish, whiff.minute) is some(flat) {
+      expect kitchen == flat.name() and slow_model.was_cooking(evening, flat, dish, cooked)
+      expect cooked == slow_model.freshest_from_flats(evening, floor, dish, whiff.minute)
       gates.insert(0, Gate { door: :flat(flat), distance: 1 })
     } else {
       expect starts.remove(0) == cooked
@@ -647,7 +648,7 @@ test "a smell can keep to the times that are written, and to none that are later
     }
 
     for at, gate in gates {
-      expect evenings.was_open(evening, gate.door, starts[at] + gate.distance)
+      expect slow_model.was_open(evening, gate.door, starts[at] + gate.distance)
       expect not gets_through(evening, gates[at..], starts[at] + 1, last_start)
     }
   }

@@ -3,6 +3,7 @@ import ./explain
 import ./house { Door, Evening }
 import ./logbook
 import ./picture { Picture }
+import ./slow_model
 
 fn scene_of(evening: Evening) -> Scene { Scene(evening, explain.explain(evening), :every_dish) }
 
@@ -46,7 +47,7 @@ test "where the glaze crosses a door, it's drawn open, and was open before a whi
     expect whiffs.any(whiff => {
       List
         .filled_by(30, ago => whiff.minute - ago)
-        .any(then => evenings.was_open(evening, door, then))
+        .any(then => slow_model.was_open(evening, door, then))
     })
   }
 }

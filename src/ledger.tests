@@ -5,6 +5,7 @@ import ./house { Evening }
 import ./logbook
 import ./picture { Picture }
 import ./plan { Point }
+import ./slow_model
 
 test "each kind of event has its own sentence, and each whiff its own note" {
   drawn = picture.of_log("""
@@ -54,7 +55,7 @@ test "each whiff's card names the flat that's to blame, or else an extra kitchen
   for index, whiff in whiffs {
     :smells(floor, dish) = whiff.action else never
     expect notes[index].landing == floor
-    if evenings.culprit(evening, floor, dish, whiff.minute) is some(flat) {
+    if slow_model.culprit(evening, floor, dish, whiff.minute) is some(flat) {
       expect notes[index].kitchen == flat.name()
     } else {
       expect notes[index].kitchen.ends_with("½")

@@ -1,5 +1,6 @@
 import ./evenings
 import ./picture { Panel, Picture }
+import ./slow_model
 import ./smell { ExtraKitchen }
 
 fn poster_of(lines: Str) -> Picture { picture.of_log("floors 6\n{lines}") }
@@ -76,14 +77,14 @@ test "the caption's kitchens are the ones drawn, and its times are the latest th
   for index, whiff in evenings.whiffs_in(evening) {
     if not notes[index].kitchen.ends_with("½") { continue }
     blamed = kitchens.filter(kitchen => "{kitchen.above}½" == notes[index].kitchen)
-    expect evenings.serves_all(evening, blamed, [(whiff.action.floor(), Int(whiff.minute))])
+    expect slow_model.serves_all(evening, blamed, [(whiff.action.floor(), Int(whiff.minute))])
   }
 
-  strays = evenings.stray_whiffs(evening)
+  strays = slow_model.stray_whiffs(evening)
   for index in 0..kitchens.size {
     var later = copy kitchens
     later[index].opens += 1
-    expect not evenings.serves_all(evening, later, strays)
+    expect not slow_model.serves_all(evening, later, strays)
   }
 }
 
@@ -190,7 +191,7 @@ test "a poster has an extra room exactly when smell from the flats misses a whif
   evening = evenings.busy_evening(seed)
   has_stray = evening.events.any(event => {
     event.action is :smells(floor, dish)
-      and evenings.freshest_from_flats(evening, floor, dish, event.minute) is none
+      and slow_model.freshest_from_flats(evening, floor, dish, event.minute) is none
   })
 
   drawn = Picture(evening)

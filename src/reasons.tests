@@ -1,8 +1,9 @@
 import random
 import ./dish { Dish }
 import ./evenings
-import ./house { Action, Evening, Event, Floor }
+import ./house { Evening, Floor }
 import ./logbook
+import ./slow_model
 
 // Returns what rules out 9A, for a whiff of soup at 20:00.
 fn reason_in(lines: Str, floor: Floor) -> Reason? {
@@ -41,51 +42,6 @@ test "a door that only delays a smell isn't named, if a later one then shuts it 
   expect reason_in("{log}19:53 Ann: opens 9A", 7) == behind_its_door
 }
 
-// Returns the evening as it would be if the flat's door and every stair door were always open,
-// apart from those that are to stay as logged.
-fn propped_open(evening: Evening, flat: Flat, as_logged: [Door]) -> Evening {
-  var events =
-    evening.events.filter(event => not (event.action is :shuts(door) and not as_logged.has(door)))
-  if not as_logged.has(:flat(flat)) {
-    events.insert(0, Event { minute: 0, who: "Ann", action: :opens(:flat(flat)) })
-  }
-
-  Evening { ..evening, events }
-}
-
-// Follows the reasons' definitions to the letter, by letting smell spread through altered logs.
-fn slow_reason(evening: Evening, flat: Flat, floor: Floor, now: Int) -> Reason? {
-  all_day = Event { minute: 0, who: "Ann", action: :lights(flat, "onions") }
-  if not fits(propped_open(Evening { ..evening, events: [all_day] }, flat, []), flat, floor, now) {
-    return :too_far
-  }
-
-  if fits(propped_open(evening, flat, []), flat, floor, now) {
-    var doors: List<Door> = [:flat(flat)]
-    for upper in flat.floor + 1..=floor { doors.push(:stairs(upper)) }
-    for upper in reverse floor + 1..flat.floor + 1 { doors.push(:stairs(upper)) }
-    for at, door in doors {
-      if not fits(propped_open(evening, flat, doors[..at + 1]), flat, floor, now) {
-        return :held_back(door)
-      }
-    }
-
-    return none
-  }
-
-  for minute in reverse evenings.first_minute..now + 1 {
-    if evenings.was_cooking(evening, flat, "onions", minute) {
-      return if now - minute > 30 { :faded } else { :lit_too_late }
-    }
-  }
-
-  :lit_too_late
-}
-
-fn fits(evening: Evening, flat: Flat, floor: Floor, now: Int) -> Bool {
-  evenings.freshest_from(evening, floor, "onions", now, suspect => suspect == flat) is not none
-}
-
 fn expect_slow_reasons(evening: Evening, floor: Floor, now: Int) -> List<Alibi> {
   cooks = Set.of(evening.events.filter_map(event => {
     if event.action is :lights(flat, dish) and dish == "onions" { flat } else { none }
@@ -93,7 +49,11 @@ fn expect_slow_reasons(evening: Evening, floor: Floor, now: Int) -> List<Alibi> 
 
   expected = cooks.keys()
     .sorted_by(flat => ((flat.floor - floor).abs(), flat.floor, flat.side.letter))
-    .filter_map(flat => Alibi { flat, reason: try slow_reason(evening, flat, floor, now) })
+    .filter_map(flat => Alibi {
+      flat,
+      reason: try slow_model.reason_against(evening, flat, floor, now),
+    })
+
   expect alibis(Timeline(evening), Whiff { floor, minute: now, dish: Dish("onions") }) == expected
   expected
 }
@@ -105,30 +65,10 @@ test "each flat that cooks the dish gets the first reason that applies, in order
   }
 }
 
-// One flat cooks on and off, while its door and the stair doors keep opening and shutting.
-fn drafty_evening(edit rng: random.Rng) -> Evening {
-  var events = List<Event>(), minute = evenings.first_minute
-  flat = Flat { floor: Floor(rng.between(1, 4)), side: :right }
-  for _ in 0..25 {
-    door: Door = if rng.chance(0.3) { :flat(flat) } else { :stairs(Floor(rng.between(2, 4))) }
-    action: Action = match rng.below(10) {
-      0 => :lights(flat, "onions")
-      1 => :turns_off(flat)
-      2..=5 => :opens(door)
-      else => :shuts(door)
-    }
-
-    events.push(Event { minute, who: "Ann", action })
-    minute += rng.below(5)
-  }
-
-  Evening { address: none, floors: 4, events }
-}
-
 test "the door that's named is the first to rule a flat out, going up or down" {
   var rng = random.new(1), seen = Set<Reason>()
   for _ in 0..1000 {
-    evening = drafty_evening(edit rng)
+    evening = evenings.drafty_evening(edit rng)
     (floor, now) = (Floor(rng.between(1, 4)), evenings.first_minute + rng.below(70))
     for alibi in expect_slow_reasons(evening, floor, now) { _ = seen.add(alibi.reason) }
   }

@@ -1,5 +1,6 @@
 import ./evenings
 import ./logbook
+import ./slow_model
 
 // Returns the flat that onions on this landing are traced to, at this minute past midnight.
 fn culprit(lines: Str, floor: Floor, minute: Minute) -> Text? {
@@ -75,6 +76,6 @@ test "tracing backward agrees with letting the smell spread forward" (seed: Int)
   for event in evening.events {
     :smells(floor, dish) = event.action else continue
     trail = trace_to_flat(timeline, Whiff { floor, minute: event.minute, dish: Dish(dish) })
-    expect trail?.cooked == evenings.freshest_from_flats(evening, floor, dish, event.minute)
+    expect trail?.cooked == slow_model.freshest_from_flats(evening, floor, dish, event.minute)
   }
 }

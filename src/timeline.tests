@@ -1,6 +1,7 @@
 import ./evenings
 import ./house { Side }
 import ./logbook
+import ./slow_model
 
 const flat = Flat { floor: 1, side: :left }
 
@@ -54,11 +55,11 @@ test "the timeline agrees with a slow reading of the log" (seed: Int) {
     for floor in 1..=min(evening.floors, 4) {
       here = Flat { floor, side: Side.all[minute % 2] }
       for door in [Door.flat(here), Door.stairs(floor)] {
-        expect timeline.is_open(door, minute) == evenings.was_open(evening, door, minute)
+        expect timeline.is_open(door, minute) == slow_model.was_open(evening, door, minute)
       }
 
       expect timeline.is_cooking(here, Dish("onions"), minute)
-        == evenings.was_cooking(evening, here, "onions", minute)
+        == slow_model.was_cooking(evening, here, "onions", minute)
     }
   }
 }
