@@ -1,4 +1,4 @@
-// Small, busy evenings for generated tests.
+// Small, busy evenings for generated tests, and ways to pick out an evening's whiffs and dishes.
 import random
 import ./focus { Focus }
 import ./house { Action, Door, Evening, Event, Flat, Floor, Side }
@@ -132,6 +132,11 @@ pub fn of_each_kind(seed: Int) -> Evening {
   each(busy_evening(seed), haunted_evening(seed), crowded_evening(seed))
 }
 
+// Returns the focus on a dish that somebody smells in this evening.
+pub fn focus_on(evening: Evening, dish: Str) -> Focus {
+  Focus.on(evening, dish) else panic("nobody smells {dish}")
+}
+
 // Returns an evening of each kind, the name of a dish that's smelled in it and the focus on that
 // dish, or none if nobody smells a thing. Some whiffs are made toast, so that even a haunted
 // evening has two dishes.
@@ -148,7 +153,7 @@ pub fn following_a_dish(seed: Int) -> (Evening, Text, Focus)? {
 
   evening = Evening { ..plain, events }
   name = try rng.choice(names)
-  (evening, name, Focus.on(evening, name) else panic("{name} is smelled"))
+  (evening, name, focus_on(evening, name))
 }
 
 // Returns the events in which someone smells something.

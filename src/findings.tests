@@ -386,7 +386,7 @@ test "a smell may have left its pan on the day before the log" {
 
 fn why_of(dish: Str, log: Str) -> Text {
   evening = logbook.parse(log)
-  write(evening, Focus.on(evening, dish) else panic("nobody smells {dish}"))
+  write(evening, evenings.focus_on(evening, dish))
 }
 
 test "following a dish leaves out the blocks of the others" {

@@ -186,7 +186,7 @@ const two_dishes = """
 test "--dish follows one dish, on the poster or in --why" with scenarios {
   with_tool(() => {
     evening = logbook.parse(two_dishes)
-    toast = Focus.on(evening, "toast") else panic("toast is smelled")
+    toast = evenings.focus_on(evening, "toast")
     expect run_command("--dish toast -o poster.svg", input: two_dishes) == CommandResult {}
     expect read_file("poster.svg") == poster.draw(evening, toast)
     expect run_command("--why --dish Toast!", input: two_dishes)

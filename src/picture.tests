@@ -1,5 +1,6 @@
 // Reads a finished poster as someone looking at it would. Rooms are found from the walls and the
 // floors that are drawn, and named by their plates, so nothing here asks the plan or the scene.
+import ./evenings
 import ./focus { Focus }
 import ./house { Evening }
 import ./lettering { Style }
@@ -56,7 +57,7 @@ pub fn of_log(log: Str) -> Picture { Picture(logbook.parse(log)) }
 
 pub fn of_dish(dish: Str, log: Str) -> Picture {
   evening = logbook.parse(log)
-  Picture(evening, Focus.on(evening, dish) else panic("nobody smells {dish}"))
+  Picture(evening, evenings.focus_on(evening, dish))
 }
 
 fn attribute(tag: Str, name: Str) -> Str? {
