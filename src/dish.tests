@@ -1,3 +1,9 @@
+import server/scenarios { CommandResult }
+import ./command
+import ./findings { why }
+import ./picture { Picture }
+import ./smell { ExtraKitchen }
+
 test "a dish is the same in either case of any letter, and with any invisible character" {
   for code in 0..0x110000 {
     c = Char.of(u32(code)) else continue
@@ -96,4 +102,109 @@ test "a dish resembles one whose name holds its own, ignoring just what matching
     expect Dish(piece).resembles(Dish(whole)) == is_alike
     expect Dish(whole).resembles(Dish(piece)) == is_alike
   }
+}
+
+// The rest try whole logs.
+test "a capital letter or an invisible character doesn't call for an extra kitchen" {
+  (cooked, smelled) = each(("İmam bayıldı", "imam bayıldı"), ("onions\u{200b}", "onions"))
+  drawn = picture.of_log(
+    "floors 6\n19:00 Ann: lights 1A for {cooked}\n19:01 Ann: opens 1A\n19:05 Bo: smells {smelled} on 2"
+  )
+  expect drawn.count("pulled_chair") == 0
+}
+
+// Ann cooks the first of each pair with her door open, and Bo smells the second just outside.
+fn cooked_and_smelled(pairs: [(Str, Str)]) -> Picture {
+  var log = "floors 4\n"
+  for (cooked, _) in pairs { log.add("19:00 Ann: lights 3A for {cooked}\n") }
+  log.add("19:00 Ann: opens 3A\n")
+  for (_, smelled) in pairs { log.add("19:10 Bo: smells {smelled} on 3\n") }
+  picture.of_log(log)
+}
+
+test "spaces and punctuation don't call for an extra kitchen, and stay on the cards" {
+  pairs = [
+    ("shepherd’s pie", "shepherd's pie"),
+    ("onions.", "Onions"),
+    ("stir-fry", "stir fry"),
+    ("meat balls", "“meatballs”"),
+    ("???", "???"),
+  ]
+  drawn = cooked_and_smelled(pairs)
+  expect drawn.notes().map(note => note.kitchen) == ["3A", "3A", "3A", "3A", "3A"]
+  expect drawn.rooms_with("pulled_chair").is_empty()
+  expect drawn.lettering("event")[0] == "19:00 Ann lights the stove in 3A for shepherd’s pie"
+  expect drawn.lettering("event")[9].starts_with("19:10 Bo smells “meatballs” on landing 3")
+}
+
+test "letters, accents, digits, emoji and bare punctuation tell dishes apart" {
+  drawn = cooked_and_smelled([
+    ("onion", "onions"),
+    ("pâté", "pate"),
+    ("soup 1", "soup 2"),
+    ("🧅 stew", "🐟 stew"),
+    ("?", "!"),
+  ])
+  expect drawn.notes().map(note => note.kitchen) == ["2½", "2½", "2½", "2½", "2½"]
+  expect drawn.kitchens_in_caption(4) == [ExtraKitchen { above: 2, opens: 19 * 60 + 9 }]
+}
+
+test "a dish that's nothing but punctuation doesn't explain another" {
+  expect why("""
+    floors 1
+    00:00 Ann: lights 1A for ?
+    00:00 Ann: opens 1A
+    00:01 Bo: smells ? on 1
+    00:01 Cy: smells ! on 1
+    """)
+    == """
+      00:01 Bo smells ? on landing 1, from 1A
+        left the pan at 00:00
+        passed the door of 1A at 00:01
+
+      00:01 Cy smells ! on landing 1, from 1½
+        left the pan at 23:58
+        passed the door of 1½ at 23:59
+        no flat cooks this dish
+
+      There is another kitchen, between the first floor and the roof.
+      Its door must have opened by 23:59.
+      On its stove: !
+
+      """
+}
+
+test "a mark that stands in for an apostrophe or a hyphen calls up no kitchen" with scenarios {
+  log = """
+    floors 2
+    19:00 Ann: lights 1A for shepherd's pie
+    19:00 Ann: lights 1A for stir−fry
+    19:00 Ann: opens 1A
+    19:05 Bo: smells shepherd´s pie on 1
+    19:06 Bo: smells shepherd`s pie on 1
+    19:07 Bo: smells shepherdʼs pie on 1
+    19:08 Bo: smells stir-fry on 1
+    """
+  stdout = """
+    19:05 Bo smells shepherd´s pie on landing 1, from 1A
+      left the pan at 19:04
+      passed the door of 1A at 19:05
+
+    19:06 Bo smells shepherd`s pie on landing 1, from 1A
+      left the pan at 19:05
+      passed the door of 1A at 19:06
+
+    19:07 Bo smells shepherdʼs pie on landing 1, from 1A
+      left the pan at 19:06
+      passed the door of 1A at 19:07
+
+    19:08 Bo smells stir-fry on landing 1, from 1A
+      left the pan at 19:07
+      passed the door of 1A at 19:08
+
+    Every whiff leads back to a known pan.
+    Tonight the house has no more kitchens than it should.
+
+    """
+  expect command.run("--why", input: log) == CommandResult { stdout }
 }

@@ -4,7 +4,7 @@ import ./logbook
 import ./picture
 import ./slow_model
 
-fn why(log: Str) -> Text { write(logbook.parse(log)) }
+pub fn why(log: Str) -> Text { write(logbook.parse(log)) }
 
 // Returns the lines of each whiff's block, without their indentation.
 pub fn blocks_in(text: Str) -> List<List<Text>> {
@@ -239,66 +239,6 @@ test "hints follow the reasons, and each flat has its own spelling, even if it's
     ]
 }
 
-test "turning a stove off stops every pan, and their smells get out by a door that's open a minute" {
-  expect why("""
-    floors 2
-    19:00 Ann: lights 1A for onions
-    19:01 Ann: lights 1A for rice
-    19:05 Ann: turns off 1A
-    19:10 Ann: opens 1A
-    19:10 Ann: shuts 1A
-    19:12 Bo: smells rice on 2
-    19:34 Cy: smells onions on 1
-    19:35 Cy: smells onions on 1
-    """)
-    == """
-      19:12 Bo smells rice on landing 2, from 1A
-        left the pan at 19:04
-        passed the door of 1A at 19:10
-
-      19:34 Cy smells onions on landing 1, from 1A
-        left the pan at 19:04
-        passed the door of 1A at 19:10
-
-      19:35 Cy smells onions on landing 1, from 1½
-        left the pan at 19:32
-        passed the door of 1½ at 19:33
-        not from 1A: its smell had faded
-
-      There is another kitchen, between the first floor and the second.
-      Its door must have opened by 19:33.
-      On its stove: onions
-
-      """
-}
-
-test "the freshest smell gets the blame, then the lowest flat, and then A" {
-  expect why("""
-    floors 4
-    19:00 Di: lights 4A for soup
-    19:00 Di: opens 4A
-    19:00 Cy: lights 1B for soup
-    19:00 Cy: opens 1B
-    19:00 Ann: lights 1A for soup
-    19:00 Ann: opens 1A
-    19:20 Bo: smells soup on 3
-    19:21 Ed: smells soup on 4
-    """)
-    == """
-      19:20 Bo smells soup on landing 3, from 1A
-        left the pan at 19:15
-        passed the door of 1A at 19:16
-
-      19:21 Ed smells soup on landing 4, from 4A
-        left the pan at 19:20
-        passed the door of 4A at 19:21
-
-      Every whiff leads back to a known pan.
-      Tonight the house has no more kitchens than it should.
-
-      """
-}
-
 test "a tie that's settled can change another kitchen's place and time" {
   expect why("""
     floors 6
@@ -345,31 +285,6 @@ test "a tie that's settled can change another kitchen's place and time" {
       There is another kitchen, between the sixth floor and the roof.
       Its door must have opened by 18:40.
       On its stove: jam
-
-      """
-}
-
-test "a dish that's nothing but punctuation doesn't explain another" {
-  expect why("""
-    floors 1
-    00:00 Ann: lights 1A for ?
-    00:00 Ann: opens 1A
-    00:01 Bo: smells ? on 1
-    00:01 Cy: smells ! on 1
-    """)
-    == """
-      00:01 Bo smells ? on landing 1, from 1A
-        left the pan at 00:00
-        passed the door of 1A at 00:01
-
-      00:01 Cy smells ! on landing 1, from 1½
-        left the pan at 23:58
-        passed the door of 1½ at 23:59
-        no flat cooks this dish
-
-      There is another kitchen, between the first floor and the roof.
-      Its door must have opened by 23:59.
-      On its stove: !
 
       """
 }

@@ -37,16 +37,6 @@ test "each kind of event has its own sentence, and each whiff its own note" {
   ]
 }
 
-test "of flats whose smells are equally fresh, a card blames the lowest, and then A" {
-  var log = "floors 4\n"
-  for flat in ["4A", "1B", "1A"] {
-    log.add("19:00 Ann: lights {flat} for soup\n19:00 Ann: opens {flat}\n")
-  }
-
-  // Two floors up takes as long as one floor down.
-  expect picture.of_log("{log}19:20 Bo: smells soup on 3").notes()[0].kitchen == "1A"
-}
-
 test "each whiff's card names the flat that's to blame, or else an extra kitchen" (seed: Int) {
   evening = evenings.of_each_kind(seed)
   notes = Picture(evening).notes()

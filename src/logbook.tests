@@ -1,3 +1,5 @@
+import server/scenarios { CommandResult }
+import ./command
 import ./evenings
 
 const every_kind = """
@@ -118,6 +120,26 @@ fn reading_of(log: Str) -> Text {
   write(parse(log)) catch bad { bad.message() }
 }
 
+test "a log that's pasted with direction marks is read without them" with scenarios {
+  log = """
+    \u{200e}floors 2
+    \u{200f}# 18:59 Ann: opens 1B
+    19:00 Ann: lights 1A for 7:30 stew
+    19:00 Ann: lights 1A for soup: leek
+    \u{200e}19:01 \u{2068}Ann\u{2069}: opens \u{202a}1A\u{202c}
+    19:05 Bo: smells onions\u{200e} on 1\u{61c}
+    """
+  stdout = """
+    floors 2
+    19:00 Ann: lights 1A for 7:30 stew
+    19:00 Ann: lights 1A for soup: leek
+    19:01 Ann: opens 1A
+    19:05 Bo: smells onions on 1
+
+    """
+  expect command.run("--print-log", input: log) == CommandResult { stdout }
+}
+
 test "a direction mark makes no difference, wherever it stands" {
   log = each(
     "\u{feff}# Tuesday\r\n\r\n{every_kind}",
@@ -139,6 +161,14 @@ test "no invisible character gets a dish refused" {
     if unicode.is_default_ignorable(c) {
       expect problem_with("19:01 Ann: smells oni{c}ons{c} on 1") is none
     }
+  }
+}
+
+test "a character that can't be printed is refused by its code" with scenarios {
+  log = "floors 2\n19:05 Bo: smells\u{200e} oni\u{7}ons on 1\n"
+  expect command.run("--why", input: log) == CommandResult {
+    exit_code: 1,
+    stderr: "upstairs: line 2: the line has a character that can't be printed (U+0007)\n",
   }
 }
 
@@ -194,6 +224,14 @@ test "whatever ends a line, every event is read, or else that line is refused" (
   }
 }
 
+test "two lines that run together are refused" with scenarios {
+  log = "floors 2\n19:00 Ann: lights 1A for jam19:01 Ann: opens 1A\n19:05 Bo: smells jam on 1\n"
+  expect command.run("--why", input: log) == CommandResult {
+    exit_code: 1,
+    stderr: "upstairs: line 2: two lines seem to run together: each event needs its own line\n",
+  }
+}
+
 test "whichever line an event runs on from, that line is refused" (seed: Int) {
   log = write(Evening { ..evenings.busy_evening(seed), address: "12 Quince Street" })
   var lines = log.lines().map(line => copy line)
@@ -222,6 +260,14 @@ test "a dish or an address may have a time or a colon, but not a colon after a t
       ..,
     }
   }
+}
+
+test "a comment after a dish is refused" with scenarios {
+  expect command.run("", input: "floors 4\n19:00 Ann: lights 3A for onions # again\n")
+    == CommandResult {
+      exit_code: 1,
+      stderr: "upstairs: line 2: a dish can't have `#` in it: a comment needs its own line\n",
+    }
 }
 
 test "a comment may have an event in it, but still needs its own line" {

@@ -273,95 +273,6 @@ test "a mistake in the log is refused, whichever dish is followed" with scenario
   })
 }
 
-test "a comment after a dish is refused" with scenarios {
-  with_tool(() => {
-    expect run_command("", input: "floors 4\n19:00 Ann: lights 3A for onions # again\n")
-      == CommandResult {
-        exit_code: 1,
-        stderr: "upstairs: line 2: a dish can't have `#` in it: a comment needs its own line\n",
-      }
-  })
-}
-
-test "two lines that run together are refused" with scenarios {
-  with_tool(() => {
-    log = "floors 2\n19:00 Ann: lights 1A for jam19:01 Ann: opens 1A\n19:05 Bo: smells jam on 1\n"
-    expect run_command("--why", input: log) == CommandResult {
-      exit_code: 1,
-      stderr: "upstairs: line 2: two lines seem to run together: each event needs its own line\n",
-    }
-  })
-}
-
-test "a mark that stands in for an apostrophe or a hyphen calls up no kitchen" with scenarios {
-  with_tool(() => {
-    log = """
-      floors 2
-      19:00 Ann: lights 1A for shepherd's pie
-      19:00 Ann: lights 1A for stir−fry
-      19:00 Ann: opens 1A
-      19:05 Bo: smells shepherd´s pie on 1
-      19:06 Bo: smells shepherd`s pie on 1
-      19:07 Bo: smells shepherdʼs pie on 1
-      19:08 Bo: smells stir-fry on 1
-      """
-    stdout = """
-      19:05 Bo smells shepherd´s pie on landing 1, from 1A
-        left the pan at 19:04
-        passed the door of 1A at 19:05
-
-      19:06 Bo smells shepherd`s pie on landing 1, from 1A
-        left the pan at 19:05
-        passed the door of 1A at 19:06
-
-      19:07 Bo smells shepherdʼs pie on landing 1, from 1A
-        left the pan at 19:06
-        passed the door of 1A at 19:07
-
-      19:08 Bo smells stir-fry on landing 1, from 1A
-        left the pan at 19:07
-        passed the door of 1A at 19:08
-
-      Every whiff leads back to a known pan.
-      Tonight the house has no more kitchens than it should.
-
-      """
-    expect run_command("--why", input: log) == CommandResult { stdout }
-  })
-}
-
-test "a log that's pasted with direction marks is read without them" with scenarios {
-  with_tool(() => {
-    log = """
-      \u{200e}floors 2
-      \u{200f}# 18:59 Ann: opens 1B
-      19:00 Ann: lights 1A for 7:30 stew
-      19:00 Ann: lights 1A for soup: leek
-      \u{200e}19:01 \u{2068}Ann\u{2069}: opens \u{202a}1A\u{202c}
-      19:05 Bo: smells onions\u{200e} on 1\u{61c}
-      """
-    stdout = """
-      floors 2
-      19:00 Ann: lights 1A for 7:30 stew
-      19:00 Ann: lights 1A for soup: leek
-      19:01 Ann: opens 1A
-      19:05 Bo: smells onions on 1
-
-      """
-    expect run_command("--print-log", input: log) == CommandResult { stdout }
-  })
-}
-
-test "a character that can't be printed is refused by its code" with scenarios {
-  with_tool(() => {
-    log = "floors 2\n19:05 Bo: smells\u{200e} oni\u{7}ons on 1\n"
-    expect run_command("--why", input: log) == CommandResult {
-      exit_code: 1,
-      stderr: "upstairs: line 2: the line has a character that can't be printed (U+0007)\n",
-    }
-  })
-}
-
 test "on a tie, an extra kitchen goes nearer its whiffs" with scenarios {
   with_tool(() => {
     log = """

@@ -7,6 +7,7 @@ import ./lettering { Style }
 import ./logbook
 import ./plan { Point }
 import ./poster
+import ./smell { ExtraKitchen }
 
 // A prop or a piece of lettering, and where it stands.
 pub data Mark { name: Text, at: Point }
@@ -297,6 +298,28 @@ pub fn Panel.expect_legible(self) {
       expect earlier.right < extent.left or earlier.bottom < extent.top
     }
   }
+}
+
+// Reads the kitchens back out of a caption. Their times have to be before midnight.
+pub fn Picture.kitchens_in_caption(self, floors: Int) -> List<ExtraKitchen> {
+  var names =
+    "first second third fourth fifth sixth seventh eighth ninth tenth eleventh twelfth".words()
+      .list()
+  names.extend(["thirteenth", "14th", "15th", "16th", "17th", "18th"])
+  names.truncate(floors)
+  names.push("roof")
+  caption = @lettering("caption")[0]
+  caption.split_text("There is another kitchen, between the ").list()[1..].map(remark => {
+    index = names.find(remark.cut(' ').0) else panic("no floor in: {remark}")
+    time = remark.trim().strip_prefix(
+      "{names[index]} floor and the {names[index + 1]}. Its door must have opened by "
+    )
+    [hour, minute] = (time else "").cut_text(". On its stove: ").0
+        .split(':')
+        .filter_map(digits => digits.to_int())
+      else panic("can't read: {remark}")
+    ExtraKitchen { above: index + 1, opens: 60 * hour + minute }
+  })
 }
 
 // What a whiff's card says.

@@ -1,7 +1,6 @@
 import ./evenings
 import ./picture { Panel, Picture }
 import ./slow_model
-import ./smell { ExtraKitchen }
 
 fn poster_of(lines: Str) -> Picture { picture.of_log("floors 6\n{lines}") }
 
@@ -40,34 +39,12 @@ test "each of several kitchens has its own floor and time, even across midnight"
     ]
 }
 
-// Reads the kitchens back out of a caption. Their times have to be before midnight.
-fn kitchens_in_caption(drawn: Picture, floors: Int) -> List<ExtraKitchen> {
-  var names =
-    "first second third fourth fifth sixth seventh eighth ninth tenth eleventh twelfth".words()
-      .list()
-  names.extend(["thirteenth", "14th", "15th", "16th", "17th", "18th"])
-  names.truncate(floors)
-  names.push("roof")
-  caption = drawn.lettering("caption")[0]
-  caption.split_text("There is another kitchen, between the ").list()[1..].map(remark => {
-    index = names.find(remark.cut(' ').0) else panic("no floor in: {remark}")
-    time = remark.trim().strip_prefix(
-      "{names[index]} floor and the {names[index + 1]}. Its door must have opened by "
-    )
-    [hour, minute] = (time else "").cut_text(". On its stove: ").0
-        .split(':')
-        .filter_map(digits => digits.to_int())
-      else panic("can't read: {remark}")
-    ExtraKitchen { above: index + 1, opens: 60 * hour + minute }
-  })
-}
-
 test "the caption's kitchens are the ones drawn, and its times are the latest that work" (
   seed: Int,
 ) {
   evening = evenings.of_each_kind(seed)
   drawn = Picture(evening)
-  kitchens = kitchens_in_caption(drawn, evening.floors)
+  kitchens = drawn.kitchens_in_caption(evening.floors)
   expect kitchens.map(kitchen => kitchen.above).is_sorted()
   expect kitchens.map(kitchen => "{kitchen.above}½").sorted() == drawn.rooms_with("pulled_chair")
   expect drawn.lettering("caption")[0].starts_with("Here is one way") == (kitchens.size > 1)
@@ -91,77 +68,6 @@ test "the caption's kitchens are the ones drawn, and its times are the latest th
 test "the caption says when nothing needs explaining" {
   expect poster_of(soup).lettering("caption")[0].contains("Every whiff leads back to a known pan.")
   expect poster_of("").lettering("caption")[0].contains("Nobody smelled a thing.")
-}
-
-test "a capital letter or an invisible character doesn't call for an extra kitchen" {
-  (cooked, smelled) = each(("İmam bayıldı", "imam bayıldı"), ("onions\u{200b}", "onions"))
-  drawn = poster_of(
-    "19:00 Ann: lights 1A for {cooked}\n19:01 Ann: opens 1A\n19:05 Bo: smells {smelled} on 2"
-  )
-  expect drawn.count("pulled_chair") == 0
-}
-
-// Ann cooks the first of each pair with her door open, and Bo smells the second just outside.
-fn cooked_and_smelled(pairs: [(Str, Str)]) -> Picture {
-  var log = "floors 4\n"
-  for (cooked, _) in pairs { log.add("19:00 Ann: lights 3A for {cooked}\n") }
-  log.add("19:00 Ann: opens 3A\n")
-  for (_, smelled) in pairs { log.add("19:10 Bo: smells {smelled} on 3\n") }
-  picture.of_log(log)
-}
-
-test "spaces and punctuation don't call for an extra kitchen, and stay on the cards" {
-  pairs = [
-    ("shepherd’s pie", "shepherd's pie"),
-    ("onions.", "Onions"),
-    ("stir-fry", "stir fry"),
-    ("meat balls", "“meatballs”"),
-    ("???", "???"),
-  ]
-  drawn = cooked_and_smelled(pairs)
-  expect drawn.notes().map(note => note.kitchen) == ["3A", "3A", "3A", "3A", "3A"]
-  expect drawn.rooms_with("pulled_chair").is_empty()
-  expect drawn.lettering("event")[0] == "19:00 Ann lights the stove in 3A for shepherd’s pie"
-  expect drawn.lettering("event")[9].starts_with("19:10 Bo smells “meatballs” on landing 3")
-}
-
-test "letters, accents, digits, emoji and bare punctuation tell dishes apart" {
-  drawn = cooked_and_smelled([
-    ("onion", "onions"),
-    ("pâté", "pate"),
-    ("soup 1", "soup 2"),
-    ("🧅 stew", "🐟 stew"),
-    ("?", "!"),
-  ])
-  expect drawn.notes().map(note => note.kitchen) == ["2½", "2½", "2½", "2½", "2½"]
-  expect kitchens_in_caption(drawn, 4) == [ExtraKitchen { above: 2, opens: 19 * 60 + 9 }]
-}
-
-test "a stair door that's shut behind a sinking smell doesn't call for an extra kitchen" {
-  drawn = picture.of_log("""
-    floors 4
-    19:00 Ann: lights 3A for onions
-    19:00 Ann: opens 3A
-    {each("19:02", "19:03")} Cy: shuts stairs 3
-    19:10 Bo: smells onions on 2
-    """)
-  expect drawn.notes().map(note => note.kitchen) == ["3A"]
-  expect drawn.rooms_with("pulled_chair").is_empty()
-}
-
-test "smell that waited behind a stair door takes four minutes to sink a floor" {
-  drawn = picture.of_log("""
-    floors 4
-    18:00 Cy: shuts stairs 3
-    19:00 Ann: lights 3A for onions
-    19:00 Ann: opens 3A
-    19:10 Cy: opens stairs 3
-    19:11 Cy: shuts stairs 3
-    19:13 Bo: smells onions on 2
-    19:14 Di: smells onions on 2
-    """)
-  expect drawn.notes().map(note => note.kitchen) == ["1½", "3A"]
-  expect kitchens_in_caption(drawn, 4) == [ExtraKitchen { above: 1, opens: 19 * 60 + 12 }]
 }
 
 test "each event has its time and its sentence, and a whiff says where it came from" {

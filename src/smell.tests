@@ -1,5 +1,7 @@
 import ./evenings
+import ./findings { why }
 import ./logbook
+import ./picture
 import ./slow_model
 
 // Returns the flat that onions on this landing are traced to, at this minute past midnight.
@@ -54,6 +56,33 @@ test "smell passes a stair door only in the minute that it's on that door's land
   }
 }
 
+test "a stair door that's shut behind a sinking smell doesn't call for an extra kitchen" {
+  drawn = picture.of_log("""
+    floors 4
+    19:00 Ann: lights 3A for onions
+    19:00 Ann: opens 3A
+    {each("19:02", "19:03")} Cy: shuts stairs 3
+    19:10 Bo: smells onions on 2
+    """)
+  expect drawn.notes().map(note => note.kitchen) == ["3A"]
+  expect drawn.rooms_with("pulled_chair").is_empty()
+}
+
+test "smell that waited behind a stair door takes four minutes to sink a floor" {
+  drawn = picture.of_log("""
+    floors 4
+    18:00 Cy: shuts stairs 3
+    19:00 Ann: lights 3A for onions
+    19:00 Ann: opens 3A
+    19:10 Cy: opens stairs 3
+    19:11 Cy: shuts stairs 3
+    19:13 Bo: smells onions on 2
+    19:14 Di: smells onions on 2
+    """)
+  expect drawn.notes().map(note => note.kitchen) == ["1½", "3A"]
+  expect drawn.kitchens_in_caption(4) == [ExtraKitchen { above: 1, opens: 19 * 60 + 12 }]
+}
+
 test "what got through a door stays there after it's shut" {
   expect culprit("{frying}00:13 Bo: shuts stairs 4", 5, 25) == "3A"
 }
@@ -68,6 +97,43 @@ test "smell fades half an hour after it leaves the pan" {
 
 test "the nearer of two kitchens gets the blame" {
   expect culprit("{frying}00:10 Bo: lights 5B for onions\n00:10 Bo: opens 5B", 6, 30) == "5B"
+}
+
+test "of flats whose smells are equally fresh, a card blames the lowest, and then A" {
+  var log = "floors 4\n"
+  for flat in ["4A", "1B", "1A"] {
+    log.add("19:00 Ann: lights {flat} for soup\n19:00 Ann: opens {flat}\n")
+  }
+
+  // Two floors up takes as long as one floor down.
+  expect picture.of_log("{log}19:20 Bo: smells soup on 3").notes()[0].kitchen == "1A"
+}
+
+test "the freshest smell gets the blame, then the lowest flat, and then A" {
+  expect why("""
+    floors 4
+    19:00 Di: lights 4A for soup
+    19:00 Di: opens 4A
+    19:00 Cy: lights 1B for soup
+    19:00 Cy: opens 1B
+    19:00 Ann: lights 1A for soup
+    19:00 Ann: opens 1A
+    19:20 Bo: smells soup on 3
+    19:21 Ed: smells soup on 4
+    """)
+    == """
+      19:20 Bo smells soup on landing 3, from 1A
+        left the pan at 19:15
+        passed the door of 1A at 19:16
+
+      19:21 Ed smells soup on landing 4, from 4A
+        left the pan at 19:20
+        passed the door of 4A at 19:21
+
+      Every whiff leads back to a known pan.
+      Tonight the house has no more kitchens than it should.
+
+      """
 }
 
 test "tracing backward agrees with letting the smell spread forward" (seed: Int) {

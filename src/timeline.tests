@@ -1,4 +1,5 @@
 import ./evenings
+import ./findings { why }
 import ./house { Side }
 import ./logbook
 import ./slow_model
@@ -46,6 +47,39 @@ test "a second pan leaves the first on, and turning the stove off stops both" {
     "00:01 Ann: lights 1A for ONIONS\n00:02 Ann: lights 1A for rice\n00:04 Ann: turns off 1A",
     (timeline, minute) => timeline.is_cooking(flat, Dish("onions"), minute),
   ) == [1, 2, 3]
+}
+
+test "turning a stove off stops every pan, and their smells get out by a door that's open a minute" {
+  expect why("""
+    floors 2
+    19:00 Ann: lights 1A for onions
+    19:01 Ann: lights 1A for rice
+    19:05 Ann: turns off 1A
+    19:10 Ann: opens 1A
+    19:10 Ann: shuts 1A
+    19:12 Bo: smells rice on 2
+    19:34 Cy: smells onions on 1
+    19:35 Cy: smells onions on 1
+    """)
+    == """
+      19:12 Bo smells rice on landing 2, from 1A
+        left the pan at 19:04
+        passed the door of 1A at 19:10
+
+      19:34 Cy smells onions on landing 1, from 1A
+        left the pan at 19:04
+        passed the door of 1A at 19:10
+
+      19:35 Cy smells onions on landing 1, from 1½
+        left the pan at 19:32
+        passed the door of 1½ at 19:33
+        not from 1A: its smell had faded
+
+      There is another kitchen, between the first floor and the second.
+      Its door must have opened by 19:33.
+      On its stove: onions
+
+      """
 }
 
 test "the timeline agrees with a slow reading of the log" (seed: Int) {
