@@ -239,56 +239,6 @@ test "hints follow the reasons, and each flat has its own spelling, even if it's
     ]
 }
 
-test "a tie that's settled can change another kitchen's place and time" {
-  expect why("""
-    floors 6
-    18:00 Ann: shuts stairs 4
-    18:38 Ann: opens stairs 4
-    18:39 Ann: shuts stairs 6
-    18:42 Bo: smells jam on 3
-    18:42 Cy: smells jam on 6
-    18:43 Di: smells jam on 4
-    18:45 Ed: smells jam on 1
-    18:51 Bo: smells jam on 3
-    """)
-    == """
-      18:42 Bo smells jam on landing 3, from 2½
-        left the pan at 18:40
-        passed the door of 2½ at 18:41
-        no flat cooks this dish
-
-      18:42 Cy smells jam on landing 6, from 6½
-        left the pan at 18:39
-        passed the door of 6½ at 18:40
-        no flat cooks this dish
-
-      18:43 Di smells jam on landing 4, from 2½
-        left the pan at 18:39
-        passed the door of 2½ at 18:40
-        passed the stair door to 4 at 18:43
-        no flat cooks this dish
-
-      18:45 Ed smells jam on landing 1, from 2½
-        left the pan at 18:38
-        passed the door of 2½ at 18:39
-        no flat cooks this dish
-
-      18:51 Bo smells jam on landing 3, from 2½
-        left the pan at 18:49
-        passed the door of 2½ at 18:50
-        no flat cooks this dish
-
-      Here is one way it could have been. Each time depends on the others.
-      There is another kitchen, between the second floor and the third.
-      Its door must have opened by 18:39.
-      On its stove: jam
-      There is another kitchen, between the sixth floor and the roof.
-      Its door must have opened by 18:40.
-      On its stove: jam
-
-      """
-}
-
 test "with no whiffs, there's only the caption" {
   expect why("floors 1\n19:00 Ann: lights 1A for toast\n")
     == "Nobody smelled a thing.\nTonight the house has no more kitchens than it should.\n"

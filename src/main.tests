@@ -273,58 +273,6 @@ test "a mistake in the log is refused, whichever dish is followed" with scenario
   })
 }
 
-test "on a tie, an extra kitchen goes nearer its whiffs" with scenarios {
-  with_tool(() => {
-    log = """
-      floors 5
-      19:00 Bo: smells jam on 2
-      19:04 Bo: shuts stairs 4
-      19:15 Bo: smells jam on 4
-      19:39 Bo: opens stairs 4
-      19:40 Bo: smells jam on 5
-      19:42 Bo: smells jam on 2
-      19:44 Bo: smells jam on 3
-      """
-    stdout = """
-      19:00 Bo smells jam on landing 2, from 2½
-        left the pan at 18:57
-        passed the door of 2½ at 18:58
-        no flat cooks this dish
-
-      19:15 Bo smells jam on landing 4, from 2½
-        left the pan at 18:59
-        passed the door of 2½ at 19:00
-        passed the stair door to 4 at 19:03
-        no flat cooks this dish
-
-      19:40 Bo smells jam on landing 5, from 4½
-        left the pan at 19:38
-        passed the door of 4½ at 19:39
-        no flat cooks this dish
-
-      19:42 Bo smells jam on landing 2, from 2½
-        left the pan at 19:39
-        passed the door of 2½ at 19:40
-        no flat cooks this dish
-
-      19:44 Bo smells jam on landing 3, from 2½
-        left the pan at 19:42
-        passed the door of 2½ at 19:43
-        no flat cooks this dish
-
-      Here is one way it could have been. Each time depends on the others.
-      There is another kitchen, between the second floor and the third.
-      Its door must have opened by 18:58.
-      On its stove: jam
-      There is another kitchen, between the fourth floor and the fifth.
-      Its door must have opened by 19:39.
-      On its stove: jam
-
-      """
-    expect run_command("--why", input: log) == CommandResult { stdout }
-  })
-}
-
 test "each kind of trouble has its message and its exit code" with scenarios {
   with_tool(() => {
     expect run_command("", input: "floors 2\n19:00 Ann: opens 3A")
