@@ -1,9 +1,20 @@
-// Small, busy evenings for generated tests, and ways to pick out an evening's whiffs and dishes.
+// Evenings for tests, fixed and generated, and ways to pick out an evening's whiffs and dishes.
 import random
 import ./focus { Focus }
 import ./house { Action, Door, Evening, Event, Flat, Floor, Side }
+import ./logbook
 
 pub const first_minute = 19 * 60
+
+// Two logs of six floors. The plums need an extra kitchen, and the soup doesn't.
+pub const plums = "floors 6\n19:42 Ann: smells plums on 5\n19:43 Bo: smells plums on 4"
+
+pub const soup =
+  "floors 6\n19:00 Ann: lights 1A for soup\n19:01 Ann: opens 1A\n19:05 Bo: smells soup on 2"
+
+const example_log: [u8] = embed "../examples/quince-street.log"
+
+pub fn quince_street() -> Evening { logbook.parse(example_log.utf8_lossy()) }
 
 // There are few flats and two dishes, so that the events get in each other's way.
 pub fn busy_evening(seed: Int) -> Evening {

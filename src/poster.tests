@@ -2,76 +2,8 @@ import ./evenings
 import ./picture { Panel, Picture }
 import ./slow_model
 
-fn poster_of(lines: Str) -> Picture { picture.of_log("floors 6\n{lines}") }
-
-const plums = "19:42 Ann: smells plums on 5\n19:43 Bo: smells plums on 4"
-const soup = "19:00 Ann: lights 1A for soup\n19:01 Ann: opens 1A\n19:05 Bo: smells soup on 2"
-
-test "the caption says where the extra kitchen is, and when its door opened" {
-  expect poster_of(plums).lettering("caption") == [
-    "There is another kitchen, between the fourth floor and the fifth. Its door must have opened by 19:41. On its stove: plums",
-  ]
-}
-
-test "each of several kitchens has its own floor and time, even across midnight" {
-  expect picture.of_log("""
-    floors 6
-    22:00 Ann: shuts stairs 3
-    22:00 Ann: shuts stairs 6
-    23:30 Bo: smells jam on 6
-    00:00 Cy: smells jam on 2
-    00:20 Di: smells jam on 4
-    """)
-      .lettering("caption")
-    == [
-      [
-        "Here is one way it could have been. Each time depends on the others.",
-        "There is another kitchen, between the first floor and the second.",
-        "Its door must have opened by 23:59.",
-        "On its stove: jam",
-        "There is another kitchen, between the third floor and the fourth.",
-        "Its door must have opened by 00:19.",
-        "On its stove: jam",
-        "There is another kitchen, between the sixth floor and the roof.",
-        "Its door must have opened by 23:28.",
-        "On its stove: jam",
-      ].join(" "),
-    ]
-}
-
-test "the caption's kitchens are the ones drawn, and its times are the latest that work" (
-  seed: Int,
-) {
-  evening = evenings.of_each_kind(seed)
-  drawn = Picture(evening)
-  kitchens = drawn.kitchens_in_caption(evening.floors)
-  expect kitchens.map(kitchen => kitchen.above).is_sorted()
-  expect kitchens.map(kitchen => "{kitchen.above}½").sorted() == drawn.rooms_with("pulled_chair")
-  expect drawn.lettering("caption")[0].starts_with("Here is one way") == (kitchens.size > 1)
-
-  // A card only blames a kitchen whose smell gets there in time, by the caption's own account.
-  notes = drawn.notes()
-  for index, whiff in evenings.whiffs_in(evening) {
-    if not notes[index].kitchen.ends_with("½") { continue }
-    blamed = kitchens.filter(kitchen => "{kitchen.above}½" == notes[index].kitchen)
-    expect slow_model.serves_all(evening, blamed, [(whiff.action.floor(), Int(whiff.minute))])
-  }
-
-  strays = slow_model.stray_whiffs(evening)
-  for index in 0..kitchens.size {
-    var later = copy kitchens
-    later[index].opens += 1
-    expect not slow_model.serves_all(evening, later, strays)
-  }
-}
-
-test "the caption says when nothing needs explaining" {
-  expect poster_of(soup).lettering("caption")[0].contains("Every whiff leads back to a known pan.")
-  expect poster_of("").lettering("caption")[0].contains("Nobody smelled a thing.")
-}
-
 test "each event has its time and its sentence, and a whiff says where it came from" {
-  expect poster_of(soup).lettering("event") == [
+  expect picture.of_log(evenings.soup).lettering("event") == [
     "19:00 Ann lights the stove in 1A for soup",
     "19:01 Ann opens the door of 1A",
     "19:05 Bo smells soup on landing 2 from 1A, footprints 1–11"
@@ -80,7 +12,9 @@ test "each event has its time and its sentence, and a whiff says where it came f
 }
 
 test "the house shows who cooked, who smelled something and how the doors were left" {
-  drawn = poster_of("{soup}\n19:06 Bo: shuts stairs 3\n19:07 Bo: opens 2B\n19:08 Bo: shuts 2B")
+  drawn = picture.of_log(
+    "{evenings.soup}\n19:06 Bo: shuts stairs 3\n19:07 Bo: opens 2B\n19:08 Bo: shuts 2B"
+  )
   expect drawn.count("stove") == 12 and drawn.count("pan") == 1
   expect drawn.count("neighbor") == 1
   expect drawn.count("open_door") == 1 and drawn.count("shut_door") == 11
@@ -88,9 +22,9 @@ test "the house shows who cooked, who smelled something and how the doors were l
 }
 
 test "the extra kitchen is drawn, with one chair pulled out" {
-  expect poster_of(plums).count("pulled_chair") == 1
-  expect poster_of(plums).rooms_with("pulled_chair") == ["4½"]
-  expect poster_of(soup).count("pulled_chair") == 0
+  expect picture.of_log(evenings.plums).count("pulled_chair") == 1
+  expect picture.of_log(evenings.plums).rooms_with("pulled_chair") == ["4½"]
+  expect picture.of_log(evenings.soup).count("pulled_chair") == 0
 }
 
 test "a poster has an extra room exactly when smell from the flats misses a whiff" (seed: Int) {
@@ -106,10 +40,8 @@ test "a poster has an extra room exactly when smell from the flats misses a whif
     == drawn.lettering("caption")[0].count("Its door must have opened")
 }
 
-const quince_street: [u8] = embed "../examples/quince-street.log"
-
 test "the example has its kitchen between the fourth floor and the fifth" {
-  drawn = picture.of_log(quince_street.utf8_lossy())
+  drawn = Picture(evenings.quince_street())
   caption = drawn.lettering("caption")[0]
   expect caption.contains("between the fourth floor and the fifth.")
     and caption.contains("by 19:41.")
@@ -137,36 +69,9 @@ test "a long dish stays inside the heading" {
 }
 
 test "a name can't become markup" {
-  expect poster_of("19:00 <b>&: opens 1A").lettering("event")[0].contains("&lt;b&gt;&amp; opens")
-}
-
-test "a caption for several kitchens says that it's one way, and sets each kitchen apart" {
-  drawn = picture.of_log("""
-    floors 4
-    18:00 Bo: smells toast on 3
-    18:10 Ann: shuts stairs 3
-    20:00 Cy: smells toast on 1
-    20:00 Di: smells toast on 4
-    """)
-  sign = drawn.panels("caption")[0]
-  expect sign.words()
-    == [
-      "Here is one way it could have been. Each time depends on the others.",
-      "There is another kitchen, between the second floor and the third.",
-      "Its door must have opened by 17:59.",
-      "On its stove: toast",
-      "There is another kitchen, between the third floor and the fourth.",
-      "Its door must have opened by 19:59.",
-      "On its stove: toast",
-    ].join(" ")
-  sign.expect_legible()
-
-  // There's room for a whole line above each kitchen, and nowhere else.
-  lines = sign.lines
-  for index in 1..lines.size {
-    gap = lines[index].extent().top - lines[index - 1].extent().bottom
-    expect (gap >= 34) == lines[index].words.contains("There is another kitchen")
-  }
+  expect picture.of_log("floors 6\n19:00 <b>&: opens 1A")
+    .lettering("event")[0]
+    .contains("&lt;b&gt;&amp; opens")
 }
 
 test "long names, dishes and addresses stay inside their cards and plaques" {
@@ -177,7 +82,7 @@ test "long names, dishes and addresses stay inside their cards and plaques" {
 
 test "a long dish stays inside the card that hints at it" {
   long = each("W".repeat(200), "mm ".repeat(70), "王".repeat(90))
-  drawn = poster_of("19:00 Ann: lights 1A for {long}jam\n19:01 Bo: smells jam on 2")
+  drawn = picture.of_log("floors 6\n19:00 Ann: lights 1A for {long}jam\n19:01 Bo: smells jam on 2")
   expect drawn.panels("event")[1].words().ends_with("counts as another dish")
   drawn.panels("event")[1].expect_legible()
 }
@@ -209,7 +114,7 @@ fn rows_of(drawn: Picture) -> List<List<Panel>> {
 }
 
 test "the example's cards read across in order of time" {
-  rows = rows_of(picture.of_log(quince_street.utf8_lossy()))
+  rows = rows_of(Picture(evenings.quince_street()))
   expect rows[..2].map(row => row.map(card => copy card.words()[..5]))
     == [["18:40", "18:52", "18:53"], ["18:55", "18:58", "19:01"]]
 }
