@@ -2,6 +2,16 @@ import ./evenings
 import ./picture { Picture }
 import ./slow_model
 
+test "the house shows who cooked, who smelled something and how the doors were left" {
+  drawn = picture.of_log(
+    "{evenings.soup}\n19:06 Bo: shuts stairs 3\n19:07 Bo: opens 2B\n19:08 Bo: shuts 2B"
+  )
+  expect drawn.count("stove") == 12 and drawn.count("pan") == 1
+  expect drawn.count("neighbor") == 1
+  expect drawn.count("open_door") == 1 and drawn.count("shut_door") == 11
+  expect drawn.count("open_stair_door") == 4 and drawn.count("shut_stair_door") == 1
+}
+
 test "the doors that are drawn open are the ones that the smell passed, or that were left open" {
   drawn = picture.of_log("""
     floors 4

@@ -1,3 +1,5 @@
+import server/scenarios { CommandResult }
+import ./command
 import ./evenings
 import ./house { Flat, Floor }
 import ./logbook
@@ -357,6 +359,26 @@ test "an extra kitchen's stove names only the dish that's followed" {
 test "an extra door still opens in time for a whiff that's left untraced" {
   expect why_of("plum jam", two_strays)
     .ends_with("Its door must have opened by 19:41.\nOn its stove: plum jam\n")
+}
+
+test "with --dish, an extra kitchen's place and time are those of the whole log" with scenarios {
+  log = """
+    floors 5
+    18:00 Ann: smells toast on 5
+    20:10 Bo: smells jam on 1
+    """
+  stdout = """
+    20:10 Bo smells jam on landing 1, from 4½
+      left the pan at 19:55
+      passed the door of 4½ at 19:56
+      no flat cooks this dish
+
+    There is another kitchen, between the fourth floor and the fifth.
+    Its door must have opened by 17:59.
+    On its stove: jam
+
+    """
+  expect command.run("--why --dish jam", input: log) == CommandResult { stdout }
 }
 
 test "a kitchen that only another dish needs is still there, with no word about its stove" {

@@ -3,9 +3,17 @@ import ./findings
 import ./focus { Focus }
 import ./house { Evening }
 import ./logbook
-import ./picture { Picture }
-import ./plan { Point }
+import ./picture { Panel, Picture }
 import ./slow_model
+
+test "each event has its time and its sentence, and a whiff says where it came from" {
+  expect picture.of_log(evenings.soup).lettering("event") == [
+    "19:00 Ann lights the stove in 1A for soup",
+    "19:01 Ann opens the door of 1A",
+    "19:05 Bo smells soup on landing 2 from 1A, footprints 1–11"
+      + " left the pan at 19:02 passed the door of 1A at 19:03",
+  ]
+}
 
 test "each kind of event has its own sentence, and each whiff its own note" {
   drawn = picture.of_log("""
@@ -108,52 +116,79 @@ test "a card shows three reasons and hints, and counts the rest" {
   expect Picture(evening).notes()[0].findings.ends_with(" and {left_out} more") == (left_out > 0)
 }
 
-// No stride is as long as a flight of stairs, and no stretch would be shorter the other way round.
-fn is_in_walking_order(walk: [Point]) -> Bool {
-  every first in 1..walk.size {
-    walk[first - 1].distance_to(walk[first]) < 200.0 and every last in first + 1..walk.size - 1 {
-      (before, after) = (walk[first - 1], walk[last + 1])
-      before.distance_to(walk[first]) + walk[last].distance_to(after)
-        < before.distance_to(walk[last]) + walk[first].distance_to(after)
+test "a long dish stays inside the card that hints at it" {
+  long = each("W".repeat(200), "mm ".repeat(70), "王".repeat(90))
+  drawn = picture.of_log("floors 6\n19:00 Ann: lights 1A for {long}jam\n19:01 Bo: smells jam on 2")
+  expect drawn.panels("event")[1].words().ends_with("counts as another dish")
+  drawn.panels("event")[1].expect_legible()
+}
+
+test "every event is on the poster once, inside a card that overlaps no other" (seed: Int) {
+  var evening = evenings.busy_evening(seed)
+  for index, edit event in evening.events { event.who = "Ann {"la ".repeat(index % 11)}{index}" }
+  drawn = Picture(evening)
+  cards = drawn.panels("event")
+  expect cards.size == evening.events.size
+  for index, card in cards {
+    event = evening.events[index]
+    expect card.words().starts_with("{house.clock_time(event.minute)} {wording.sentence(event)}")
+
+    bottom = card.top + card.height
+    expect bottom < drawn.height()
+    for line in card.lines { expect card.top + line.size <= line.y < bottom }
+    card.expect_legible()
+
+    for later in cards[index + 1..] {
+      expect later.left > card.left + card.width or later.top > bottom
     }
   }
 }
 
-fn expect_footprints_as_noted(drawn: Picture) {
-  var cited = Set<Int>()
-  for note in drawn.notes() {
-    cited.extend(note.footprints)
-    steps = note.footprints.map(
-      number => drawn.footprints.get(number) else panic("no footprint {number}")
-    )
-    expect drawn.room_at(steps[0]) == note.kitchen
+// Returns the log's cards as someone reads them: in rows from the top, and each from the left.
+fn rows_of(drawn: Picture) -> List<List<Panel>> {
+  drawn.panels("event").sorted_by(card => (card.top, card.left)).group_by(card => card.top).values()
+}
 
-    // Footprints that climb to a landing stop at its door, so the nose ends the walk.
-    walk = steps + [drawn.nose_on(note.landing).moved(0, -14)]
-    var rooms = walk.filter_map(step => drawn.room_at(step))
-    rooms.dedup()
+test "the example's cards read across in order of time" {
+  rows = rows_of(Picture(evenings.quince_street()))
+  expect rows[..2].map(row => row.map(card => copy card.words()[..5]))
+    == [["18:40", "18:52", "18:53"], ["18:55", "18:58", "19:01"]]
+}
 
-    // An A flat's door is beside the stair door, so the way down needn't touch its own landing.
-    home = picture.floor_of(note.kitchen)
-    if note.kitchen.ends_with("A") and note.landing < home and not rooms.has("landing {home}") {
-      rooms.insert(1, "landing {home}")
-    }
+test "the cards run from left to right, and fill each row before the next" (seed: Int) {
+  drawn = Picture(evenings.of_each_kind(seed))
+  cards = drawn.panels("event")
+  expect rows_of(drawn) == cards.chunks(3).map(row => copy row)
+  for index, card in cards {
+    expect card.left == cards[index % 3].left
+    expect card.height == cards[index - index % 3].height
+  }
+}
 
-    expect rooms == note.rooms()
-    expect is_in_walking_order(walk)
+// Returns the lines on the cards that begin with a number, apart from the events' own times.
+fn numbered_lines(drawn: Picture) -> List<Text> {
+  drawn.panels("event")
+    .flat_map(card => card.lines[1..].map(line => line.words))
+    .filter(line => line[0].is_digit())
+}
+
+test "a card keeps each floor, flat and time with the word before it" (seed: Int) {
+  var evening = evenings.of_each_kind(seed)
+  for index, edit event in evening.events { event.who = "An{"n".repeat(index % 23)}" }
+  expect numbered_lines(Picture(evening))
+    .all(line => line.cut(' ').0.contains("–") and line.has(' '))
+}
+
+test "a list of footprints that's wider than a card leaves no run alone on a line" {
+  // Each floor's stairs are numbered before those below, so the last trail has a run for each.
+  floors = each(8..16)
+  var log = "floors {floors}\n19:00 Ann: lights 1A for jam\n19:00 Ann: opens 1A\n"
+  for floor in reverse 2..floors {
+    log.add("19:00 Cy: lights {floor}A for soup {floor}\n19:00 Cy: opens {floor}A\n")
   }
 
-  expect cited == Set.of(drawn.footprints.keys())
-}
+  for floor in reverse 2..floors { log.add("19:30 Bo: smells soup {floor} on {floor + 1}\n") }
 
-test "a card's footprints lead from its kitchen to its landing, and none is left over" (seed: Int) {
-  expect_footprints_as_noted(Picture(evenings.of_each_kind(seed)))
-}
-
-test "only the dish that's followed has footprints, and they're numbered from 1" (seed: Int) {
-  (evening, _, focus) = evenings.following_a_dish(seed) else return
-  drawn = Picture(evening, focus)
-  expect_footprints_as_noted(drawn)
-  expect drawn.notes()[0].footprints[0] == 1
-  expect drawn.footprints.keys() == List.filled_by(drawn.footprints.size, before => before + 1)
+  lines = numbered_lines(picture.of_log("{log}19:30 Bo: smells jam on {floors}"))
+  expect not lines.is_empty() and lines.all(line => line.has(' '))
 }

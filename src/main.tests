@@ -204,28 +204,6 @@ test "--dish follows a seed's dish as it does in the log that the seed invents" 
   })
 }
 
-test "with --dish, an extra kitchen's place and time are those of the whole log" with scenarios {
-  with_tool(() => {
-    log = """
-      floors 5
-      18:00 Ann: smells toast on 5
-      20:10 Bo: smells jam on 1
-      """
-    stdout = """
-      20:10 Bo smells jam on landing 1, from 4½
-        left the pan at 19:55
-        passed the door of 4½ at 19:56
-        no flat cooks this dish
-
-      There is another kitchen, between the fourth floor and the fifth.
-      Its door must have opened by 17:59.
-      On its stove: jam
-
-      """
-    expect run_command("--why --dish jam", input: log) == CommandResult { stdout }
-  })
-}
-
 test "a dish that nobody smells is refused, and nothing is written" with scenarios {
   with_tool(() => {
     log = """
