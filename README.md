@@ -1,19 +1,56 @@
 # Someone Is Cooking Upstairs
 
-A command that turns an apartment house's log of doors, pans and smells into a tiled SVG poster. It traces each whiff back through open doors to a pan. If some whiffs fit no known kitchen, the tiles bend apart to make room for another, and the caption says when its door must have opened and what's on its stove.
+This command draws a poster of an evening in an apartment house. You give it a log of who lit a stove, which doors opened and who smelled what. It shows the house cut open on a wall of tiles, with each smell climbing the stairs as a yellow glaze and numbered footprints following it. Under the house, each event of the log has a card.
 
-    stet build -o upstairs
-    ./upstairs examples/quince-street.log -o quince.svg   # draw a log
-    ./upstairs --seed 1 -o invented.svg                   # invent an evening, and draw it
-    ./upstairs --seed 1 --print-log                       # show that evening's log
-    ./upstairs examples/quince-street.log --why           # say when each smell got through, and why no flat will do
-    ./upstairs examples/quince-street.log --dish onions   # draw only where the onions went
+A *whiff* is one person's smelling one dish on one landing, at one time. The command traces each whiff back through open doors to a pan, and that way from pan to nose, with its times, is the whiff's *trail*. If some whiffs fit no known kitchen, the tiles bend apart to make room for an *extra kitchen*. The caption then says when its door must have opened, and what's on its stove.
 
-With no log or seed it reads standard input, and with no `-o` it prints. It exits with 1 for a mistake in the log, 2 for a wrong option, a file that it can't read or a `--dish` that nobody smells, and 3 if it can't write.
+## Drawing a poster
+Run these commands in the project's folder. They build the program, write a short log and draw it.
 
-`-o` never replaces a log. That's the file being read, or any existing file with a line whose first word, as a log is read, is `floors`. It may be another evening's, have mistakes or be the same as the output, and `--seed` makes no difference. The command then exits with 2, and leaves the file untouched. Other files, such as earlier posters and `--why` texts, are replaced.
+```sh
+stet build -o upstairs
+cat > supper.log <<'END'
+floors 6
+19:00 Ann: lights 1A for onions
+19:02 Ann: opens 1A
+19:06 Bo: smells onions on 2
+19:42 Zhu: smells plum jam on 5
+END
+./upstairs supper.log -o supper.svg
+./upstairs supper.log --why
+```
+
+Open supper.svg in a browser to see the poster. The last command tells the same story in words. Bo's onions came from Ann's flat, but nobody in the log cooks plum jam, so there has to be another kitchen.
+
+```text
+19:06 Bo smells onions on landing 2, from 1A
+  left the pan at 19:03
+  passed the door of 1A at 19:04
+
+19:42 Zhu smells plum jam on landing 5, from 4½
+  left the pan at 19:40
+  passed the door of 4½ at 19:41
+  no flat cooks this dish
+
+There is another kitchen, between the fourth floor and the fifth.
+Its door must have opened by 19:41.
+On its stove: plum jam
+```
+
+There are a few other things to try. With no log or seed the command reads standard input, and with no `-o` it prints.
+
+```sh
+./upstairs examples/quince-street.log -o quince.svg                # draw a longer evening
+./upstairs examples/quince-street.log --dish onions -o onions.svg  # draw only where the onions went
+./upstairs --seed 1 -o invented.svg                                # invent an evening, and draw it
+./upstairs --seed 1 --print-log                                    # show that evening's log
+```
+
+It's proved that every trail is one that the log's events allow, and that an extra kitchen appears exactly when one is needed. Reading the log's text, wording the answer and drawing it are only tested. [What's proved, and what's tested](#whats-proved-and-whats-tested) has the details.
 
 ## The log
+A log is a text file in UTF-8, with a line for each event. This one has every kind of line.
+
 ```
 house 12 Quince Street
 floors 6
@@ -25,7 +62,7 @@ floors 6
 19:12 Mrs Okafor: shuts 2A
 19:30 Mrs Okafor: turns off 2A
 ```
-`house` is optional. There are 1 to 99 floors, counted from the street, and each has a landing and two flats, A on the left and B on the right. `stairs 4` is the door at the top of the flight that climbs to floor 4. Events come in order of time, and may run past midnight. A time may be at most twelve hours ahead of the one before it, or less than twelve if midnight comes between them, and the whole log covers less than 24 hours. A line that breaks these limits is refused.
+The `house` line is optional. There are 1 to 99 floors, counted from the street, and each has a landing and two flats, A on the left and B on the right. `stairs 4` is the door at the top of the flight that climbs to floor 4. Events come in order of time, and may run past midnight. A time may be at most twelve hours ahead of the one before it, or less than twelve if midnight comes between them, and the whole log covers less than 24 hours. A line that breaks these limits is refused.
 
 Dishes match whatever their case, spaces and punctuation, so "Stir-fry!" is "stir fry". The backtick (U+0060), ´ (U+00B4), ʼ (U+02BC) and the minus sign − (U+2212) count as punctuation, in hints and `--dish` too. Letters, accents, digits and emoji tell them apart: "onion" isn't "onions". Cards show each name as it was written. A dish with `#` in it is refused, since a comment needs its own line. People and houses may have one.
 
@@ -69,10 +106,17 @@ Each whiff's card on the poster has the same lines, but shows only three reasons
 - The heading ends with `On the trail of stir-fry`, spelled as in the dish's first whiff.
 - The extra kitchens and their times are still those of the whole log. `On its stove` names only that dish, and is left out for a kitchen that isn't blamed for it.
 
-## What's proved, and what's tested
-The proofs hold for every log. They begin with its events, once those have been read, and end before anything is drawn or worded. They say nothing of which names count as the same dish. A *trail* is a smell's way from a pan to a nose, with its times.
+## Saving, and exit codes
+`-o` never replaces a file that it recognizes as a log. That's the file being read, or any existing file with a line whose first word, as a log is read, is `floors`. It may be another evening's, have mistakes or be the same as the output, and `--seed` makes no difference. The command then exits with 2, and leaves the file untouched. Other files, such as earlier posters and `--why` texts, are replaced.
 
-Proved of the trails and the extra kitchens (`explain` in src/explain.stet, and src/harm.stet):
+`-o` doesn't recognize a log in UTF-16, or one whose `floors` line has only a bare CR between it and the line before. Such a log is replaced, unless it's the file being read. The check is made just before saving, so a log that another program begins there during the save itself isn't seen either.
+
+The command exits with 1 for a mistake in the log. It exits with 2 for a wrong option, a log that it can't read or a `--dish` that nobody smells, and with 3 if it can't write.
+
+## What's proved, and what's tested
+The proofs hold for every log. They begin with its events, once those have been read, and end before anything is drawn or worded. They say nothing of which names count as the same dish.
+
+The following is proved of the trails and the extra kitchens (`explain` in src/explain.stet, and src/harm.stet):
 - Each whiff has a trail. It starts at a pan of that dish while it's cooking, or at an extra kitchen once its door is open. It passes only open doors, stays inside the house, moves no faster than smell does, and arrives in time and before it fades.
 - So nobody smells a flat's dish before it's lit or before that flat's door has been opened, and no smell gets past a door that was shut all the while.
 - Smell that comes down through a stair door passes it while it's open, and then takes at least four minutes a floor.
@@ -82,29 +126,29 @@ Proved of the trails and the extra kitchens (`explain` in src/explain.stet, and 
 - No one kitchen could move, with its door opening as late and every whiff still explained, and so make the total of the minutes from door to nose smaller, or keep it equal and be lower. Each whiff counts by the freshest smell that any extra kitchen can send it. That those are the minutes that `--why` gives is only tested.
 - Finding the trails and the extra kitchens always ends, and never crashes unless memory runs out.
 
-Proved of the times and reasons (`Trail.stair_doors` in src/smell.stet, `alibis` in src/reasons.stet, and src/harm.stet):
+The following is proved of the times and reasons (`Trail.stair_doors` in src/smell.stet, `alibis` in src/reasons.stet, and src/harm.stet):
 - When a trail is said to pass a stair door, that door is open in that minute.
 - For a whiff that fits no flat, every flat that ever lights its dish has a reason, and no other flat does. It's the first of the four that's true of the log, and a door that's named is the first to rule the flat out.
 - A flat that has a reason can't have caused the whiff.
 
-Proved of `--dish` (`Focus.on` in src/focus.stet, and `Scene.new` in src/scene.stet):
+The following is proved of `--dish` (`Focus.on` in src/focus.stet, and `Scene.new` in src/scene.stet):
 - A name is accepted exactly when somebody in the log smells that dish.
 - Glaze and footprints are planned along all of that dish's trails, and no others. Working out which doorways and flights a trail covers is only tested.
 - A flat's stove is chosen for glaze exactly when it's ever lit for that dish, and a landing for a neighbor exactly when that dish is smelled there.
 
-Proved of `-o` (src/main.stet): no file is changed unless the check for a `floors` line has first been made on it, and found none. That check is made just before saving, so a log that another program begins there during the save itself isn't seen.
+Of `-o` (src/main.stet), it's proved that no file is changed unless the check for a `floors` line has first been made on it, and found none.
 
 It's also proved that the events that are read are in order of time, and none is above the top floor. For an invented evening, that's checked on every run. The compiler checks that reading the log's text, inventing and drawing use no clock, file or fresh random number, so the same log or seed gives the same poster.
 
-Only tested, mostly on generated evenings and against a slow model in which smell spreads forward:
-- That the log's text is read as the right events, with none left out and each on the right side of midnight, that direction marks make no difference, and that a bad line is refused.
-- Which names count as the same dish, tried with every character in Unicode.
-- Which flat or extra kitchen is blamed when several fit.
-- That each whiff is shown with its own trail's times, that they're the latest that work, and that the right stair doors are listed.
-- The order of the reasons, with one for each flat, and all of the hints.
-- The words of `--why`, that the poster says the same, and what's on each extra kitchen's stove.
-- That `--dish` keeps the right blocks and cards' notes, leaves the extra kitchens as they are, and is named in the heading.
-- The picture, which the tests read back from the finished SVG, finding its rooms by the walls that are drawn:
+The rest is only tested, mostly on generated evenings and against a slow model in which smell spreads forward:
+- The log's text is read as the right events, with none left out and each on the right side of midnight. Direction marks make no difference, and a bad line is refused.
+- The right names count as the same dish. That's tried with every character in Unicode.
+- The right flat or extra kitchen is blamed when several fit.
+- Each whiff is shown with its own trail's times, they're the latest that work, and the right stair doors are listed.
+- The reasons are in order, with one for each flat, and the hints are right.
+- `--why` has the right words, the poster says the same, and each extra kitchen's stove has the right dishes.
+- `--dish` keeps the right blocks and cards' notes, leaves the extra kitchens as they are, and is named in the heading.
+- The picture is right. The tests read it back from the finished SVG, and find its rooms by the walls that are drawn:
   - The glaze, after clipping, only shows in kitchens with a pan and along the trails, and only crosses doors that are drawn open. That's checked at five points in each blob of glaze.
   - With `--dish`, only that dish has glaze, footprints and neighbors, and every pan stays.
   - Each door is drawn open or shut as the trails and the log say.
@@ -114,6 +158,13 @@ Only tested, mostly on generated evenings and against a slow model in which smel
   - A floor, a flat or a time stays on the line of the word before it.
   - The log's cards run from left to right, row by row.
   - Each event appears once, with its lettering inside a card of its own. That goes by estimated widths, since the font is the viewer's. Runs of a few very wide characters, such as Ǆ and ‱, can overflow a card.
-- That footprints are numbered in order and keep apart.
-- That invented evenings are valid logs, and need one extra kitchen at most.
-- Which files `-o` takes for logs, and that it replaces the others.
+- Footprints are numbered in order, and keep apart.
+- Invented evenings are valid logs, and need one extra kitchen at most.
+- `-o` takes the right files for logs, and replaces the others.
+
+## Running and finding the checks
+`stet prove` proves the claims, and `stet test --scripts` runs the tests.
+
+A rule's tests are beside the module that carries it out. So src/dish.tests has the matching of names, src/smell.tests how smell moves, src/siting.tests where extra kitchens go, src/ledger.tests the cards, and src/main.tests the options, files and exit codes. The scripts in test/ try the built program on real files and very large logs.
+
+Four files only hold what the tests share. src/evenings.tests makes evenings, src/slow_model.tests works out their answers the slow way, src/picture.tests reads a poster back, and src/command.tests runs the command.

@@ -135,6 +135,19 @@ test "whatever is written, --out replaces a file unless it has a `floors` line" 
   })
 }
 
+// README.md gives these as limits.
+test "--out doesn't recognize a log in UTF-16, or a `floors` line after a bare CR" with scenarios {
+  utf16 = "floors 2\n".bytes.flat_map(byte => [byte, 0])
+  byte_order_mark: List<u8> = [0xff, 0xfe]
+  file = each(concat([byte_order_mark, utf16]), concat(["house Rose Court\rfloors 2\r"]))
+  with_tool(() => {
+    write_file("old", file)
+    expect run_command("old -o old") == overwrite_refused
+    expect run_command("supper.log -o old") == CommandResult {}
+    expect read_file("old") == supper_poster()
+  })
+}
+
 test "an earlier poster or --why is replaced, however often its log says floors" with scenarios {
   with_tool(() => {
     name = "floors ".repeat(30)
