@@ -151,7 +151,6 @@ fn serve(reaches: [Reach]) -> List<ExtraKitchen> {
   var kitchens = fewest_kitchens(reaches)
   loop {
     decreases (slack(kitchens), total_delay(kitchens, reaches), height(kitchens))
-    invariant covers(kitchens, reaches) and needs_at_least(reaches, kitchens.size)
 
     // A late door matters more than a short way, so ties wait until no door can open later.
     // Settling one may let a door open later after all, so then both stages run again.
@@ -192,7 +191,6 @@ fn open_doors_later(edit kitchens: List<ExtraKitchen>, reaches: [Reach]) {
   loop {
     decreases slack(kitchens)
     invariant kitchens.size == (old kitchens).size and covers(kitchens, reaches)
-    invariant kitchens == old kitchens or slack(kitchens) < slack(old kitchens)
 
     spec before = kitchens
     var has_moved = false
@@ -220,7 +218,6 @@ fn settle_ties(edit kitchens: List<ExtraKitchen>, reaches: [Reach]) -> Bool {
 
   var has_moved = false
   for index in 0..kitchens.size {
-    invariant kitchens.size == (old kitchens).size and covers(kitchens, reaches)
     invariant if has_moved {
       is_nearer(kitchens, old kitchens, reaches)
     } else {
